@@ -1,0 +1,32 @@
+# Notes
+
+## Open questions about the spec
+SPEC.md is a short brief, so these were decided without the owner.
+
+1. **Is a placement's share set by a rate card?** The bureaus supply none. So the package price is
+   split by area × copies × page weight, and the order gives the weight of each page.
+2. **Do several faults add up, or does only the worst count?** They add up, to at most 100%.
+3. **Is an ad that ran after the event merely late?** It's treated as wholly lost, whatever the fault
+   table says, since nobody who read it could still go.
+4. **Is an ad that ran early at fault?** No. The spec names only late, small and wrong page.
+5. **Is a make-good owed for each placement, or for each district?** For each district. Its
+   shortfalls are pooled, so that several small faults can earn one ad of a useful size.
+6. **Can an edition serve several districts?** No. Each serves one, and a district may have several
+   editions, such as city and rural. Any of them may carry that district's make-goods.
+7. **May a make-good run on the day of the event, or on the campaign's last day?** Yes, both.
+8. **May a make-good share an issue with another ad of the same campaign?** Yes. A bureau that
+   doesn't want that leaves the slot out of the open space.
+9. **Is an order settled more than once?** Nothing is remembered between runs. A settlement covers
+   the whole order so far, so a later one replaces an earlier one, and mustn't be added to it.
+
+## Rules that must always hold
+1. The placements' shares add up to exactly what the advertiser paid, so faults are valued at the
+   discounted price, and so are replacements.
+2. Compensation for a placement never exceeds its share of the package price, however many faults
+   it has.
+3. A replacement reaches the district that was missed.
+4. A replacement never runs after the advertised event or the campaign's end, or on a day that's
+   already gone to press.
+5. Replacement value plus credit equals the shortfall in whole paise, in each district and in all.
+6. A replacement only uses space that's really open, and no slot is given twice.
+7. Nobody is given credit in place of a replacement that could have run.
