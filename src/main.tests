@@ -1,0 +1,48 @@
+// These tests run the real main on a simulated machine.
+import server/scenarios { CommandResult, run_command }
+import ./samples
+
+fn with_tool(scene: fn()) {
+  scenarios.run(main, autostart: false, files: [("in.json", sample_json())], scene)
+}
+
+fn sample_json() -> Text { json.encode(samples.campaign()) }
+
+// Runs the command on the sample, with one piece of its JSON replaced.
+fn run_edited(from: Str, to: Str) -> CommandResult {
+  expect sample_json().contains(from)
+  run_command("", input: sample_json().replace(from, to))
+}
+
+fn refusal(message: Str) -> CommandResult {
+  CommandResult { exit_code: 1, stderr: "makegood: {message}\n" }
+}
+
+test "a file and standard input give the same answer" with scenarios {
+  with_tool(() => {
+    expect run_command("in.json").stdout.contains("40000.00")
+    expect run_command("", input: sample_json()) == run_command("in.json")
+  })
+}
+
+test "a missing file exits with 2" with scenarios {
+  with_tool(() => {
+    expect run_command("x")
+      == CommandResult { exit_code: 2, stderr: "makegood: \"x\": no such file or folder\n" }
+  })
+}
+
+test "bad input exits with 1, and says where it's wrong" with scenarios {
+  with_tool(() => {
+    expect run_edited("60000.00", "-1") == refusal("order.package_price: can't be negative")
+    expect run_edited("60000.00", "0.005")
+      == refusal("order.package_price: must have at most 2 digits after the point")
+    expect run_edited(`"copies":50000`, `"copies":0`)
+      == refusal("circulation.Patna Rural.copies: must be 1 to 100000000")
+    expect run_edited(`"sports"`, `"front"`) == refusal("order.page_weights.front: appears twice")
+    expect run_edited(`"advertiser"`, `"client"`)
+      == refusal("order.client: line 1: the name at column 23 isn't allowed here")
+    expect run_edited(`"edition":"Gaya"`, `"edition":"Ara"`)
+      == refusal("P3: the edition 'Ara' has no circulation figure")
+  })
+}

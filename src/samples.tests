@@ -1,0 +1,39 @@
+// A small campaign with round numbers, which the tests vary.
+import time { Date }
+import ./inputs { Campaign, Edition, Length, Order, Placement }
+
+pub fn march(day: Int) -> Date { Date.of(2027, 3, day) else panic("March has no such day") }
+
+// The space is 20 cm wide.
+pub fn space(
+  id: Str,
+  edition: Str,
+  day: Int,
+  page: Str = "inside",
+  height_cm: Length = 10,
+) -> Placement {
+  Placement { id, edition, date: march(day), page, width_cm: 20, height_cm }
+}
+
+// The shares are 40,000 for P1, 10,000 for P2 and 10,000 for P3. On an inside page, each centimetre
+// of height is worth 2,000 in Patna City, 500 in Patna Rural and 1,000 in Gaya.
+pub fn campaign() -> Campaign {
+  Campaign {
+    order: Order {
+      id: "RO-1",
+      advertiser: "Ganga Mela",
+      package_price: 60_000,
+      page_weights: Map.of_pairs([("front", 200), ("inside", 100), ("sports", 100)]),
+      placements: [
+        space("P1", "Patna City", 1, "front"),
+        space("P2", "Patna Rural", 2, height_cm: 20),
+        space("P3", "Gaya", 3),
+      ],
+    },
+    circulation: Map.of_pairs([
+      ("Patna City", Edition { district: "Patna", copies: 200_000 }),
+      ("Patna Rural", Edition { district: "Patna", copies: 50_000 }),
+      ("Gaya", Edition { district: "Gaya", copies: 100_000 }),
+    ]),
+  }
+}

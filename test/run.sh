@@ -1,0 +1,11 @@
+#!/bin/sh
+# Tests the output and exit codes of the built program, $PROGRAM. It runs in an empty folder.
+set -eu
+
+"$PROGRAM" --help | grep -q usage
+
+code=0
+echo '{' | "$PROGRAM" > out 2> err || code=$?
+test "$code" = 1
+test ! -s out
+grep -q '^makegood: ' err
