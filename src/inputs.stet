@@ -4,6 +4,7 @@ import time { Date }
 
 pub type Rupees = Decimal(2)
 pub type Price = Rupees where it >= 0, "can't be negative"
+pub type Percent = Int where 0 <= it <= 100
 pub type Cm = Decimal(1)
 
 // These three limits are far beyond any newspaper. They keep a placement's weight within an Int.
@@ -26,13 +27,33 @@ pub data Order {
   advertiser: Text,
   package_price: Price,                 // what was prepaid, after the discount
   page_weights: Map<Text, PageWeight>,  // what the same ad is worth on each page, relatively
+  event: Date,                          // the last day of what the ad announces
   placements: List<Placement>,
 }
 
 pub data Edition { district: Text, copies: Copies }
 
+// What became of a booked placement.
+pub type Outcome = printed(Printed) | missed
+
+pub data Printed { date: Date, page: Text, width_cm: Length, height_cm: Length }
+
+pub Outcome is Json { tag = :member("outcome") }
+
+pub type FaultKind = late | small | wrong_page
+
+// How bad a fault is: the days late, the percentage of the area that was lost, or the percentage of
+// the page's weight that was lost.
+pub type Degree = Int where it >= 0
+
+// A row of the fault table. A fault of at least this degree costs this percentage of the share.
+pub data FaultRule { fault: FaultKind, at_least: Degree, percent: Percent }
+
 pub data Campaign {
+  as_of: Date,  // the date of the last issue that has gone to press
   order: Order,
+  ran: Map<Text, Outcome>,  // by the placement's id
+  fault_table: List<FaultRule>,
   circulation: Map<Text, Edition>,  // by the edition's name
 }
 

@@ -41,7 +41,7 @@ test "bad input exits with 1, and says where it's wrong" with scenarios {
       == refusal("circulation.Patna Rural.copies: must be 1 to 100000000")
     expect run_edited(`"sports"`, `"front"`) == refusal("order.page_weights.front: appears twice")
     expect run_edited(`"advertiser"`, `"client"`)
-      == refusal("order.client: line 1: the name at column 23 isn't allowed here")
+      == refusal("order.client: line 1: the name at column 44 isn't allowed here")
     expect run_edited(`"edition":"Gaya"`, `"edition":"Ara"`)
       == refusal("P3: the edition 'Ara' has no circulation figure")
   })

@@ -1,10 +1,11 @@
 // The library's entry point: `settle` turns what the bureaus supply into a Settlement.
 import json { Json }
-import ./inputs { Campaign, Rupees }
+import ./faults { Assessment }
+import ./inputs { Campaign }
 import ./pricing
 import ./validation
 
-pub data Settlement { order: Text, advertiser: Text, shares: List<Rupees> }
+pub data Settlement { order: Text, advertiser: Text, assessments: List<Assessment> }
 
 pub Settlement is Json
 
@@ -14,6 +15,16 @@ pub fn settle(campaign: Campaign) -> Settlement {
   Settlement {
     order: campaign.order.id,
     advertiser: campaign.order.advertiser,
-    shares: pricing.shares(campaign),
+    assessments: assess_all(campaign),
   }
+}
+
+fn assess_all(campaign: Campaign) -> List<Assessment> {
+  shares = pricing.shares(campaign)
+  var assessments = List<Assessment>()
+  for at, booked in campaign.order.placements {
+    assessments.push(faults.assess(campaign, booked, shares[at]))
+  }
+
+  assessments
 }

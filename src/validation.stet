@@ -7,6 +7,9 @@ pub type Problem =
   | repeated_id(id: Text)
   | unknown_edition(id: Text, edition: Text)
   | unknown_page(id: Text, page: Text)
+  | unreported(id: Text)
+  | unbooked(id: Text)
+  | printed_in_future(id: Text)
 
 pub fn Problem.message(self) -> Text {
   match self {
@@ -14,6 +17,9 @@ pub fn Problem.message(self) -> Text {
     :repeated_id(id) => "the id '{id}' is used twice"
     :unknown_edition(id, edition) => "{id}: the edition '{edition}' has no circulation figure"
     :unknown_page(id, page) => "{id}: the page '{page}' has no weight in the order"
+    :unreported(id) => "{id}: it was due by as_of, but nothing says whether it ran"
+    :unbooked(id) => "{id}: it's reported on, but isn't in the order"
+    :printed_in_future(id) => "{id}: it's reported as printed after as_of"
   }
 }
 
@@ -21,6 +27,24 @@ pub fn Problem.message(self) -> Text {
 pub fn validate(campaign: Campaign) {
   if campaign.order.placements.is_empty() { fail Problem.no_placements }
   validate_placements(campaign, campaign.order.placements)
+  validate_reports(campaign)
+}
+
+fn validate_reports(campaign: Campaign) {
+  booked_ids = Set.of(campaign.order.placements.map(placement => placement.id))
+  for id, outcome in campaign.ran {
+    if not booked_ids.has(id) { fail Problem.unbooked(id) }
+    :printed(printed) = outcome else continue
+    if printed.date > campaign.as_of { fail Problem.printed_in_future(id) }
+    validate_page(campaign, id, printed.page)
+  }
+
+  // Silence could mean that the ad ran, or that it didn't, and either guess could cheat someone.
+  for placement in campaign.order.placements {
+    if placement.date <= campaign.as_of and not campaign.ran.has(placement.id) {
+      fail Problem.unreported(placement.id)
+    }
+  }
 }
 
 fn validate_placements(campaign: Campaign, placements: [Placement]) {

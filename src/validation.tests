@@ -1,4 +1,5 @@
-import ./samples { space }
+import ./inputs { Outcome }
+import ./samples { printed, space }
 
 test "the sample is valid" { validate(samples.campaign()) }
 
@@ -19,4 +20,22 @@ test "a placement needs its own id, and a known edition and page" {
   expect validate(with_booking(space("p1 ", "Gaya", 4))) fails :repeated_id("p1 ")
   expect validate(with_booking(space("P4", "Ara", 4))) fails :unknown_edition("P4", "Ara")
   expect validate(with_booking(space("P4", "Gaya", 4, "back"))) fails :unknown_page("P4", "back")
+}
+
+test "a placement needs a report once its day has come" {
+  expect validate(with_booking(space("P4", "Gaya", 10))) fails :unreported("P4")
+  validate(with_booking(space("P4", "Gaya", 11)))
+}
+
+fn with_report(id: Str, take outcome: Outcome) -> Campaign {
+  var campaign = samples.campaign()
+  campaign.ran[id] = outcome
+  campaign
+}
+
+test "a report is about a booked placement, a known page and a day that has come" {
+  expect validate(with_report("P4", :missed)) fails :unbooked("P4")
+  expect validate(with_report("P3", printed(3, "back"))) fails :unknown_page("P3", "back")
+  expect validate(with_report("P3", printed(11))) fails :printed_in_future("P3")
+  validate(with_report("P3", printed(10)))
 }

@@ -1,0 +1,124 @@
+// Compares what ran with what was booked, and values the difference.
+import time
+import ./inputs { Campaign, Degree, FaultKind, FaultRule, Percent, Placement, Price, Printed, area }
+
+pub type Status =
+  | pending      // its day hasn't come
+  | printed      // with or without faults
+  | missed       // it never ran, so it's wholly lost
+  | after_event  // it ran too late for any reader to act on it, so it's wholly lost
+
+pub data Fault { kind: FaultKind, degree: Degree, percent: Percent }
+
+pub data Assessment {
+  placement: Text,
+  edition: Text,
+  district: Text,
+  status: Status,
+  faults: List<Fault>,
+  lost_percent: Percent,
+  share: Price,
+  shortfall: Price,  // the compensation that's due for this placement
+}
+
+pub fn assess(campaign: Campaign, booked: Placement, share: Price) -> Assessment {
+  claim result.placement == booked.id and result.share == share
+  claim result.district == campaign.circulation[booked.edition].district
+  claim result.shortfall <= share
+  claim if campaign.ran.get(booked.id) is some(:missed) { result.shortfall == share }
+  claim if not campaign.ran.has(booked.id) or ran_as_booked(campaign, booked) {
+    result.shortfall == 0
+  }
+
+  (status, faults) = inspect(campaign, booked)
+  lost_percent: Percent = match status {
+    :missed | :after_event => 100
+    :pending | :printed => min(faults.sum(fault => fault.percent), 100)
+  }
+
+  Assessment {
+    placement: booked.id,
+    edition: booked.edition,
+    district: campaign.edition(booked.edition).district,
+    status,
+    faults,
+    lost_percent,
+    share,
+    shortfall: percent_of(share, lost_percent),
+  }
+}
+
+spec fn ran_as_booked(campaign: Campaign, booked: Placement) -> Bool {
+  campaign.ran.get(booked.id) is some(:printed(printed))
+    and printed.date == booked.date
+    and printed.page == booked.page
+    and printed.width_cm == booked.width_cm
+    and printed.height_cm == booked.height_cm
+}
+
+// Half a paisa goes to the advertiser.
+fn percent_of(share: Price, percent: Percent) -> Price {
+  claim -50 < result.units * 100 - share.units * percent <= 50
+
+  share.mul_div(percent, 100, :half_up) else never
+}
+
+fn inspect(campaign: Campaign, booked: Placement) -> (Status, List<Fault>) {
+  outcome = campaign.ran.get(booked.id) else return (:pending, [])
+  :printed(printed) = outcome else return (:missed, [])
+  if booked.date <= campaign.order.event < printed.date { return (:after_event, []) }
+
+  var faults = List<Fault>()
+  for kind in FaultKind.all {
+    degree = degree_of(kind, campaign, booked, printed) else continue
+    faults.push(Fault { kind, degree, percent: look_up(campaign.fault_table, kind, degree) })
+  }
+
+  (:printed, faults)
+}
+
+// Returns none if the ad doesn't have this kind of fault.
+fn degree_of(kind: FaultKind, campaign: Campaign, booked: Placement, printed: Printed) -> Degree? {
+  match kind {
+    :late => {
+      days = time.days_between(booked.date, printed.date)
+      if days > 0 { days } else { none }
+    }
+    :small => {
+      due = area(booked.width_cm, booked.height_cm)
+      given = area(printed.width_cm, printed.height_cm)
+      if given < due { percent_lost(due, given) } else { none }
+    }
+    :wrong_page => {
+      due = campaign.order.page_weight(booked.page)
+      given = campaign.order.page_weight(printed.page)
+      if printed.page != booked.page and given <= due { percent_lost(due, given) } else { none }
+    }
+  }
+}
+
+// This rounds down, so that a loss reaches a row of the table only if it's really that large.
+fn percent_lost(due: Int, given: Int) -> Degree {
+  require 1 <= given <= due
+
+  (due - given) * 100 / due
+}
+
+// The dearest row that the fault reaches counts, so the order of the rows doesn't matter. A fault
+// that reaches no row is within the paper's tolerance.
+fn look_up(rules: [FaultRule], kind: FaultKind, degree: Degree) -> Percent {
+  claim every rule in rules {
+    if rule.fault == kind and rule.at_least <= degree { rule.percent <= result }
+  }
+
+  claim result == 0 or any rule in rules {
+    rule.fault == kind and rule.at_least <= degree and rule.percent == result
+  }
+
+  var percent: Percent = 0
+  for rule in rules {
+    if rule.fault == kind and rule.at_least <= degree { percent = max(percent, rule.percent) }
+  }
+
+  percent
+}
