@@ -1,25 +1,75 @@
 // The library's entry point: `settle` turns what the bureaus supply into a Settlement.
 import json { Json }
+import time { Date }
 import ./faults { Assessment }
-import ./inputs { Campaign }
+import ./inputs { Campaign, Price, Rupees }
 import ./pricing
 import ./validation
 
-pub data Settlement { order: Text, advertiser: Text, assessments: List<Assessment> }
+// A district that's due no credit is left out.
+pub data CreditNote { by_district: Map<Text, Price>, total: Rupees }
+
+pub data Settlement {
+  order: Text,
+  advertiser: Text,
+  as_of: Date,
+  package_price: Price,
+  assessments: List<Assessment>,  // one for each booked placement, in the order of the booking
+  shortfall: Rupees,
+  credit_note: CreditNote,
+}
 
 pub Settlement is Json
 
 // Fails with a validation.Problem if the input is incomplete or contradicts itself.
 pub fn settle(campaign: Campaign) -> Settlement {
+  // The shares make up the price, and no placement is compensated beyond its share.
+  claim if succeeds {
+    result.assessments.sum(item => item.share) == campaign.order.package_price
+      and every item in result.assessments { item.shortfall <= item.share }
+  }
+
+  // The paper never pays back more than it was paid.
+  claim if succeeds { 0 <= result.shortfall <= campaign.order.package_price }
+
+  // The credit equals the shortfall, in all and in each district.
+  claim if succeeds {
+    result.shortfall == result.assessments.sum(item => item.shortfall)
+      and result.credit_note.total == result.credit_note.by_district.values().sum()
+      and result.credit_note.total == result.shortfall
+  }
+
+  claim if succeeds {
+    every district: Text {
+      (result.credit_note.by_district.get(district) else 0)
+        == shortfall_in(result.assessments, district)
+    }
+  }
+
   validation.validate(campaign)
+  assessments = assess_all(campaign)
+  var owed = pool_by_district(assessments)
+  owed.retain((_, amount) => amount > 0)
+
   Settlement {
     order: campaign.order.id,
     advertiser: campaign.order.advertiser,
-    assessments: assess_all(campaign),
+    as_of: campaign.as_of,
+    package_price: campaign.order.package_price,
+    shortfall: assessments.sum(item => item.shortfall),
+    assessments,
+    credit_note: CreditNote { total: owed.values().sum(), by_district: owed },
   }
 }
 
+spec fn shortfall_in(assessments: [Assessment], district: Str) -> Rupees {
+  assessments.sum(item => if item.district == district { item.shortfall } else { 0 })
+}
+
 fn assess_all(campaign: Campaign) -> List<Assessment> {
+  claim result.sum(item => item.share) == campaign.order.package_price
+  claim every item in result { item.shortfall <= item.share }
+
   shares = pricing.shares(campaign)
   var assessments = List<Assessment>()
   for at, booked in campaign.order.placements {
@@ -27,4 +77,15 @@ fn assess_all(campaign: Campaign) -> List<Assessment> {
   }
 
   assessments
+}
+
+fn pool_by_district(assessments: [Assessment]) -> Map<Text, Price> {
+  claim result.values().sum() == assessments.sum(item => item.shortfall)
+  claim every district: Text {
+    (result.get(district) else 0) == shortfall_in(assessments, district)
+  }
+
+  var owed = Map<Text, Price>()
+  for item in assessments { owed.get_or_insert(item.district, 0) += item.shortfall }
+  owed
 }

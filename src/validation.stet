@@ -7,6 +7,7 @@ pub type Problem =
   | repeated_id(id: Text)
   | unknown_edition(id: Text, edition: Text)
   | unknown_page(id: Text, page: Text)
+  | district_spelled_twice(first: Text, second: Text)
   | unreported(id: Text)
   | unbooked(id: Text)
   | printed_in_future(id: Text)
@@ -17,6 +18,7 @@ pub fn Problem.message(self) -> Text {
     :repeated_id(id) => "the id '{id}' is used twice"
     :unknown_edition(id, edition) => "{id}: the edition '{edition}' has no circulation figure"
     :unknown_page(id, page) => "{id}: the page '{page}' has no weight in the order"
+    :district_spelled_twice(first, second) => "'{first}' and '{second}' spell one district two ways"
     :unreported(id) => "{id}: it was due by as_of, but nothing says whether it ran"
     :unbooked(id) => "{id}: it's reported on, but isn't in the order"
     :printed_in_future(id) => "{id}: it's reported as printed after as_of"
@@ -27,7 +29,18 @@ pub fn Problem.message(self) -> Text {
 pub fn validate(campaign: Campaign) {
   if campaign.order.placements.is_empty() { fail Problem.no_placements }
   validate_placements(campaign, campaign.order.placements)
+  validate_districts(campaign)
   validate_reports(campaign)
+}
+
+// Two spellings would split a district, and keep its editions from making good for each other. They
+// can look alike, since a Devanagari letter with a nukta can be typed in two ways.
+fn validate_districts(campaign: Campaign) {
+  var spellings = Map<Text, Text>()
+  for _, edition in campaign.circulation {
+    first = spellings.get_or_insert(unicode.name_key(edition.district), edition.district)
+    if first != edition.district { fail Problem.district_spelled_twice(first, edition.district) }
+  }
 }
 
 fn validate_reports(campaign: Campaign) {

@@ -1,4 +1,4 @@
-import ./inputs { Outcome }
+import ./inputs { Edition, Outcome }
 import ./samples { printed, space }
 
 test "the sample is valid" { validate(samples.campaign()) }
@@ -38,4 +38,12 @@ test "a report is about a booked placement, a known page and a day that has come
   expect validate(with_report("P3", printed(3, "back"))) fails :unknown_page("P3", "back")
   expect validate(with_report("P3", printed(11))) fails :printed_in_future("P3")
   validate(with_report("P3", printed(10)))
+}
+
+test "a district is spelled one way" {
+  (first, second) = each(("Ara", "ara "), ("अलीग\u{095D}", "अलीग\u{0922}\u{093C}"))
+  var campaign = samples.campaign()
+  campaign.circulation["City"] = Edition { district: first, copies: 1 }
+  campaign.circulation["Rural"] = Edition { district: second, copies: 1 }
+  expect validate(campaign) fails :district_spelled_twice(_, _)
 }
