@@ -1,14 +1,38 @@
-// Spreads the package price over the booked placements.
+// Spreads the package price over the booked placements, and values other space at the same rate.
 import ./inputs { Campaign, Placement, Price, Rupees, area }
 
 // How much advertising a placement is: its area, times the copies that carry it, times the weight
 // of its page. Only the ratios between weights matter.
-pub fn weight(campaign: Campaign, placement: Placement) -> Int {
-  claim result >= 1
+fn weight(campaign: Campaign, placement: Placement) -> Int {
+  claim result >= 1 and result == exact_weight(campaign, placement)
 
   copies = campaign.edition(placement.edition).copies
   area(placement.width_cm, placement.height_cm) * copies
     * campaign.order.page_weight(placement.page)
+}
+
+spec fn exact_weight(campaign: Campaign, placement: Placement) -> Int {
+  copies = campaign.circulation.get(placement.edition)?.copies else 0
+  page_weight = campaign.order.page_weights.get(placement.page) else 0
+  placement.width_cm.units * placement.height_cm.units * copies * page_weight
+}
+
+spec fn package_weight(campaign: Campaign) -> Int {
+  campaign.order.placements.sum(placement => exact_weight(campaign, placement))
+}
+
+// What a placement costs at the package's discounted rate, rounded down to whole paise.
+pub spec fn paise_at_package_rate(campaign: Campaign, placement: Placement) -> Int {
+  whole = package_weight(campaign)
+  if whole <= 0 { return 0 }
+  campaign.order.package_price.units * exact_weight(campaign, placement) / whole
+}
+
+// Whether the share is less than a paisa from the placement's exact proportion of the price.
+pub spec fn is_fair_share(campaign: Campaign, booked: Placement, share: Rupees) -> Bool {
+  whole = package_weight(campaign)
+  exact = campaign.order.package_price.units * exact_weight(campaign, booked)
+  exact - whole < share.units * whole < exact + whole
 }
 
 // Returns each booked placement's share of the package price, in the order of the booking.
@@ -18,8 +42,34 @@ pub fn shares(campaign: Campaign) -> List<Rupees> {
   claim result.size == campaign.order.placements.size
   claim result.sum() == campaign.order.package_price
   claim every share in result { share >= 0 }
+  claim every at, booked in campaign.order.placements {
+    is_fair_share(campaign, booked, result[at])
+  }
 
   weights = campaign.order.placements.map(placement => weight(campaign, placement))
+  prove weights.sum() == package_weight(campaign)
   price: Rupees = campaign.order.package_price
   price.split_by_weights(weights) else panic("every weight is positive")
+}
+
+// Values any space at the package's rate. It keeps the package's weight, which is slow to add up.
+pub type RateCard { pub readonly campaign: read Campaign, whole: i128 }
+  claim @whole >= 1 and @whole == package_weight(@campaign)
+
+pub fn RateCard.new(campaign: Campaign) -> RateCard {
+  require not campaign.order.placements.is_empty()
+
+  claim identical(result.campaign, campaign)
+
+  var whole: i128 = 0
+  for placement in campaign.order.placements { whole += weight(campaign, placement) }
+  RateCard { campaign, whole }
+}
+
+// This rounds down, so a slot that's just like a missed ad never costs more than that ad's share.
+// The result is wide because a slot can be worth many times the whole package.
+pub fn RateCard.paise(self, placement: Placement) -> i128 {
+  claim result >= 0 and result == paise_at_package_rate(@campaign, placement)
+
+  i128(@campaign.order.package_price.units) * weight(@campaign, placement) / @whole
 }

@@ -16,3 +16,17 @@ test "a free package has free placements" {
   campaign.order.package_price = 0
   expect shares(campaign) == [0, 0, 0]
 }
+
+test "other space is valued at the package's rate" {
+  campaign = samples.campaign()
+  card = RateCard(campaign)
+  expect card.paise(space("S", "Patna City", 12, "front")) == 40_000_00
+  expect card.paise(space("S", "Patna Rural", 12, height_cm: 0.1)) == 50_00
+  expect card.paise(space("S", "Patna City", 12, "front", 50)) == 200_000_00
+}
+
+test "a deeper discount lowers the value of space, which is rounded down" {
+  var campaign = samples.campaign()
+  campaign.order.package_price = 1
+  expect RateCard(campaign).paise(space("S", "Patna City", 12, "front")) == 66
+}
