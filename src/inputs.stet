@@ -27,6 +27,7 @@ pub data Order {
   advertiser: Text,
   package_price: Price,                 // what was prepaid, after the discount
   page_weights: Map<Text, PageWeight>,  // what the same ad is worth on each page, relatively
+  campaign_ends: Date,                  // the campaign's last day
   event: Date,                          // the last day of what the ad announces
   placements: List<Placement>,
 }
@@ -55,6 +56,7 @@ pub data Campaign {
   ran: Map<Text, Outcome>,  // by the placement's id
   fault_table: List<FaultRule>,
   circulation: Map<Text, Edition>,  // by the edition's name
+  open_space: List<Placement>,
 }
 
 pub Campaign is Json

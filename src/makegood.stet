@@ -4,6 +4,7 @@ import time { Date }
 import ./faults { Assessment }
 import ./inputs { Campaign, Price, Rupees }
 import ./pricing
+import ./schedule { Replacement }
 import ./validation
 
 // A district that's due no credit is left out.
@@ -16,6 +17,8 @@ pub data Settlement {
   package_price: Price,
   assessments: List<Assessment>,  // one for each booked placement, in the order of the booking
   shortfall: Rupees,
+  replacements: List<Replacement>,  // in order of date
+  replacement_value: Rupees,
   credit_note: CreditNote,
 }
 
@@ -32,16 +35,18 @@ pub fn settle(campaign: Campaign) -> Settlement {
   // The paper never pays back more than it was paid.
   claim if succeeds { 0 <= result.shortfall <= campaign.order.package_price }
 
-  // The credit equals the shortfall, in all and in each district.
+  // Replacement value plus credit equals the shortfall, in all and in each district.
   claim if succeeds {
     result.shortfall == result.assessments.sum(item => item.shortfall)
+      and result.replacement_value == result.replacements.sum(item => item.value)
       and result.credit_note.total == result.credit_note.by_district.values().sum()
-      and result.credit_note.total == result.shortfall
+      and result.replacement_value + result.credit_note.total == result.shortfall
   }
 
   claim if succeeds {
     every district: Text {
-      (result.credit_note.by_district.get(district) else 0)
+      schedule.value_in(result.replacements, district)
+          + (result.credit_note.by_district.get(district) else 0)
         == shortfall_in(result.assessments, district)
     }
   }
@@ -49,6 +54,7 @@ pub fn settle(campaign: Campaign) -> Settlement {
   validation.validate(campaign)
   assessments = assess_all(campaign)
   var owed = pool_by_district(assessments)
+  replacements = schedule.plan(campaign, edit owed)
   owed.retain((_, amount) => amount > 0)
 
   Settlement {
@@ -58,6 +64,8 @@ pub fn settle(campaign: Campaign) -> Settlement {
     package_price: campaign.order.package_price,
     shortfall: assessments.sum(item => item.shortfall),
     assessments,
+    replacement_value: replacements.sum(item => item.value),
+    replacements,
     credit_note: CreditNote { total: owed.values().sum(), by_district: owed },
   }
 }

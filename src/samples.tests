@@ -30,6 +30,7 @@ pub fn campaign() -> Campaign {
       advertiser: "Ganga Mela",
       package_price: 60_000,
       page_weights: Map.of_pairs([("front", 200), ("inside", 100), ("sports", 100)]),
+      campaign_ends: march(25),
       event: march(20),
       placements: [
         space("P1", "Patna City", 1, "front"),
@@ -55,5 +56,6 @@ pub fn campaign() -> Campaign {
       ("Patna Rural", Edition { district: "Patna", copies: 50_000 }),
       ("Gaya", Edition { district: "Gaya", copies: 100_000 }),
     ]),
+    open_space: [],
   }
 }

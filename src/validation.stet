@@ -7,6 +7,7 @@ pub type Problem =
   | repeated_id(id: Text)
   | unknown_edition(id: Text, edition: Text)
   | unknown_page(id: Text, page: Text)
+  | booked_after_campaign(id: Text)
   | district_spelled_twice(first: Text, second: Text)
   | unreported(id: Text)
   | unbooked(id: Text)
@@ -18,6 +19,7 @@ pub fn Problem.message(self) -> Text {
     :repeated_id(id) => "the id '{id}' is used twice"
     :unknown_edition(id, edition) => "{id}: the edition '{edition}' has no circulation figure"
     :unknown_page(id, page) => "{id}: the page '{page}' has no weight in the order"
+    :booked_after_campaign(id) => "{id}: it's booked for after the campaign ends"
     :district_spelled_twice(first, second) => "'{first}' and '{second}' spell one district two ways"
     :unreported(id) => "{id}: it was due by as_of, but nothing says whether it ran"
     :unbooked(id) => "{id}: it's reported on, but isn't in the order"
@@ -29,6 +31,12 @@ pub fn Problem.message(self) -> Text {
 pub fn validate(campaign: Campaign) {
   if campaign.order.placements.is_empty() { fail Problem.no_placements }
   validate_placements(campaign, campaign.order.placements)
+  validate_placements(campaign, campaign.open_space)
+  for booked in campaign.order.placements {
+    // One of the dates is wrong, and if it's the campaign's, replacements would be ruled out.
+    if booked.date > campaign.order.campaign_ends { fail Problem.booked_after_campaign(booked.id) }
+  }
+
   validate_districts(campaign)
   validate_reports(campaign)
 }

@@ -47,3 +47,18 @@ test "a district is spelled one way" {
   campaign.circulation["Rural"] = Edition { district: second, copies: 1 }
   expect validate(campaign) fails :district_spelled_twice(_, _)
 }
+
+test "a placement is booked within the campaign" {
+  expect validate(with_booking(space("P4", "Gaya", 26))) fails :booked_after_campaign("P4")
+  validate(with_booking(space("P4", "Gaya", 25)))
+}
+
+fn with_slot(take slot: Placement) -> Campaign {
+  Campaign { ..samples.campaign(), open_space: [space("S1", "Gaya", 11), slot] }
+}
+
+test "an open slot needs its own id, and a known edition and page" {
+  expect validate(with_slot(space("S1", "Gaya", 12))) fails :repeated_id("S1")
+  expect validate(with_slot(space("S2", "Ara", 12))) fails :unknown_edition("S2", "Ara")
+  expect validate(with_slot(space("S2", "Gaya", 12, "back"))) fails :unknown_page("S2", "back")
+}

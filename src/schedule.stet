@@ -1,0 +1,59 @@
+// Picks replacement ads from the open space.
+import ./inputs { Campaign, Placement, Price, Rupees }
+import ./pricing { RateCard }
+
+pub data Replacement {
+  placement: Placement,  // its id is the open slot's
+  district: Text,
+  value: Price,
+}
+
+pub spec fn value_in(replacements: [Replacement], district: Str) -> Rupees {
+  replacements.sum(item => if item.district == district { item.value } else { 0 })
+}
+
+// Spends what each district is owed on that district's open space, and leaves the rest in `owed`.
+// Returns the replacements in order of date.
+pub fn plan(campaign: Campaign, edit owed: Map<Text, Price>) -> List<Replacement> {
+  claim result.sum(item => item.value) + owed.values().sum() == (old owed).values().sum()
+  claim every district: Text {
+    value_in(result, district) + (owed.get(district) else 0) == ((old owed).get(district) else 0)
+  }
+
+  card = RateCard(campaign)
+  var replacements = List<Replacement>()
+  for slot in candidates(card, owed) {
+    district = campaign.edition(slot.edition).district
+    edit left = owed.get(district) else continue
+    (placement, value) = fit(card, slot, left) else continue
+    left -= value
+    replacements.push(Replacement { placement, district, value })
+  }
+
+  replacements.sort_by(item => (item.placement.date, item.placement.id[..]))
+  replacements
+}
+
+fn is_usable(campaign: Campaign, slot: Placement) -> Bool {
+  campaign.as_of < slot.date <= min(campaign.order.event, campaign.order.campaign_ends)
+}
+
+// The slots that are nearest in worth to their district's shortfall come first. So a missed ad is
+// replaced by its like if there's one, and a large shortfall isn't frittered away on small ads.
+fn candidates(card: RateCard, owed: Map<Text, Price>) -> List<Placement> {
+  var slots = card.campaign.open_space.filter(slot => is_usable(card.campaign, slot))
+  slots.sort_by(slot => (mismatch(card, owed, slot), slot.date, slot.id[..]))
+  slots
+}
+
+fn mismatch(card: RateCard, owed: Map<Text, Price>, slot: Placement) -> i128 {
+  shortfall = owed.get(card.campaign.edition(slot.edition).district) else 0
+  difference = card.paise(slot) - shortfall.units
+  max(difference, -difference)
+}
+
+// Returns the ad to run in this slot and its value, unless it's worthless or costs too much.
+fn fit(card: RateCard, slot: Placement, budget: Price) -> (Placement, Price)? {
+  paise = card.paise(slot)
+  if 0 < paise <= budget.units { (slot, Price.units(Int(paise))) } else { none }
+}

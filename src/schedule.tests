@@ -1,0 +1,53 @@
+import ./samples { march, space }
+
+// Returns the ids and values of the replacements for Patna, and what it's still owed.
+fn planned(
+  shortfall: Price,
+  take open_space: List<Placement>,
+  take campaign: Campaign = samples.campaign(),
+) -> (Text, Price) {
+  campaign.open_space = open_space
+  var owed = Map.of_pairs([(Text("Patna"), shortfall)])
+  replacements = plan(campaign, edit owed)
+  (replacements.map(item => "{item.placement.id} {item.value}").join(", "), owed["Patna"])
+}
+
+test "a missed ad is replaced by its like" {
+  slots = [
+    space("small", "Patna City", 11),
+    space("large", "Patna City", 11, "front", 30),
+    space("like", "Patna City", 15, "front"),
+  ]
+  expect planned(40_000, slots) == ("like 40000.00", 0)
+}
+
+test "any edition of the district will do, at its own circulation, but no other district's" {
+  slots = [space("A", "Patna City", 12), space("B", "Patna Rural", 11), space("C", "Gaya", 11)]
+  expect planned(40_000, slots) == ("B 5000.00, A 20000.00", 15_000)
+}
+
+test "a replacement runs after as_of, and by both the event and the campaign's end" {
+  var campaign = samples.campaign()
+  (event, ends) = each((12, 25), (25, 12), (12, 12))
+  campaign.order.event = march(event)
+  campaign.order.campaign_ends = march(ends)
+  slots = [9, 10, 11, 12, 13].map(day => space("{day}", "Patna Rural", day))
+  expect planned(40_000, slots, campaign) == ("11 5000.00, 12 5000.00", 30_000)
+}
+
+test "once the event is over, there's only credit" {
+  var campaign = samples.campaign()
+  campaign.as_of = march(20)
+  expect planned(40_000, [space("A", "Patna City", 21)], campaign) == ("", 40_000)
+}
+
+test "a tie goes to the earlier day, and then to the lower id" {
+  slots = [space("A", "Patna City", 13), space("C", "Patna City", 12), space("B", "Patna City", 12)]
+  expect planned(20_000, slots) == ("B 20000.00", 0)
+}
+
+test "space that's worth less than a paisa isn't offered" {
+  var campaign = samples.campaign()
+  campaign.order.package_price = 0.01
+  expect planned(0.01, [space("A", "Patna Rural", 12)], campaign) == ("", 0.01)
+}
