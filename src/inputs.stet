@@ -22,6 +22,8 @@ pub data Placement {
   height_cm: Length,
 }
 
+pub data AdSize { width_cm: Length, height_cm: Length }
+
 pub data Order {
   id: Text,
   advertiser: Text,
@@ -29,6 +31,7 @@ pub data Order {
   page_weights: Map<Text, PageWeight>,  // what the same ad is worth on each page, relatively
   campaign_ends: Date,                  // the campaign's last day
   event: Date,                          // the last day of what the ad announces
+  smallest_replacement: AdSize,         // below this, the advertiser would rather have credit
   placements: List<Placement>,
 }
 

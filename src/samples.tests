@@ -1,6 +1,6 @@
 // A small campaign with round numbers, which the tests vary.
 import time { Date }
-import ./inputs { Campaign, Edition, FaultRule, Length, Order, Outcome, Placement, Printed }
+import ./inputs { AdSize, Campaign, Edition, FaultRule, Length, Order, Outcome, Placement, Printed }
 
 pub fn march(day: Int) -> Date { Date.of(2027, 3, day) else panic("March has no such day") }
 
@@ -32,6 +32,7 @@ pub fn campaign() -> Campaign {
       page_weights: Map.of_pairs([("front", 200), ("inside", 100), ("sports", 100)]),
       campaign_ends: march(25),
       event: march(20),
+      smallest_replacement: AdSize { width_cm: 8, height_cm: 5 },
       placements: [
         space("P1", "Patna City", 1, "front"),
         space("P2", "Patna Rural", 2, height_cm: 20),

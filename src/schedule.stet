@@ -1,9 +1,9 @@
 // Picks replacement ads from the open space.
-import ./inputs { Campaign, Placement, Price, Rupees }
+import ./inputs { Campaign, Cm, Placement, Price, Rupees }
 import ./pricing { RateCard }
 
 pub data Replacement {
-  placement: Placement,  // its id is the open slot's
+  placement: Placement,  // the open slot with this id, or the top of it
   district: Text,
   value: Price,
 }
@@ -35,7 +35,10 @@ pub fn plan(campaign: Campaign, edit owed: Map<Text, Price>) -> List<Replacement
 }
 
 fn is_usable(campaign: Campaign, slot: Placement) -> Bool {
-  campaign.as_of < slot.date <= min(campaign.order.event, campaign.order.campaign_ends)
+  order = campaign.order
+  campaign.as_of < slot.date <= min(order.event, order.campaign_ends)
+    and slot.width_cm >= order.smallest_replacement.width_cm
+    and slot.height_cm >= order.smallest_replacement.height_cm
 }
 
 // The slots that are nearest in worth to their district's shortfall come first. So a missed ad is
@@ -52,8 +55,18 @@ fn mismatch(card: RateCard, owed: Map<Text, Price>, slot: Placement) -> i128 {
   max(difference, -difference)
 }
 
-// Returns the ad to run in this slot and its value, unless it's worthless or costs too much.
+// Returns the tallest ad that the slot holds and the budget pays for, and its value. An ad keeps
+// the slot's width, which the page's columns fix.
 fn fit(card: RateCard, slot: Placement, budget: Price) -> (Placement, Price)? {
-  paise = card.paise(slot)
-  if 0 < paise <= budget.units { (slot, Price.units(Int(paise))) } else { none }
+  shortest = card.campaign.order.smallest_replacement.height_cm
+  var ad = Placement { ..slot, height_cm: shortest }
+  if card.paise(ad) > budget.units { return none }  // This spares most slots the search below.
+
+  for millimetres in reverse shortest.units..=slot.height_cm.units {
+    ad.height_cm = Cm.units(millimetres)
+    paise = card.paise(ad)
+    if 0 < paise <= budget.units { return (ad, Price.units(Int(paise))) }
+  }
+
+  none
 }

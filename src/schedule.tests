@@ -51,3 +51,24 @@ test "space that's worth less than a paisa isn't offered" {
   campaign.order.package_price = 0.01
   expect planned(0.01, [space("A", "Patna Rural", 12)], campaign) == ("", 0.01)
 }
+
+test "a slot that costs too much is cut down, to the millimetre" {
+  campaign = Campaign { ..samples.campaign(), open_space: [space("A", "Patna City", 12)] }
+  var owed = Map.of_pairs([(Text("Patna"), Price(14_799.99))])
+  expect plan(campaign, edit owed)[0].placement == space("A", "Patna City", 12, height_cm: 7.3)
+  expect owed["Patna"] == 199.99
+}
+
+test "a slot isn't cut below the smallest replacement" {
+  expect planned(10_000, [space("A", "Patna City", 12)]) == ("A 10000.00", 0)
+  expect planned(9999.99, [space("A", "Patna City", 12)]) == ("", 9999.99)
+}
+
+test "a slot that's too short or too narrow is passed over" {
+  slots = [
+    space("short", "Patna Rural", 12, height_cm: 4.9),
+    Placement { ..space("narrow", "Patna Rural", 12), width_cm: 7.9 },
+    Placement { ..space("least", "Patna Rural", 12, height_cm: 5), width_cm: 8 },
+  ]
+  expect planned(40_000, slots) == ("least 1000.00", 39_000)
+}
