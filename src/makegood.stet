@@ -51,6 +51,23 @@ pub fn settle(campaign: Campaign) -> Settlement {
     }
   }
 
+  // Each booked placement is assessed once, in its own district and at its fair share.
+  claim if succeeds { covers_the_order(campaign, result.assessments) }
+
+  // A replacement is in time and in open space, and reaches a district that was missed.
+  claim if succeeds {
+    every item in result.replacements {
+      schedule.is_sound(campaign, item) and shortfall_in(result.assessments, item.district) > 0
+    }
+  }
+
+  // No slot is given twice.
+  claim if succeeds {
+    every id: Text {
+      result.replacements.count(item => item.placement.id == id) <= 1
+    }
+  }
+
   validation.validate(campaign)
   assessments = assess_all(campaign)
   var owed = pool_by_district(assessments)
@@ -74,7 +91,18 @@ spec fn shortfall_in(assessments: [Assessment], district: Str) -> Rupees {
   assessments.sum(item => if item.district == district { item.shortfall } else { 0 })
 }
 
+spec fn covers_the_order(campaign: Campaign, assessments: [Assessment]) -> Bool {
+  assessments.size == campaign.order.placements.size
+    and every at, booked in campaign.order.placements {
+      assessments[at].placement == booked.id
+        and campaign.circulation.get(booked.edition) is some(edition)
+        and edition.district == assessments[at].district
+        and pricing.is_fair_share(campaign, booked, assessments[at].share)
+    }
+}
+
 fn assess_all(campaign: Campaign) -> List<Assessment> {
+  claim covers_the_order(campaign, result)
   claim result.sum(item => item.share) == campaign.order.package_price
   claim every item in result { item.shortfall <= item.share }
 

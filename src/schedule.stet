@@ -12,6 +12,31 @@ pub spec fn value_in(replacements: [Replacement], district: Str) -> Rupees {
   replacements.sum(item => if item.district == district { item.value } else { 0 })
 }
 
+// Whether the ad is in this slot, and no larger than it.
+pub spec fn is_within(ad: Placement, slot: Placement) -> Bool {
+  ad.id == slot.id
+    and ad.edition == slot.edition
+    and ad.date == slot.date
+    and ad.page == slot.page
+    and ad.width_cm <= slot.width_cm
+    and ad.height_cm <= slot.height_cm
+}
+
+// Whether the replacement is in time and in open space, and has the right district and value.
+pub spec fn is_sound(campaign: Campaign, item: Replacement) -> Bool {
+  ad = item.placement
+  campaign.as_of < ad.date
+    and ad.date <= campaign.order.event
+    and ad.date <= campaign.order.campaign_ends
+    and campaign.circulation.get(ad.edition) is some(edition)
+    and edition.district == item.district
+    and item.value > 0
+    and item.value.units == pricing.paise_at_package_rate(campaign, ad)
+    and ad.width_cm >= campaign.order.smallest_replacement.width_cm
+    and ad.height_cm >= campaign.order.smallest_replacement.height_cm
+    and any slot in campaign.open_space { is_within(ad, slot) }
+}
+
 // Spends what each district is owed on that district's open space, and leaves the rest in `owed`.
 // Returns the replacements in order of date.
 pub fn plan(campaign: Campaign, edit owed: Map<Text, Price>) -> List<Replacement> {
@@ -20,9 +45,30 @@ pub fn plan(campaign: Campaign, edit owed: Map<Text, Price>) -> List<Replacement
     value_in(result, district) + (owed.get(district) else 0) == ((old owed).get(district) else 0)
   }
 
+  claim every item in result { is_sound(campaign, item) }
+  claim every item in result { ((old owed).get(item.district) else 0) > 0 }
+  claim every id: Text {
+    result.count(item => item.placement.id == id)
+      <= campaign.open_space.count(slot => slot.id == id)
+  }
+
   card = RateCard(campaign)
   var replacements = List<Replacement>()
-  for slot in candidates(card, owed) {
+  slots = candidates(card, owed)
+  for at, slot in slots {
+    invariant replacements.sum(item => item.value) + owed.values().sum()
+      == (old owed).values().sum()
+    invariant every name: Text {
+      value_in(replacements, name) + (owed.get(name) else 0) == ((old owed).get(name) else 0)
+    }
+
+    invariant every item in replacements { ((old owed).get(item.district) else 0) > 0 }
+    invariant every item in replacements { is_sound(campaign, item) }
+    invariant every id: Text {
+      replacements.count(item => item.placement.id == id)
+        <= slots[..at].count(open => open.id == id)
+    }
+
     district = campaign.edition(slot.edition).district
     edit left = owed.get(district) else continue
     (placement, value) = fit(card, slot, left) else continue
@@ -44,6 +90,14 @@ fn is_usable(campaign: Campaign, slot: Placement) -> Bool {
 // The slots that are nearest in worth to their district's shortfall come first. So a missed ad is
 // replaced by its like if there's one, and a large shortfall isn't frittered away on small ads.
 fn candidates(card: RateCard, owed: Map<Text, Price>) -> List<Placement> {
+  claim every slot in result {
+    is_usable(card.campaign, slot) and card.campaign.open_space.has(slot)
+  }
+
+  claim every id: Text {
+    result.count(slot => slot.id == id) <= card.campaign.open_space.count(slot => slot.id == id)
+  }
+
   var slots = card.campaign.open_space.filter(slot => is_usable(card.campaign, slot))
   slots.sort_by(slot => (mismatch(card, owed, slot), slot.date, slot.id[..]))
   slots
@@ -58,6 +112,14 @@ fn mismatch(card: RateCard, owed: Map<Text, Price>, slot: Placement) -> i128 {
 // Returns the tallest ad that the slot holds and the budget pays for, and its value. An ad keeps
 // the slot's width, which the page's columns fix.
 fn fit(card: RateCard, slot: Placement, budget: Price) -> (Placement, Price)? {
+  claim if result is some((ad, value)) {
+    is_within(ad, slot)
+      and ad.width_cm == slot.width_cm
+      and ad.height_cm >= card.campaign.order.smallest_replacement.height_cm
+      and 0 < value <= budget
+      and value.units == pricing.paise_at_package_rate(card.campaign, ad)
+  }
+
   shortest = card.campaign.order.smallest_replacement.height_cm
   var ad = Placement { ..slot, height_cm: shortest }
   if card.paise(ad) > budget.units { return none }  // This spares most slots the search below.

@@ -27,8 +27,14 @@ pub fn Problem.message(self) -> Text {
   }
 }
 
+spec fn has_unique_ids(placements: [Placement]) -> Bool {
+  every id: Text { placements.count(placement => placement.id == id) <= 1 }
+}
+
 // Fails with the first Problem that it finds.
 pub fn validate(campaign: Campaign) {
+  claim if succeeds { has_unique_ids(campaign.open_space) }
+
   if campaign.order.placements.is_empty() { fail Problem.no_placements }
   validate_placements(campaign, campaign.order.placements)
   validate_placements(campaign, campaign.open_space)
@@ -69,6 +75,8 @@ fn validate_reports(campaign: Campaign) {
 }
 
 fn validate_placements(campaign: Campaign, placements: [Placement]) {
+  claim if succeeds { has_unique_ids(placements) }
+
   var seen = Set<Text>()
   for placement in placements {
     if not seen.add(unicode.name_key(placement.id)) { fail Problem.repeated_id(placement.id) }
