@@ -68,6 +68,14 @@ pub fn settle(campaign: Campaign) -> Settlement {
     }
   }
 
+  // No slot is left unused if its district's credit would pay for an ad there.
+  claim if succeeds {
+    every slot in campaign.open_space {
+      schedule.takes(result.replacements, slot)
+        or not schedule.could_run(campaign, slot, result.credit_note.by_district)
+    }
+  }
+
   validation.validate(campaign)
   assessments = assess_all(campaign)
   var owed = pool_by_district(assessments)

@@ -37,6 +37,24 @@ pub spec fn is_sound(campaign: Campaign, item: Replacement) -> Bool {
     and any slot in campaign.open_space { is_within(ad, slot) }
 }
 
+// Whether the smallest acceptable ad could run in this slot, in time, for its district's credit.
+pub spec fn could_run(campaign: Campaign, slot: Placement, credit: Map<Text, Price>) -> Bool {
+  smallest = campaign.order.smallest_replacement
+  paise =
+    pricing.paise_at_package_rate(campaign, Placement { ..slot, height_cm: smallest.height_cm })
+  campaign.as_of < slot.date
+    and slot.date <= campaign.order.event
+    and slot.date <= campaign.order.campaign_ends
+    and slot.width_cm >= smallest.width_cm
+    and slot.height_cm >= smallest.height_cm
+    and campaign.circulation.get(slot.edition) is some(edition)
+    and 0 < paise <= (credit.get(edition.district) else 0).units
+}
+
+pub spec fn takes(replacements: [Replacement], slot: Placement) -> Bool {
+  any item in replacements { item.placement.id == slot.id }
+}
+
 // Spends what each district is owed on that district's open space, and leaves the rest in `owed`.
 // Returns the replacements in order of date.
 pub fn plan(campaign: Campaign, edit owed: Map<Text, Price>) -> List<Replacement> {
@@ -52,6 +70,10 @@ pub fn plan(campaign: Campaign, edit owed: Map<Text, Price>) -> List<Replacement
       <= campaign.open_space.count(slot => slot.id == id)
   }
 
+  claim every slot in campaign.open_space {
+    takes(result, slot) or not could_run(campaign, slot, owed)
+  }
+
   card = RateCard(campaign)
   var replacements = List<Replacement>()
   slots = candidates(card, owed)
@@ -64,6 +86,10 @@ pub fn plan(campaign: Campaign, edit owed: Map<Text, Price>) -> List<Replacement
 
     invariant every item in replacements { ((old owed).get(item.district) else 0) > 0 }
     invariant every item in replacements { is_sound(campaign, item) }
+    invariant every done in slots[..at] {
+      takes(replacements, done) or not could_run(campaign, done, owed)
+    }
+
     invariant every id: Text {
       replacements.count(item => item.placement.id == id)
         <= slots[..at].count(open => open.id == id)
@@ -90,6 +116,10 @@ fn is_usable(campaign: Campaign, slot: Placement) -> Bool {
 // The slots that are nearest in worth to their district's shortfall come first. So a missed ad is
 // replaced by its like if there's one, and a large shortfall isn't frittered away on small ads.
 fn candidates(card: RateCard, owed: Map<Text, Price>) -> List<Placement> {
+  claim every slot in card.campaign.open_space {
+    if is_usable(card.campaign, slot) { result.has(slot) }
+  }
+
   claim every slot in result {
     is_usable(card.campaign, slot) and card.campaign.open_space.has(slot)
   }
@@ -112,6 +142,11 @@ fn mismatch(card: RateCard, owed: Map<Text, Price>, slot: Placement) -> i128 {
 // Returns the tallest ad that the slot holds and the budget pays for, and its value. An ad keeps
 // the slot's width, which the page's columns fix.
 fn fit(card: RateCard, slot: Placement, budget: Price) -> (Placement, Price)? {
+  spec least = Placement { ..slot, height_cm: card.campaign.order.smallest_replacement.height_cm }
+  claim if result is none and least.height_cm <= slot.height_cm {
+    not 0 < pricing.paise_at_package_rate(card.campaign, least) <= budget.units
+  }
+
   claim if result is some((ad, value)) {
     is_within(ad, slot)
       and ad.width_cm == slot.width_cm
