@@ -1,0 +1,191 @@
+// Compares `settle` with a slow and plain model, on generated campaigns. The model works on the
+// generated numbers, and calls nothing in the library.
+import ./inputs { AdSize, Campaign, Cm, FaultKind, FaultRule, Placement, Printed, Rupees }
+import ./makegood
+import ./samples { march }
+
+// These match the sample campaign's circulation and page weights.
+table Paper | title: Str    | district: Str | copies: Int {
+  city      | "Patna City"  | "Patna"       | 200_000
+  rural     | "Patna Rural" | "Patna"       | 50_000
+  gaya      | "Gaya"        | "Gaya"        | 100_000
+}
+
+table Page | weight: Int {
+  front    | 200
+  inside   | 100
+  sports   | 100
+}
+
+// The ranges are narrow, so that dates, sizes and values often tie.
+type Day = Int where 1 <= it <= 9
+type Millimetres = Int where 1 <= it <= 12
+type Paise = Int where 0 <= it <= 100_000_000
+type Hundredths = Int where 0 <= it <= 100
+
+data Ad { day: Day, page: Page, width: Millimetres, height: Millimetres }
+data Booking { paper: Paper, ad: Ad, printed: Ad? }
+data Slot { paper: Paper, ad: Ad }
+data Row { kind: FaultKind, at_least: Hundredths, percent: Hundredths }
+
+data World {
+  price: Paise,
+  first: Booking,
+  others: List<Booking>,
+  rows: List<Row>,
+  slots: List<Slot>,
+  event: Day,
+  ends: Day,
+  least: Millimetres,
+}
+
+// Bookings are on days 1 to 9, and slots are on days 9 to 17. The event is on days 7 to 15, and the
+// campaign ends on days 9 to 17.
+const as_of = 9
+
+fn Slot.day(self) -> Int { @ad.day + 8 }
+fn World.event_day(self) -> Int { @event + 6 }
+fn World.last_day(self) -> Int { @ends + 8 }
+fn World.bookings(self) -> List<Booking> { [@first] + @others }
+
+fn placement(id: Str, paper: Paper, day: Int, ad: Ad) -> Placement {
+  Placement {
+    id,
+    edition: paper.title,
+    date: march(day),
+    page: ad.page.name,
+    width_cm: Cm.units(ad.width),
+    height_cm: Cm.units(ad.height),
+  }
+}
+
+fn slot_id(at: Int) -> Text { "S{at.zero_pad(6)}" }
+
+fn World.campaign(self) -> Campaign {
+  var campaign = samples.campaign()
+  campaign.as_of = march(as_of)
+  campaign.order.package_price = Rupees.units(@price)
+  campaign.order.event = march(@event_day())
+  campaign.order.campaign_ends = march(@last_day())
+  campaign.order.smallest_replacement = AdSize { width_cm: 0.2, height_cm: Cm.units(@least) }
+  campaign.fault_table =
+    @rows.map(row => FaultRule { fault: row.kind, at_least: row.at_least, percent: row.percent })
+  campaign.order.placements.clear()
+  campaign.ran.clear()
+  for at, booking in @bookings() {
+    campaign.order.placements.push(placement("P{at}", booking.paper, booking.ad.day, booking.ad))
+    campaign.ran["P{at}"] = if booking.printed is some(ad) {
+      :printed(Printed {
+        date: march(ad.day),
+        page: ad.page.name,
+        width_cm: Cm.units(ad.width),
+        height_cm: Cm.units(ad.height),
+      })
+    } else {
+      :missed
+    }
+  }
+
+  for at, slot in @slots {
+    campaign.open_space.push(placement(slot_id(at), slot.paper, slot.day(), slot.ad))
+  }
+
+  campaign
+}
+
+fn weight(paper: Paper, ad: Ad) -> Int { ad.width * ad.height * paper.copies * ad.page.weight }
+
+fn World.whole(self) -> Int {
+  @bookings().sum(booking => weight(booking.paper, booking.ad))
+}
+
+fn World.worth(self, paper: Paper, ad: Ad) -> Int { @price * weight(paper, ad) / @whole() }
+
+// Rounds each share down, and hands the spare paise to those that lost the most.
+fn World.shares(self) -> List<Int> {
+  var shares = @bookings().map(booking => @worth(booking.paper, booking.ad))
+  var lost = @bookings().map(booking => @price * weight(booking.paper, booking.ad) % @whole())
+  while shares.sum() < @price {
+    at = lost.find(lost.max() else panic("there's a booking")) else panic("it's in the list")
+    shares[at] += 1
+    lost[at] = -1
+  }
+
+  shares
+}
+
+fn reaches(row: Row, due: Ad, got: Ad) -> Bool {
+  (due_area, got_area) = (due.width * due.height, got.width * got.height)
+  match row.kind {
+    :late => got.day > due.day and got.day >= due.day + row.at_least
+    :small => got_area < due_area and got_area * 100 <= due_area * (100 - row.at_least)
+    :wrong_page =>
+      got.page != due.page and got.page.weight * 100 <= due.page.weight * (100 - row.at_least)
+  }
+}
+
+fn World.shortfall(self, booking: Booking, share: Int) -> Int {
+  got = booking.printed else return share
+  if booking.ad.day <= @event_day() and got.day > @event_day() { return share }
+
+  var percent = 0
+  for kind in FaultKind.all {
+    reached = @rows.filter(row => row.kind == kind and reaches(row, booking.ad, got))
+    percent += reached.map(row => row.percent).max() else 0
+  }
+
+  min((share * percent + 50) / 100, share)
+}
+
+// Returns one district's replacements, each with its value in paise.
+fn World.replacements(self, district: Str, shortfall: Int) -> List<(Placement, Int)> {
+  var queue = List<(Int, Int, Int)>()
+  for at, slot in @slots {
+    if slot.paper.district != district or slot.ad.width < 2 { continue }
+    if slot.day() <= as_of or slot.day() > @event_day() or slot.day() > @last_day() { continue }
+    queue.push(((@worth(slot.paper, slot.ad) - shortfall).abs(), slot.day(), at))
+  }
+
+  var chosen = List<(Placement, Int)>(), left = shortfall
+  for (_, day, at) in queue.sorted() {
+    slot = @slots[at]
+    var cuts = List<Ad>()
+    for height in @least..=slot.ad.height { cuts.push(Ad { ..slot.ad, height }) }
+    ad = cuts.last_where(cut => 0 < @worth(slot.paper, cut) <= left) else continue
+    left -= @worth(slot.paper, ad)
+    chosen.push((placement(slot_id(at), slot.paper, day, ad), @worth(slot.paper, ad)))
+  }
+
+  chosen
+}
+
+test "a settlement matches the model" (world: World) {
+  settlement = makegood.settle(world.campaign())
+  shares = world.shares()
+  expect settlement.assessments.map(item => item.share.units) == shares
+
+  var owed = Map.of_pairs([("Patna", 0), ("Gaya", 0)])
+  for at, booking in world.bookings() {
+    shortfall = world.shortfall(booking, shares[at])
+    expect settlement.assessments[at].shortfall.units == shortfall
+    owed[booking.paper.district] += shortfall
+  }
+
+  var schedule = List<(Placement, Int)>()
+  for district, shortfall in owed {
+    chosen = world.replacements(district, shortfall)
+    credit = settlement.credit_note.by_district.get(district) else 0
+    expect credit.units == shortfall - chosen.sum(item => item.1)
+    schedule.append(chosen)
+  }
+
+  expect settlement.replacements.map(item => (item.placement, item.value.units))
+    == schedule.sorted_by(item => (item.0.date, item.0.id[..]))
+}
+
+test "the order of the open space and of the fault table doesn't matter" (world: World) {
+  var reversed = world.campaign()
+  reversed.open_space.reverse()
+  reversed.fault_table.reverse()
+  expect makegood.settle(reversed) == makegood.settle(world.campaign())
+}
