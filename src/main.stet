@@ -5,11 +5,13 @@ import json
 import system
 import ./inputs { Campaign }
 import ./makegood
+import ./statement
 import ./validation { Problem }
 
 // Values the faults in a prepaid ad campaign, and proposes replacement ads and credit.
 data Options {
   file: cli.File?,  // the campaign as JSON, which is otherwise read from standard input
+  json: Bool,       // print the settlement as JSON
 }
 
 Options is cli.Cli { file as "FILE" }
@@ -19,7 +21,11 @@ fn output_for(options: Options) -> Text {
 
   // Strict, since a misspelled field would otherwise be dropped, and change the money.
   settlement = makegood.settle(json.decode_strict<Campaign>(input))
-  json.pretty(json.encode(settlement)) + "\n"
+  if options.json {
+    json.pretty(json.encode(settlement)) + "\n"
+  } else {
+    statement.text(settlement)
+  }
 }
 
 // An Error's own text hides the keys of maps, and the user needs them to find the mistake.

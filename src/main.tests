@@ -2,6 +2,9 @@
 import server/scenarios { CommandResult, run_command }
 import ./samples
 
+const example: [u8] = embed "../examples/diwali-sale.json"
+const example_statement: [u8] = embed "../examples/diwali-sale.txt"
+
 fn with_tool(scene: fn()) {
   scenarios.run(main, autostart: false, files: [("in.json", sample_json())], scene)
 }
@@ -20,8 +23,25 @@ fn refusal(message: Str) -> CommandResult {
 
 test "a file and standard input give the same answer" with scenarios {
   with_tool(() => {
-    expect run_command("in.json").stdout.contains("40000.00")
+    expect run_command("in.json").stdout.contains("₹40,000.00")
     expect run_command("", input: sample_json()) == run_command("in.json")
+  })
+}
+
+test "the example's statement" with scenarios {
+  with_tool(() => {
+    expect run_command("", input: example.utf8_lossy())
+      == CommandResult { stdout: example_statement.utf8_lossy() }
+  })
+}
+
+test "--json prints the whole settlement" with scenarios {
+  with_tool(() => {
+    printed = run_command("--json", input: example.utf8_lossy()).stdout
+    expect json.decode_strict<makegood.Settlement>(printed)
+      == makegood.settle(json.decode<Campaign>(example))
+    expect json.parse(printed).at("credit_note").json()
+      == `{"by_district":{"Patna":35.92,"Gaya":0.01,"Purnia":36807.98},"total":36843.91}`
   })
 }
 
