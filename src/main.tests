@@ -66,3 +66,12 @@ test "bad input exits with 1, and says where it's wrong" with scenarios {
       == refusal("P3: the edition 'Ara' has no circulation figure")
   })
 }
+
+test "damaged input is settled or refused, and never crashes" (position: u16, new_byte: u8?) {
+  var input = copy example
+  at = Int(position) % input.size
+  if new_byte is some(byte) { input[at] = byte } else { input.truncate(at) }
+  campaign = json.decode_strict<Campaign>(input) catch _ { return }
+  settlement = makegood.settle(campaign) catch _ { return }
+  expect statement.text(settlement).contains("Credit note")
+}

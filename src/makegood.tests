@@ -1,3 +1,4 @@
+import ./inputs { AdSize, Placement }
 import ./samples { printed, space }
 
 test "a campaign that ran as booked is owed nothing" {
@@ -34,4 +35,42 @@ test "small faults in a district add up to one replacement, and the rest is cred
   expect settlement.shortfall == 12_500 and settlement.replacement_value == 12_000
   expect settlement.credit_note
     == CreditNote { by_district: Map.of_pairs([("Patna", 500)]), total: 500 }
+}
+
+fn largest_ad(id: Str, day: Int) -> Placement {
+  Placement { ..space(id, "Patna City", day, "front", 200), width_cm: 200 }
+}
+
+fn largest_campaign() -> Campaign {
+  var campaign = samples.campaign()
+  campaign.order.package_price = Rupees.units(Int.max_value())
+  campaign.order.page_weights["front"] = 10_000
+  campaign.circulation["Patna City"].copies = 100_000_000
+  campaign.open_space = [largest_ad("S1", 11)]
+  for id in ["P1", "P2", "P3"] { campaign.ran[id] = :missed }
+  campaign
+}
+
+test "the largest price, ads and circulation don't overflow" {
+  var campaign = largest_campaign()
+  campaign.order.placements = [largest_ad("P1", 1), largest_ad("P2", 2), largest_ad("P3", 3)]
+  settlement = settle(campaign)
+  expect settlement.shortfall.units == Int.max_value()
+  expect settlement.replacement_value.units == Int.max_value() / 3
+}
+
+test "a slot that's worth more than any amount of money is passed over" {
+  var campaign = largest_campaign()
+  campaign.order.placements = ["P1", "P2", "P3"].map(id => space(id, "Patna Rural", 1))
+  campaign.order.smallest_replacement = AdSize { width_cm: 0.1, height_cm: 0.1 }
+  expect settle(campaign).credit_note.total.units == Int.max_value()
+}
+
+test "dates thousands of years apart are only late" {
+  var campaign = samples.campaign()
+  last_day = Date.of(9999, 12, 31) else panic("that's a date")
+  campaign.as_of = last_day
+  campaign.order.event = last_day
+  if edit campaign.ran["P3"] is :printed(ad) { ad.date = last_day }
+  expect settle(campaign).shortfall == 5000
 }
