@@ -21,7 +21,7 @@ pub data Assessment {
   shortfall: Price,  // the compensation that's due for this placement
 }
 
-pub fn assess(campaign: Campaign, booked: Placement, share: Price) -> Assessment {
+internal fn assess(campaign: Campaign, booked: Placement, share: Price) -> Assessment {
   claim result.placement == booked.id and result.share == share
   claim result.district == campaign.circulation[booked.edition].district
   claim result.shortfall <= share

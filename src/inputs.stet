@@ -65,12 +65,12 @@ pub data Campaign {
 pub Campaign is Json
 
 // The area is in square millimetres.
-pub fn area(width: Length, height: Length) -> Int { width.units * height.units }
+internal fn area(width: Length, height: Length) -> Int { width.units * height.units }
 
-pub fn Campaign.edition(self, name: Str) -> read Edition {
+internal fn Campaign.edition(self, name: Str) -> read Edition {
   @circulation.get(name) else panic("a validated campaign has figures for each edition")
 }
 
-pub fn Order.page_weight(self, page: Str) -> PageWeight {
+internal fn Order.page_weight(self, page: Str) -> PageWeight {
   @page_weights.get(page) else panic("a validated order has a weight for each page")
 }

@@ -36,7 +36,7 @@ pub spec fn is_fair_share(campaign: Campaign, booked: Placement, share: Rupees) 
 }
 
 // Returns each booked placement's share of the package price, in the order of the booking.
-pub fn shares(campaign: Campaign) -> List<Rupees> {
+internal fn shares(campaign: Campaign) -> List<Rupees> {
   require not campaign.order.placements.is_empty()
 
   claim result.size == campaign.order.placements.size
@@ -53,10 +53,10 @@ pub fn shares(campaign: Campaign) -> List<Rupees> {
 }
 
 // Values any space at the package's rate. It keeps the package's weight, which is slow to add up.
-pub type RateCard { pub readonly campaign: read Campaign, whole: i128 }
+internal type RateCard { pub readonly campaign: read Campaign, whole: i128 }
   claim @whole >= 1 and @whole == package_weight(@campaign)
 
-pub fn RateCard.new(campaign: Campaign) -> RateCard {
+internal fn RateCard.new(campaign: Campaign) -> RateCard {
   require not campaign.order.placements.is_empty()
 
   claim identical(result.campaign, campaign)
@@ -68,7 +68,7 @@ pub fn RateCard.new(campaign: Campaign) -> RateCard {
 
 // This rounds down, so a slot that's just like a missed ad never costs more than that ad's share.
 // The result is wide because a slot can be worth many times the whole package.
-pub fn RateCard.paise(self, placement: Placement) -> i128 {
+internal fn RateCard.paise(self, placement: Placement) -> i128 {
   claim result >= 0 and result == paise_at_package_rate(@campaign, placement)
 
   i128(@campaign.order.package_price.units) * weight(@campaign, placement) / @whole

@@ -57,7 +57,7 @@ pub spec fn takes(replacements: [Replacement], slot: Placement) -> Bool {
 
 // Spends what each district is owed on that district's open space, and leaves the rest in `owed`.
 // Returns the replacements in order of date.
-pub fn plan(campaign: Campaign, edit owed: Map<Text, Price>) -> List<Replacement> {
+internal fn plan(campaign: Campaign, edit owed: Map<Text, Price>) -> List<Replacement> {
   claim result.sum(item => item.value) + owed.values().sum() == (old owed).values().sum()
   claim every district: Text {
     value_in(result, district) + (owed.get(district) else 0) == ((old owed).get(district) else 0)
