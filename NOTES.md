@@ -30,3 +30,25 @@ SPEC.md is a short brief, so these were decided without the owner.
 5. Replacement value plus credit equals the shortfall in whole paise, in each district and in all.
 6. A replacement only uses space that's really open, and no slot is given twice.
 7. Nobody is given credit in place of a replacement that could have run.
+
+## Other rules
+- The paise that are left over when the price is split go to the shares that lost most by rounding,
+  and on a tie to the one that's listed first.
+- A shortfall is rounded to the nearest paisa, and half a paisa goes to the advertiser.
+- A replacement's value is rounded down, so replacing a missed ad by its like can leave 1 paisa of
+  credit. Space that's worth less than a paisa isn't offered.
+- A fault that reaches no row of the table is listed, and costs nothing.
+- Size is judged by area alone. A larger ad, or one on a page of higher weight, is no fault. Another
+  page of the same weight is a wrong page, of degree 0.
+- An ad that was booked for after the event is judged by the table like any other.
+- A placement that's booked for after `as_of` is owed nothing, unless it's already reported as
+  missed, or as printed early with a fault.
+- A slot carries at most one replacement, which keeps the slot's width. Its height is cut by
+  millimetres.
+- Of two slots that are equally near in worth, the earlier is tried first, and then the lower id.
+- The credit note leaves out a district that's due no credit.
+- A campaign is refused if it has no placements, an unknown field, edition or page, a placement
+  that's due but unreported or is booked after the campaign ends, or a report that's for no placement
+  or is dated after `as_of`.
+- Names have to match exactly. Two ids in one list, or two districts' names, are refused if they
+  differ only in case, outer spaces or how a letter is encoded.

@@ -1,4 +1,114 @@
 # makegood
 
-A library that values the faults in a prepaid newspaper ad, and a small command that drives it.
-So far it splits the package price among the placements.
+An advertiser prepays one package across a daily's district editions, and some of them print the ad
+late, small, on the wrong page or not at all. This library values each shortfall at the package's
+discounted price, picks free replacement ads from the open space, and writes a credit note for the
+rest. A small command drives it.
+
+## The command
+
+    stet build
+    tmp/main examples/diwali-sale.json
+    tmp/main --json < examples/diwali-sale.json
+
+The first run prints this, and the second prints the same settlement as JSON.
+
+```
+Order RO-4417 for गंगा ज्वेलर्स, as of 2027-10-20
+
+Placements
+Id  Edition             Share  Lost   Shortfall  What ran
+P1  Patna City   ₹1,88,528.68   20%  ₹37,705.74  1 day late (20%)
+P2  Patna Rural    ₹57,456.36   25%  ₹14,364.09  20% small (25%)
+P3  Gaya           ₹49,376.56  100%  ₹49,376.56  never ran
+P4  Purnia         ₹36,807.98  100%  ₹36,807.98  3 days late (50%), 25% small (25%), wrong page (40%)
+P5  Patna City   ₹1,17,830.42    0%       ₹0.00  not due yet
+
+Replacement schedule
+Date        Slot  District  Edition     Page              Size       Value
+2027-10-22  S1    Patna     Patna City  inside  16.0 x 13.8 cm  ₹52,033.91
+2027-10-23  S2    Gaya      Gaya        page 3  16.0 x 25.0 cm  ₹49,376.55
+
+Credit note
+District      Credit
+Patna         ₹35.92
+Gaya           ₹0.01
+Purnia    ₹36,807.98
+
+Package price      ₹4,50,000.00
+Shortfall          ₹1,38,254.37
+Replacement value  ₹1,01,410.46
+Credit               ₹36,843.91
+```
+
+It exits with 1 if the campaign is refused, 2 for a wrong option or a file that can't be read, and 3
+if the output can't be written.
+
+## The library
+
+`makegood.settle` takes a `Campaign` (src/inputs.stet) and returns a `Settlement`
+(src/makegood.stet), or fails with a `validation.Problem`, whose `message()` says what's wrong. It
+uses no files and no clock. From a module in src/:
+
+```stet
+import json
+import ./inputs { Campaign, Rupees }
+import ./makegood
+
+pub fn credit_due(campaign_json: Str) -> Rupees {
+  makegood.settle(json.decode_strict<Campaign>(campaign_json)).credit_note.total
+}
+```
+
+## The input
+
+[examples/diwali-sale.json](examples/diwali-sale.json) shows every field. All are required. Money is
+in rupees with up to two decimal places, and lengths are in centimetres with up to one.
+
+| Field | What it holds |
+|-|-|
+| `as_of` | The date of the last issue that has gone to press. |
+| `order` | The `package_price`, the booked `placements`, the relative worth of each page, the last days of the campaign and of the advertised `event`, and the `smallest_replacement` that the advertiser accepts. If the ad announces no event, give the campaign's last day. |
+| `ran` | For each placement that was due by `as_of`, either how it was `printed` or that it was `missed`. |
+| `fault_table` | Rows that say what `percent` of a share is lost by a fault of `at_least` some degree: days for `late`, percent of the area lost for `small`, and percent of the page's weight lost for `wrong_page`. |
+| `circulation` | Each edition's district and copies. |
+| `open_space` | The slots that are free for replacements. |
+
+A length may be up to 200 cm, an edition's copies up to 100 million, and a page weight up to 10,000.
+
+## How it settles
+
+1. The package price is split among the placements by area × copies × page weight.
+2. Each fault costs the highest percentage among the table's rows that it reaches. A placement's
+   faults add up, to at most its whole share. An ad that never ran, or that slipped past the event,
+   loses its whole share.
+3. The shortfalls are pooled by district, and open slots are valued at the package's rate.
+4. A district's slots are tried in turn, starting with the nearest in worth to its shortfall. One that
+   costs more than is still owed is cut down in height, or passed over if the ad would be too small.
+5. What's left is credited.
+
+## What's proved
+
+These hold for every settlement that `settle` returns.
+
+- The shares add up to the package price, and each is within a paisa of its exact proportion.
+- No placement's shortfall exceeds its share, so the total never exceeds the package price.
+- Replacement value plus credit equals the shortfall to the paisa, in each district and in all.
+- Each replacement is in an edition of a district that has a shortfall.
+- Each runs after `as_of`, and no later than the event or the campaign's last day.
+- Each lies within an open slot and is at least the smallest size, and no slot is given twice.
+- Each is valued at the package's rate, rounded down to the paisa.
+- No slot is left unused if it's in time and large enough, and its district's credit would pay for
+  an ad of its width and the smallest height, provided that ad is worth at least a paisa.
+
+## What's only tested
+
+- Finding each placement's faults, and the amount of its shortfall. These, the order in which slots
+  are tried and the height that they're cut to are compared with a plain model on generated campaigns.
+- That bad input is refused, and that good input is settled without a crash. Overflows and lookups
+  are checked at run time, and the tests try the largest values.
+- Reading JSON, and printing the statement and the JSON.
+- Size. 50,000 placements and as many slots take about 0.3 s and 70 MB.
+
+The choice of slots is greedy, so another combination may sometimes leave less credit.
+[NOTES.md](NOTES.md) has the questions that the spec left open.
