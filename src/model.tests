@@ -1,97 +1,8 @@
 // Compares `settle` with a slow and plain model, on generated campaigns. The model works on the
 // generated numbers, and calls nothing in the library.
-import ./inputs { AdSize, Campaign, Cm, FaultKind, FaultRule, Placement, Printed, Rupees }
+import ./inputs { FaultKind, Placement }
 import ./makegood
-import ./samples { march }
-
-// These match the sample campaign's circulation and page weights.
-table Paper | title: Str    | district: Str | copies: Int {
-  city      | "Patna City"  | "Patna"       | 200_000
-  rural     | "Patna Rural" | "Patna"       | 50_000
-  gaya      | "Gaya"        | "Gaya"        | 100_000
-}
-
-table Page | weight: Int {
-  front    | 200
-  inside   | 100
-  sports   | 100
-}
-
-// The ranges are narrow, so that dates, sizes and values often tie.
-type Day = Int where 1 <= it <= 9
-type Millimetres = Int where 1 <= it <= 12
-type Paise = Int where 0 <= it <= 100_000_000
-type Hundredths = Int where 0 <= it <= 100
-
-data Ad { day: Day, page: Page, width: Millimetres, height: Millimetres }
-data Booking { paper: Paper, ad: Ad, printed: Ad? }
-data Slot { paper: Paper, ad: Ad }
-data Row { kind: FaultKind, at_least: Hundredths, percent: Hundredths }
-
-data World {
-  price: Paise,
-  first: Booking,
-  others: List<Booking>,
-  rows: List<Row>,
-  slots: List<Slot>,
-  event: Day,
-  ends: Day,
-  least: Millimetres,
-}
-
-// Bookings are on days 1 to 9, and slots are on days 9 to 17. The event is on days 7 to 15, and the
-// campaign ends on days 9 to 17.
-const as_of = 9
-
-fn Slot.day(self) -> Int { @ad.day + 8 }
-fn World.event_day(self) -> Int { @event + 6 }
-fn World.last_day(self) -> Int { @ends + 8 }
-fn World.bookings(self) -> List<Booking> { [@first] + @others }
-
-fn placement(id: Str, paper: Paper, day: Int, ad: Ad) -> Placement {
-  Placement {
-    id,
-    edition: paper.title,
-    date: march(day),
-    page: ad.page.name,
-    width_cm: Cm.units(ad.width),
-    height_cm: Cm.units(ad.height),
-  }
-}
-
-fn slot_id(at: Int) -> Text { "S{at.zero_pad(6)}" }
-
-fn World.campaign(self) -> Campaign {
-  var campaign = samples.campaign()
-  campaign.as_of = march(as_of)
-  campaign.order.package_price = Rupees.units(@price)
-  campaign.order.event = march(@event_day())
-  campaign.order.campaign_ends = march(@last_day())
-  campaign.order.smallest_replacement = AdSize { width_cm: 0.2, height_cm: Cm.units(@least) }
-  campaign.fault_table =
-    @rows.map(row => FaultRule { fault: row.kind, at_least: row.at_least, percent: row.percent })
-  campaign.order.placements.clear()
-  campaign.ran.clear()
-  for at, booking in @bookings() {
-    campaign.order.placements.push(placement("P{at}", booking.paper, booking.ad.day, booking.ad))
-    campaign.ran["P{at}"] = if booking.printed is some(ad) {
-      :printed(Printed {
-        date: march(ad.day),
-        page: ad.page.name,
-        width_cm: Cm.units(ad.width),
-        height_cm: Cm.units(ad.height),
-      })
-    } else {
-      :missed
-    }
-  }
-
-  for at, slot in @slots {
-    campaign.open_space.push(placement(slot_id(at), slot.paper, slot.day(), slot.ad))
-  }
-
-  campaign
-}
+import ./worlds { Ad, Booking, Paper, Row, World, as_of, placement, slot_id }
 
 fn weight(paper: Paper, ad: Ad) -> Int { ad.width * ad.height * paper.copies * ad.page.weight }
 
