@@ -2,20 +2,20 @@
 // generated numbers, and calls nothing in the library.
 import ./inputs { FaultKind, Placement }
 import ./makegood
-import ./worlds { Ad, Booking, Paper, Row, World, as_of, placement, slot_id }
+import ./worlds { Ad, Booking, Paper, Row, Space, World, placement, slot_id }
 
-fn weight(paper: Paper, ad: Ad) -> Int { ad.width * ad.height * paper.copies * ad.page.weight }
+fn weight(paper: Paper, ad: Space) -> Int { ad.width * ad.height * paper.copies * ad.page.weight }
 
 fn World.whole(self) -> Int {
-  @bookings().sum(booking => weight(booking.paper, booking.ad))
+  @bookings().sum(booking => weight(booking.paper, booking.ad.space))
 }
 
-fn World.worth(self, paper: Paper, ad: Ad) -> Int { @price * weight(paper, ad) / @whole() }
+fn World.worth(self, paper: Paper, ad: Space) -> Int { @price * weight(paper, ad) / @whole() }
 
 // Rounds each share down, and hands the spare paise to those that lost the most.
 fn World.shares(self) -> List<Int> {
-  var shares = @bookings().map(booking => @worth(booking.paper, booking.ad))
-  var lost = @bookings().map(booking => @price * weight(booking.paper, booking.ad) % @whole())
+  var shares = @bookings().map(booking => @worth(booking.paper, booking.ad.space))
+  var lost = @bookings().map(booking => @price * weight(booking.paper, booking.ad.space) % @whole())
   while shares.sum() < @price {
     at = lost.find(lost.max() else panic("there's a booking")) else panic("it's in the list")
     shares[at] += 1
@@ -26,17 +26,18 @@ fn World.shares(self) -> List<Int> {
 }
 
 fn reaches(row: Row, due: Ad, got: Ad) -> Bool {
-  (due_area, got_area) = (due.width * due.height, got.width * got.height)
+  (due_area, got_area) = (due.space.width * due.space.height, got.space.width * got.space.height)
   match row.kind {
     :late => got.day > due.day and got.day >= due.day + row.at_least
     :small => got_area < due_area and got_area * 100 <= due_area * (100 - row.at_least)
-    :wrong_page =>
-      got.page != due.page and got.page.weight * 100 <= due.page.weight * (100 - row.at_least)
+    :wrong_page => got.space.page != due.space.page
+      and got.space.page.weight * 100 <= due.space.page.weight * (100 - row.at_least)
   }
 }
 
 fn World.shortfall(self, booking: Booking, share: Int) -> Int {
-  got = booking.printed else return share
+  if booking.report is :silent { return 0 }
+  :printed(got) = booking.report else return share
   if booking.ad.day <= @event_day() and got.day > @event_day() { return share }
 
   var percent = 0
@@ -52,16 +53,17 @@ fn World.shortfall(self, booking: Booking, share: Int) -> Int {
 fn World.replacements(self, district: Str, shortfall: Int) -> List<(Placement, Int)> {
   var queue = List<(Int, Int, Int)>()
   for at, slot in @slots {
-    if slot.paper.district != district or slot.ad.width < 2 { continue }
-    if slot.day() <= as_of or slot.day() > @event_day() or slot.day() > @last_day() { continue }
-    queue.push(((@worth(slot.paper, slot.ad) - shortfall).abs(), slot.day(), at))
+    if slot.paper.district != district or slot.space.width < @least_width { continue }
+    day = @slot_day(slot)
+    if day <= @as_of or day > @event_day() or day > @last_day() { continue }
+    queue.push(((@worth(slot.paper, slot.space) - shortfall).abs(), day, at))
   }
 
   var chosen = List<(Placement, Int)>(), left = shortfall
   for (_, day, at) in queue.sorted() {
     slot = @slots[at]
-    var cuts = List<Ad>()
-    for height in @least..=slot.ad.height { cuts.push(Ad { ..slot.ad, height }) }
+    var cuts = List<Space>()
+    for height in @least_height..=slot.space.height { cuts.push(Space { ..slot.space, height }) }
     ad = cuts.last_where(cut => 0 < @worth(slot.paper, cut) <= left) else continue
     left -= @worth(slot.paper, ad)
     chosen.push((placement(slot_id(at), slot.paper, day, ad), @worth(slot.paper, ad)))
