@@ -1,0 +1,117 @@
+// Spoils a generated campaign in one way, and expects `settle` to name that very problem. The model
+// test shows that the same campaigns are settled when they aren't spoiled.
+import ./inputs { Campaign, Edition, Placement, Printed }
+import ./makegood
+import ./validation { Problem }
+import ./worlds { Space, World, date }
+
+type Among = bookings | slots
+type Spelling = same | lower_case | outer_spaces
+
+type Flaw =
+  | no_placements
+  | repeated_id(Among, Spelling)
+  | unknown_edition(Among)
+  | unknown_page(Among)
+  | booked_after_campaign
+  | district_spelled_twice
+  | unreported
+  | unbooked(is_missed: Bool)
+  | printed_in_future
+  | printed_on_unknown_page
+
+// How many days further a wrong date is from the first that would be wrong.
+type Slack = Int where 0 <= it <= 2
+
+const any_space = Space { page: :inside, width: 1, height: 1 }
+
+fn Spelling.of(self, name: Str) -> Text {
+  match self {
+    :same => name
+    :lower_case => name.lower_ascii()
+    :outer_spaces => " {name}\u{00A0}"
+  }
+}
+
+// Adds a placement anywhere in its list, with a report if it needs one.
+fn add(edit campaign: Campaign, among: Among, position: u8, take placement: Placement) {
+  edit list = if among == :bookings { campaign.order.placements } else { campaign.open_space }
+  if among == :bookings { campaign.ran[placement.id] = :missed }
+  list.insert(position % (list.size + 1), placement)
+}
+
+// Returns the problem that the campaign now has.
+fn spoil(edit campaign: Campaign, world: World, flaw: Flaw, position: u8, slack: Slack) -> Problem {
+  extra = worlds.placement("X", :gaya, 1, any_space)
+  at = position % campaign.order.placements.size
+  id = "P{at}"
+  match flaw {
+    :no_placements => {
+      campaign.order.placements.clear()
+      campaign.ran.clear()
+      :no_placements
+    }
+    :repeated_id(among, spelling) => {
+      add(edit campaign, among, position, extra)
+      add(edit campaign, among, 0, Placement { ..extra, id: spelling.of("X") })
+      :repeated_id("X")
+    }
+    :unknown_edition(among) => {
+      add(edit campaign, among, position, Placement { ..extra, edition: "gaya" })
+      :unknown_edition("X", "gaya")
+    }
+    :unknown_page(among) => {
+      add(edit campaign, among, position, Placement { ..extra, page: "Front" })
+      :unknown_page("X", "Front")
+    }
+    :booked_after_campaign => {
+      campaign.order.placements[at].date = date(world.last_day() + 1 + slack)
+      :booked_after_campaign(id)
+    }
+    :district_spelled_twice => {
+      campaign.circulation["Bodh Gaya"] = Edition { district: "GAYA", copies: 1 }
+      :district_spelled_twice("Gaya", "GAYA")
+    }
+    :unreported => {
+      campaign.order.placements[at].date = date(min(world.as_of - slack, world.last_day()))
+      _ = campaign.ran.swap_remove(id)
+      :unreported(id)
+    }
+    :unbooked(is_missed) => {
+      // A slot's id won't do, and nor will another spelling of a booking's.
+      stray = if slack == 0 { worlds.slot_id(0) } else { id.lower_ascii() }
+      campaign.ran[stray] = if is_missed { :missed } else { :printed(worlds.printed(1, any_space)) }
+      :unbooked(stray)
+    }
+    :printed_in_future => {
+      campaign.ran[id] = :printed(worlds.printed(world.as_of + 1 + slack, any_space))
+      :printed_in_future(id)
+    }
+    :printed_on_unknown_page => {
+      campaign.ran[id] = :printed(Printed { ..worlds.printed(1, any_space), page: "back" })
+      :unknown_page(id, "back")
+    }
+  }
+}
+
+fn problem_with(campaign: Campaign) -> Problem? {
+  _ = makegood.settle(campaign) catch problem { return problem }
+  none
+}
+
+test "a campaign with a flaw is refused for it" (
+  world: World,
+  flaw: Flaw,
+  position: u8,
+  slack: Slack,
+) {
+  var campaign = world.campaign()
+  problem = spoil(edit campaign, world, flaw, position, slack)
+  expect problem_with(campaign) == problem
+}
+
+test "a slot may have the id of a booking" (world: World, position: u8) {
+  var campaign = world.campaign()
+  add(edit campaign, :slots, position, worlds.placement("P0", :gaya, 1, any_space))
+  expect problem_with(campaign) is none
+}
