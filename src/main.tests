@@ -67,6 +67,56 @@ test "bad input exits with 1, and says where it's wrong" with scenarios {
   })
 }
 
+// One object of each kind in the example, with its fields.
+const objects: List<(Text, Text)> = [
+  ("", "as_of order ran fault_table circulation open_space"),
+  ("order", "id advertiser package_price page_weights campaign_ends event placements"),
+  ("order", "smallest_replacement"),
+  ("order/smallest_replacement", "width_cm height_cm"),
+  ("order/placements/0", "id edition date page width_cm height_cm"),
+  ("ran/P1", "outcome date page width_cm height_cm"),
+  ("ran/P3", "outcome"),
+  ("fault_table/0", "fault at_least percent"),
+  ("circulation/Gaya", "district copies"),
+]
+
+fn example_tree() -> json.Tree {
+  json.Tree.read_json(example.utf8_lossy()) else panic("the example is JSON")
+}
+
+fn path_to(object: Str, field: Str) -> List<Str> {
+  object.split('/').filter(step => not step.is_empty()) + [field]
+}
+
+// A default for a field, such as an empty fault table, would change the money without a word.
+test "every field is required" with scenarios {
+  with_tool(() => {
+    for (object, fields) in objects {
+      for field in fields.words() {
+        var input = example_tree()
+        expect input.remove_at(path_to(object, field)) is not none
+        run = run_command("", input: input.json())
+        expect run.exit_code == 1
+          and run.stdout == ""
+          and run.stderr.ends_with("{field}: is needed\n")
+      }
+    }
+  })
+}
+
+test "an unknown field is refused wherever it is" with scenarios {
+  with_tool(() => {
+    for (object, _) in objects {
+      var input = example_tree()
+      expect input.put_at(path_to(object, "note"), :null)
+      run = run_command("", input: input.json())
+      expect run.exit_code == 1
+        and run.stdout == ""
+        and run.stderr.contains("note: line 1: the name")
+    }
+  })
+}
+
 test "damaged input is settled or refused, and never crashes" (position: u16, new_byte: u8?) {
   var input = copy example
   at = Int(position) % input.size
