@@ -1,6 +1,7 @@
 // These tests run the real main on a simulated machine.
 import server/scenarios { CommandResult, run_command }
 import ./samples
+import ./worlds { World }
 
 const example: [u8] = embed "../examples/diwali-sale.json"
 const example_statement: [u8] = embed "../examples/diwali-sale.txt"
@@ -42,6 +43,16 @@ test "--json prints the whole settlement" with scenarios {
       == makegood.settle(json.decode<Campaign>(example))
     expect json.parse(printed).at("credit_note").json()
       == `{"by_district":{"Patna":35.92,"Gaya":0.01,"Purnia":36807.98},"total":36843.91}`
+  })
+}
+
+test "the command prints what the library returns" (world: World) with scenarios {
+  input = json.encode(world.campaign())
+  settlement = makegood.settle(world.campaign())
+  with_tool(() => {
+    expect run_command("", input: input) == CommandResult { stdout: statement.text(settlement) }
+    printed = run_command("--json", input: input).stdout
+    expect json.decode_strict<makegood.Settlement>(printed) == settlement
   })
 }
 

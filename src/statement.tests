@@ -1,4 +1,6 @@
-import ./samples { march, printed }
+import ./inputs { Edition, Price }
+import ./samples { march, printed, space }
+import ./worlds { World }
 
 expect rupees(0) == "₹0.00"
 expect rupees(999.99) == "₹999.99"
@@ -29,4 +31,160 @@ test "a name can't add a line to the statement" {
   campaign.ran["B\nCredit ₹9"] = printed(3)
   _ = campaign.ran.swap_remove("P3")
   expect text(makegood.settle(campaign)).lines().size == lines
+}
+
+test "no name, wherever it's printed, can add a line or reach the terminal" (generated: Text) {
+  name = "A" + each("\n", "\r", "\u{1B}[1A", "\u{2028}", "\u{202E}", generated) + "B"
+  var campaign = samples.campaign()
+  (campaign.order.id, campaign.order.advertiser) = (name, name)
+  campaign.order.page_weights[name] = 100
+  campaign.circulation[name] = Edition { district: name, copies: 1000 }
+  campaign.order.placements = [space(name, name, 1)]
+  campaign.ran = Map.of_pairs([(name, :missed)])
+  campaign.open_space = [space(name, name, 11, name, height_cm: 5)]
+
+  statement = text(makegood.settle(campaign))
+  expect statement.split_text("\n\n").map(section => section.lines().size) == [1, 3, 3, 3, 4]
+  expect statement.chars.all(char => char == '\n' or not char.is_unsafe_to_print())
+}
+
+// The rest of this file reads a statement as the advertiser would, with none of the code that
+// wrote it.
+
+// Reads an amount such as ₹12,34,567.89, and expects its commas to be in the right places.
+fn amount_in(cell: Str) -> Rupees {
+  number = cell.strip_prefix("₹") else panic("'{cell}' isn't an amount")
+  (whole, paise) = number.cut('.')
+  expect paise?.size == 2
+  expect whole == "0" or not whole.starts_with("0")
+
+  groups = whole.split(',').list()
+  for at, group in groups {
+    full_size = if at == groups.size - 1 { 3 } else { 2 }
+    expect if at == 0 { 1 <= group.size <= full_size } else { group.size == full_size }
+  }
+
+  Rupees.read(number.replace(",", "")) else panic("'{cell}' isn't an amount")
+}
+
+test "any amount reads back" (amount: Price) { expect amount_in(rupees(amount)) == amount }
+
+type Row = List<Text>
+
+data Reading {
+  title: Text,
+  placements: List<Row>,
+  schedule: List<Row>,
+  credits: List<Row>,
+  totals: List<Row>,
+}
+
+// Two or more spaces end a cell.
+fn cells(line: Str) -> Row {
+  line.split_text("  ").filter(cell => not cell.is_empty()).map(cell => Text(cell.trim()))
+}
+
+// Returns the rows of a table. One that has none has to say so.
+fn rows_under(section: Str, heading: Str, columns: Str) -> List<Row> {
+  lines = section.lines()
+  expect lines[0] == heading
+  if lines[1..] == ["None"] { return [] }
+
+  expect cells(lines[1]).join("|") == columns and lines.size > 2
+  lines[2..].map(cells)
+}
+
+fn read_statement(statement: Str) -> Reading {
+  [title, booked, schedule, credit_note, last] =
+    statement.split_text("\n\n").list() else panic("a statement has five parts")
+
+  Reading {
+    title,
+    placements: rows_under(booked, "Placements", "Id|Edition|Share|Lost|Shortfall|What ran"),
+    schedule: rows_under(
+      schedule,
+      "Replacement schedule",
+      "Date|Slot|District|Edition|Page|Size|Value",
+    ),
+    credits: rows_under(credit_note, "Credit note", "District|Credit"),
+    totals: last.lines().map(cells),
+  }
+}
+
+// Reads words such as "3 days late (50%)". A wrong page's degree isn't printed, so it's read as 0.
+fn fault_in(phrase: Str) -> Fault {
+  (words, cost) = phrase.cut_text(" (")
+  percent = cost?.strip_suffix("%)")?.to_int() else panic("'{phrase}' has no percentage")
+  number = words[..words.find_in(ascii_set("% ")) else 0].to_int() else 0
+  if words == "wrong page" {
+    Fault { kind: :wrong_page, degree: 0, percent }
+  } else if words == if number == 0 { "under 1% small" } else { "{number}% small" } {
+    Fault { kind: :small, degree: number, percent }
+  } else {
+    expect words == if number == 1 { "1 day late" } else { "{number} days late" }
+    Fault { kind: :late, degree: number, percent }
+  }
+}
+
+fn outcome_in(cell: Str) -> (faults.Status, List<Fault>) {
+  match cell {
+    "not due yet" => (:pending, [])
+    "never ran" => (:missed, [])
+    "ran after the event" => (:after_event, [])
+    "no fault" => (:printed, [])
+    else => (:printed, cell.split_text(", ").map(fault_in))
+  }
+}
+
+test "a statement's rows and totals are the settlement's" (world: World) {
+  campaign = world.campaign()
+  settlement = makegood.settle(campaign)
+  reading = read_statement(text(settlement))
+  expect reading.title == "Order RO-1 for Ganga Mela, as of {campaign.as_of}"
+
+  expect reading.placements.size == settlement.assessments.size
+  for at, item in settlement.assessments {
+    [id, edition, share, lost, shortfall, outcome] =
+      reading.placements[at] else panic("a placement has six cells")
+    expect (id, edition, lost) == (item.placement, item.edition, "{item.lost_percent}%")
+    expect amount_in(share) == item.share and amount_in(shortfall) == item.shortfall
+    listed = item.faults.map(fault => if fault.kind == :wrong_page {
+      Fault { ..fault, degree: 0 }
+    } else {
+      fault
+    })
+
+    expect outcome_in(outcome) == (item.status, listed)
+  }
+
+  expect reading.schedule.size == settlement.replacements.size
+  for at, item in settlement.replacements {
+    [date, id, district, edition, page, size, value] =
+      reading.schedule[at] else panic("a replacement has seven cells")
+    ad = item.placement
+    expect (date, id, district, edition, page)
+      == ("{ad.date}", ad.id, item.district, ad.edition, ad.page)
+    expect size == "{ad.width_cm} x {ad.height_cm} cm" and amount_in(value) == item.value
+  }
+
+  expect reading.credits.map(row => (row[0], amount_in(row[1])))
+    == settlement.credit_note.by_district.map((district, credit) => (district, Rupees(credit)))
+
+  expect reading.totals.map(row => (row[0], amount_in(row[1]))) == [
+    ("Package price", campaign.order.package_price),
+    ("Shortfall", settlement.shortfall),
+    ("Replacement value", settlement.replacement_value),
+    ("Credit", settlement.credit_note.total),
+  ]
+}
+
+test "an advertiser who adds up the printed columns gets the printed totals" (world: World) {
+  reading = read_statement(text(makegood.settle(world.campaign())))
+  [price, shortfall, replaced, credit] =
+    reading.totals.map(row => amount_in(row[1])) else panic("there are four totals")
+  expect reading.placements.sum(row => amount_in(row[2])) == price
+  expect reading.placements.sum(row => amount_in(row[4])) == shortfall
+  expect reading.schedule.sum(row => amount_in(row[6])) == replaced
+  expect reading.credits.sum(row => amount_in(row[1])) == credit
+  expect replaced + credit == shortfall
 }
