@@ -1,5 +1,6 @@
 // Compares what ran with what was booked, and values the difference.
 import time
+import ./entitlement
 import ./inputs { Campaign, Degree, FaultKind, FaultRule, Percent, Placement, Price, Printed, area }
 
 pub type Status =
@@ -24,6 +25,8 @@ pub data Assessment {
 internal fn assess(campaign: Campaign, booked: Placement, share: Price) -> Assessment {
   claim result.placement == booked.id and result.share == share
   claim result.district == campaign.circulation[booked.edition].district
+  claim result.edition == booked.edition
+  claim entitlement.is_met(campaign, booked, result)
   claim result.shortfall <= share
   claim if campaign.ran.get(booked.id) is some(:missed) { result.shortfall == share }
   claim if not campaign.ran.has(booked.id) or ran_as_booked(campaign, booked) {
@@ -64,6 +67,12 @@ fn percent_of(share: Price, percent: Percent) -> Price {
 }
 
 fn inspect(campaign: Campaign, booked: Placement) -> (Status, List<Fault>) {
+  claim result.0 == entitlement.status(campaign, booked)
+  claim entitlement.lists_the_faults(campaign, booked, result.1)
+  claim if result.0 == :printed {
+    min(result.1.sum(fault => fault.percent), 100) == entitlement.lost_percent(campaign, booked)
+  }
+
   outcome = campaign.ran.get(booked.id) else return (:pending, [])
   :printed(printed) = outcome else return (:missed, [])
   if booked.date <= campaign.order.event < printed.date { return (:after_event, []) }
@@ -79,6 +88,11 @@ fn inspect(campaign: Campaign, booked: Placement) -> (Status, List<Fault>) {
 
 // Returns none if the ad doesn't have this kind of fault.
 fn degree_of(kind: FaultKind, campaign: Campaign, booked: Placement, printed: Printed) -> Degree? {
+  claim (result is not none) == entitlement.has_fault(campaign, booked, printed, kind)
+  claim if result is some(degree) {
+    degree == entitlement.degree(campaign, booked, printed, kind)
+  }
+
   match kind {
     :late => {
       days = time.days_between(booked.date, printed.date)
@@ -107,6 +121,7 @@ fn percent_lost(due: Int, given: Int) -> Degree {
 // The dearest row that the fault reaches counts, so the order of the rows doesn't matter. A fault
 // that reaches no row is within the paper's tolerance.
 fn look_up(rules: [FaultRule], kind: FaultKind, degree: Degree) -> Percent {
+  claim result == entitlement.dearest_row(rules, kind, degree)
   claim every rule in rules {
     if rule.fault == kind and rule.at_least <= degree { rule.percent <= result }
   }

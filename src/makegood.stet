@@ -1,6 +1,7 @@
 // The library's entry point: `settle` turns what the bureaus supply into a Settlement.
 import json { Json }
 import time { Date }
+import ./entitlement
 import ./faults { Assessment }
 import ./inputs { Campaign, Price, Rupees }
 import ./pricing
@@ -54,6 +55,9 @@ pub fn settle(campaign: Campaign) -> Settlement {
   // Each booked placement is assessed once, in its own district and at its fair share.
   claim if succeeds { covers_the_order(campaign, result.assessments) }
 
+  // Each shortfall is what's due for the way that its ad ran.
+  claim if succeeds { follows_what_ran(campaign, result.assessments) }
+
   // A replacement is in time and in open space, and reaches a district that was missed.
   claim if succeeds {
     every item in result.replacements {
@@ -103,13 +107,22 @@ spec fn covers_the_order(campaign: Campaign, assessments: [Assessment]) -> Bool 
   assessments.size == campaign.order.placements.size
     and every at, booked in campaign.order.placements {
       assessments[at].placement == booked.id
+        and assessments[at].edition == booked.edition
         and campaign.circulation.get(booked.edition) is some(edition)
         and edition.district == assessments[at].district
         and pricing.is_fair_share(campaign, booked, assessments[at].share)
     }
 }
 
+spec fn follows_what_ran(campaign: Campaign, assessments: [Assessment]) -> Bool {
+  assessments.size == campaign.order.placements.size
+    and every at, booked in campaign.order.placements {
+      entitlement.is_met(campaign, booked, assessments[at])
+    }
+}
+
 fn assess_all(campaign: Campaign) -> List<Assessment> {
+  claim follows_what_ran(campaign, result)
   claim covers_the_order(campaign, result)
   claim result.sum(item => item.share) == campaign.order.package_price
   claim every item in result { item.shortfall <= item.share }
