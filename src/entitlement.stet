@@ -103,3 +103,68 @@ pub spec fn percent_below(due: Int, given: Int) -> Int {
 spec fn weight(campaign: Campaign, page: Str) -> Int {
   campaign.order.page_weights.get(page) else 0
 }
+
+// The rest of this file doesn't restate the rules. It rules out what would hurt either side.
+
+// The advertiser never pays for an ad that nobody saw, or that was due by the event and came after.
+pub spec fn was_wasted(campaign: Campaign, booked: Placement) -> Bool {
+  match campaign.ran.get(booked.id) {
+    none => false
+    some(:missed) => true
+    some(:printed(ad)) => booked.date <= campaign.order.event < ad.date
+  }
+}
+
+// The paper never pays for an ad that's still to come, or that was all that was booked, or better.
+pub spec fn is_blameless(campaign: Campaign, booked: Placement) -> Bool {
+  match campaign.ran.get(booked.id) {
+    none => true
+    some(:missed) => false
+    some(:printed(ad)) => ad.date <= booked.date
+      and ad.width_cm >= booked.width_cm
+      and ad.height_cm >= booked.height_cm
+      and (ad.page == booked.page or weight(campaign, ad.page) > weight(campaign, booked.page))
+  }
+}
+
+// The paper never saves by printing an ad later, smaller or on a lesser page, whatever the table.
+pub proof fn a_worse_ad_never_loses_less(
+  one: Campaign,
+  other: Campaign,
+  booked: Placement,
+  ad: Printed,
+  worse: Printed,
+) {
+  require identical(other, Campaign { ..one, ran: other.ran })
+  require one.ran.get(booked.id) == :printed(ad) and other.ran.get(booked.id) == :printed(worse)
+  require worse.date >= ad.date
+    and worse.width_cm <= ad.width_cm
+    and worse.height_cm <= ad.height_cm
+  require worse.page == ad.page or weight(one, worse.page) < weight(one, ad.page)
+
+  claim lost_percent(other, booked) >= lost_percent(one, booked)
+
+  area = ad.width_cm.units * ad.height_cm.units
+  worse_area = worse.width_cm.units * worse.height_cm.units
+  prove worse_area <= area
+  less_is_further_below(booked.width_cm.units * booked.height_cm.units, area, worse_area)
+  less_is_further_below(weight(one, booked.page), weight(one, ad.page), weight(one, worse.page))
+  prove every kind: FaultKind {
+    if has_fault(one, booked, ad, kind) {
+      has_fault(other, booked, worse, kind)
+        and degree(other, booked, worse, kind) >= degree(one, booked, ad, kind)
+    }
+  } by {
+    cases kind
+  }
+
+  prove cost(other, booked, worse, :late) >= cost(one, booked, ad, :late)
+  prove cost(other, booked, worse, :small) >= cost(one, booked, ad, :small)
+  prove cost(other, booked, worse, :wrong_page) >= cost(one, booked, ad, :wrong_page)
+}
+
+proof fn less_is_further_below(due: Int, given: Int, less: Int) {
+  require less <= given
+
+  claim percent_below(due, less) >= percent_below(due, given)
+}

@@ -58,6 +58,21 @@ pub fn settle(campaign: Campaign) -> Settlement {
   // Each shortfall is what's due for the way that its ad ran.
   claim if succeeds { follows_what_ran(campaign, result.assessments) }
 
+  // An ad that was wasted is made good in full, and nothing is owed for one that's blameless.
+  claim if succeeds {
+    every at, booked in campaign.order.placements {
+      if entitlement.was_wasted(campaign, booked) {
+        result.assessments[at].shortfall == result.assessments[at].share
+      }
+    }
+  }
+
+  claim if succeeds {
+    every at, booked in campaign.order.placements {
+      if entitlement.is_blameless(campaign, booked) { result.assessments[at].shortfall == 0 }
+    }
+  }
+
   // A replacement is in time and in open space, and reaches a district that was missed.
   claim if succeeds {
     every item in result.replacements {
