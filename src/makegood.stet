@@ -1,6 +1,7 @@
 // The library's entry point: `settle` turns what the bureaus supply into a Settlement.
 import json { Json }
 import time { Date }
+import ./acceptance
 import ./entitlement
 import ./faults { Assessment }
 import ./inputs { Campaign, Price, Rupees }
@@ -27,6 +28,9 @@ pub Settlement is Json
 
 // Fails with a validation.Problem if the input is incomplete or contradicts itself.
 pub fn settle(campaign: Campaign) -> Settlement {
+  // A campaign is refused only for one of the listed reasons, and always for those.
+  claim succeeds == acceptance.is_acceptable(campaign)
+
   // The shares make up the price, and no placement is compensated beyond its share.
   claim if succeeds {
     result.assessments.sum(item => item.share) == campaign.order.package_price

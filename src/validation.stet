@@ -1,5 +1,6 @@
 // Refuses input that can't be valued without a guess.
 import unicode
+import ./acceptance
 import ./inputs { Campaign, Placement }
 
 pub type Problem =
@@ -33,6 +34,7 @@ spec fn has_unique_ids(placements: [Placement]) -> Bool {
 
 // Fails with the first Problem that it finds.
 pub fn validate(campaign: Campaign) {
+  claim succeeds == acceptance.is_acceptable(campaign)
   claim if succeeds { has_unique_ids(campaign.open_space) }
 
   if campaign.order.placements.is_empty() { fail Problem.no_placements }
@@ -50,14 +52,28 @@ pub fn validate(campaign: Campaign) {
 // Two spellings would split a district, and keep its editions from making good for each other. They
 // can look alike, since a Devanagari letter with a nukta can be typed in two ways.
 fn validate_districts(campaign: Campaign) {
+  claim succeeds == acceptance.spells_districts_one_way(campaign)
+
   var spellings = Map<Text, Text>()
   for _, edition in campaign.circulation {
+    invariant every name, done in campaign.circulation {
+      _rest.has(name) or spellings.get(unicode.name_key(done.district)) == done.district
+    }
+
+    invariant every key, spelling in spellings {
+      unicode.name_key(spelling) == key
+        and any _, done in campaign.circulation { done.district == spelling }
+    }
+
     first = spellings.get_or_insert(unicode.name_key(edition.district), edition.district)
     if first != edition.district { fail Problem.district_spelled_twice(first, edition.district) }
   }
 }
 
 fn validate_reports(campaign: Campaign) {
+  claim succeeds
+    == (acceptance.reports_are_sound(campaign) and acceptance.reports_are_complete(campaign))
+
   booked_ids = Set.of(campaign.order.placements.map(placement => placement.id))
   for id, outcome in campaign.ran {
     if not booked_ids.has(id) { fail Problem.unbooked(id) }
@@ -75,10 +91,23 @@ fn validate_reports(campaign: Campaign) {
 }
 
 fn validate_placements(campaign: Campaign, placements: [Placement]) {
+  claim succeeds
+    == (acceptance.names_are_known(campaign, placements) and acceptance.ids_differ(placements))
   claim if succeeds { has_unique_ids(placements) }
 
   var seen = Set<Text>()
-  for placement in placements {
+  for at, placement in placements {
+    invariant every key in seen {
+      any earlier in 0..at { unicode.name_key(placements[earlier].id) == key }
+    }
+
+    invariant every earlier in 0..at { seen.has(unicode.name_key(placements[earlier].id)) }
+    invariant every later in 0..at {
+      every earlier in 0..later {
+        not acceptance.look_alike(placements[earlier].id, placements[later].id)
+      }
+    }
+
     if not seen.add(unicode.name_key(placement.id)) { fail Problem.repeated_id(placement.id) }
     if not campaign.circulation.has(placement.edition) {
       fail Problem.unknown_edition(placement.id, placement.edition)

@@ -1,0 +1,62 @@
+// Which campaigns are settled, as NOTES.md lists it. Only claims use this.
+import unicode
+import ./inputs { Campaign, Placement }
+
+pub spec fn is_acceptable(campaign: Campaign) -> Bool {
+  not campaign.order.placements.is_empty()
+    and names_are_known(campaign, campaign.order.placements)
+    and names_are_known(campaign, campaign.open_space)
+    and ids_differ(campaign.order.placements)
+    and ids_differ(campaign.open_space)
+    and is_booked_in_time(campaign)
+    and spells_districts_one_way(campaign)
+    and reports_are_sound(campaign)
+    and reports_are_complete(campaign)
+}
+
+pub spec fn is_known(campaign: Campaign, placement: Placement) -> Bool {
+  campaign.circulation.has(placement.edition) and campaign.order.page_weights.has(placement.page)
+}
+
+pub spec fn names_are_known(campaign: Campaign, placements: [Placement]) -> Bool {
+  every placement in placements { is_known(campaign, placement) }
+}
+
+pub spec fn ids_differ(placements: [Placement]) -> Bool {
+  every at, placement in placements {
+    every earlier in 0..at { not look_alike(placements[earlier].id, placement.id) }
+  }
+}
+
+pub spec fn is_booked_in_time(campaign: Campaign) -> Bool {
+  every booked in campaign.order.placements { booked.date <= campaign.order.campaign_ends }
+}
+
+pub spec fn spells_districts_one_way(campaign: Campaign) -> Bool {
+  every _, one in campaign.circulation {
+    every _, other in campaign.circulation {
+      if look_alike(one.district, other.district) { one.district == other.district }
+    }
+  }
+}
+
+// Each report is about a booked placement, and a printed ad was on a known page by as_of.
+pub spec fn reports_are_sound(campaign: Campaign) -> Bool {
+  every id, outcome in campaign.ran {
+    campaign.order.placements.any(booked => booked.id == id)
+      and if outcome is :printed(ad) {
+        ad.date <= campaign.as_of and campaign.order.page_weights.has(ad.page)
+      }
+  }
+}
+
+pub spec fn reports_are_complete(campaign: Campaign) -> Bool {
+  every booked in campaign.order.placements {
+    booked.date > campaign.as_of or campaign.ran.has(booked.id)
+  }
+}
+
+// Whether two names differ at most in case, outer spaces or how a letter is encoded.
+pub spec fn look_alike(one: Str, other: Str) -> Bool {
+  unicode.name_key(one) == unicode.name_key(other)
+}
