@@ -3,15 +3,20 @@ import unicode
 import ./inputs { Campaign, Placement }
 
 pub spec fn is_acceptable(campaign: Campaign) -> Bool {
-  not campaign.order.placements.is_empty()
-    and names_are_known(campaign, campaign.order.placements)
-    and names_are_known(campaign, campaign.open_space)
+  can_be_priced(campaign)
     and ids_differ(campaign.order.placements)
     and ids_differ(campaign.open_space)
     and is_booked_in_time(campaign)
     and spells_districts_one_way(campaign)
     and reports_are_sound(campaign)
     and reports_are_complete(campaign)
+}
+
+// There's a package to take the rate from, and every booking and slot has its figures.
+pub spec fn can_be_priced(campaign: Campaign) -> Bool {
+  not campaign.order.placements.is_empty()
+    and names_are_known(campaign, campaign.order.placements)
+    and names_are_known(campaign, campaign.open_space)
 }
 
 pub spec fn is_known(campaign: Campaign, placement: Placement) -> Bool {

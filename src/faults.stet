@@ -1,5 +1,6 @@
 // Compares what ran with what was booked, and values the difference.
 import time
+import ./acceptance
 import ./entitlement
 import ./inputs { Campaign, Degree, FaultKind, FaultRule, Percent, Placement, Price, Printed, area }
 
@@ -23,6 +24,8 @@ pub data Assessment {
 }
 
 internal fn assess(campaign: Campaign, booked: Placement, share: Price) -> Assessment {
+  proved require can_be_assessed(campaign, booked)
+
   claim result.placement == booked.id and result.share == share
   claim result.district == campaign.circulation[booked.edition].district
   claim result.edition == booked.edition
@@ -51,6 +54,13 @@ internal fn assess(campaign: Campaign, booked: Placement, share: Price) -> Asses
   }
 }
 
+spec fn can_be_assessed(campaign: Campaign, booked: Placement) -> Bool {
+  acceptance.is_known(campaign, booked)
+    and if campaign.ran.get(booked.id) is some(:printed(printed)) {
+      campaign.order.page_weights.has(printed.page)
+    }
+}
+
 spec fn ran_as_booked(campaign: Campaign, booked: Placement) -> Bool {
   campaign.ran.get(booked.id) is some(:printed(printed))
     and printed.date == booked.date
@@ -67,6 +77,8 @@ fn percent_of(share: Price, percent: Percent) -> Price {
 }
 
 fn inspect(campaign: Campaign, booked: Placement) -> (Status, List<Fault>) {
+  proved require can_be_assessed(campaign, booked)
+
   claim result.0 == entitlement.status(campaign, booked)
   claim entitlement.lists_the_faults(campaign, booked, result.1)
   claim if result.0 == :printed {
@@ -88,6 +100,9 @@ fn inspect(campaign: Campaign, booked: Placement) -> (Status, List<Fault>) {
 
 // Returns none if the ad doesn't have this kind of fault.
 fn degree_of(kind: FaultKind, campaign: Campaign, booked: Placement, printed: Printed) -> Degree? {
+  proved require campaign.order.page_weights.has(booked.page)
+  proved require campaign.order.page_weights.has(printed.page)
+
   claim (result is not none) == entitlement.has_fault(campaign, booked, printed, kind)
   claim if result is some(degree) {
     degree == entitlement.degree(campaign, booked, printed, kind)

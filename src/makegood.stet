@@ -31,6 +31,10 @@ pub fn settle(campaign: Campaign) -> Settlement {
   // A campaign is refused only for one of the listed reasons, and always for those.
   claim succeeds == acceptance.is_acceptable(campaign)
 
+  // No campaign can make it crash or hang.
+  claim never panics
+  claim terminates
+
   // The shares make up the price, and no placement is compensated beyond its share.
   claim if succeeds {
     result.assessments.sum(item => item.share) == campaign.order.package_price
@@ -110,11 +114,11 @@ pub fn settle(campaign: Campaign) -> Settlement {
     advertiser: campaign.order.advertiser,
     as_of: campaign.as_of,
     package_price: campaign.order.package_price,
-    shortfall: assessments.sum(item => item.shortfall),
+    shortfall: total(assessments, item => item.shortfall),
     assessments,
-    replacement_value: replacements.sum(item => item.value),
+    replacement_value: total(replacements, item => item.value),
     replacements,
-    credit_note: CreditNote { total: owed.values().sum(), by_district: owed },
+    credit_note: CreditNote { total: total(owed.values(), credit => credit), by_district: owed },
   }
 }
 
@@ -141,6 +145,8 @@ spec fn follows_what_ran(campaign: Campaign, assessments: [Assessment]) -> Bool 
 }
 
 fn assess_all(campaign: Campaign) -> List<Assessment> {
+  proved require acceptance.can_be_priced(campaign) and acceptance.reports_are_sound(campaign)
+
   claim follows_what_ran(campaign, result)
   claim covers_the_order(campaign, result)
   claim result.sum(item => item.share) == campaign.order.package_price
@@ -156,6 +162,8 @@ fn assess_all(campaign: Campaign) -> List<Assessment> {
 }
 
 fn pool_by_district(assessments: [Assessment]) -> Map<Text, Price> {
+  proved require assessments.sum(item => item.shortfall.units) <= Int.max_value()
+
   claim result.values().sum() == assessments.sum(item => item.shortfall)
   claim every district: Text {
     (result.get(district) else 0) == shortfall_in(assessments, district)
@@ -164,4 +172,14 @@ fn pool_by_district(assessments: [Assessment]) -> Map<Text, Price> {
   var owed = Map<Text, Price>()
   for item in assessments { owed.get_or_insert(item.district, 0) += item.shortfall }
   owed
+}
+
+// No amount is negative, so if the total fits, so does each step on the way to it.
+fn total<T>(items: [T], amount: pure fn(T) -> Price) -> Rupees {
+  proved require items.sum(item => amount(item).units) <= Int.max_value()
+
+  claim never panics
+  claim result == items.sum(amount)
+
+  items.sum(amount)
 }

@@ -1,9 +1,12 @@
 // Spreads the package price over the booked placements, and values other space at the same rate.
+import ./acceptance
 import ./inputs { Campaign, Placement, Price, Rupees, area }
 
 // How much advertising a placement is: its area, times the copies that carry it, times the weight
 // of its page. Only the ratios between weights matter.
 fn weight(campaign: Campaign, placement: Placement) -> Int {
+  proved require acceptance.is_known(campaign, placement)
+
   claim result >= 1 and result == exact_weight(campaign, placement)
 
   copies = campaign.edition(placement.edition).copies
@@ -38,6 +41,7 @@ pub spec fn is_fair_share(campaign: Campaign, booked: Placement, share: Rupees) 
 // Returns each booked placement's share of the package price, in the order of the booking.
 internal fn shares(campaign: Campaign) -> List<Rupees> {
   require not campaign.order.placements.is_empty()
+  proved require acceptance.can_be_priced(campaign)
 
   claim result.size == campaign.order.placements.size
   claim result.sum() == campaign.order.package_price
@@ -58,6 +62,7 @@ internal type RateCard { pub readonly campaign: read Campaign, whole: i128 }
 
 internal fn RateCard.new(campaign: Campaign) -> RateCard {
   require not campaign.order.placements.is_empty()
+  proved require acceptance.can_be_priced(campaign)
 
   claim identical(result.campaign, campaign)
 
@@ -69,6 +74,8 @@ internal fn RateCard.new(campaign: Campaign) -> RateCard {
 // This rounds down, so a slot that's just like a missed ad never costs more than that ad's share.
 // The result is wide because a slot can be worth many times the whole package.
 internal fn RateCard.paise(self, placement: Placement) -> i128 {
+  proved require acceptance.is_known(@campaign, placement)
+
   claim result >= 0 and result == paise_at_package_rate(@campaign, placement)
 
   i128(@campaign.order.package_price.units) * weight(@campaign, placement) / @whole

@@ -1,4 +1,5 @@
 // Picks replacement ads from the open space.
+import ./acceptance
 import ./inputs { Campaign, Cm, Placement, Price, Rupees }
 import ./pricing { RateCard }
 
@@ -58,6 +59,8 @@ pub spec fn takes(replacements: [Replacement], slot: Placement) -> Bool {
 // Spends what each district is owed on that district's open space, and leaves the rest in `owed`.
 // Returns the replacements in order of date.
 internal fn plan(campaign: Campaign, edit owed: Map<Text, Price>) -> List<Replacement> {
+  proved require acceptance.can_be_priced(campaign)
+
   claim result.sum(item => item.value) + owed.values().sum() == (old owed).values().sum()
   claim every district: Text {
     value_in(result, district) + (owed.get(district) else 0) == ((old owed).get(district) else 0)
@@ -116,6 +119,8 @@ fn is_usable(campaign: Campaign, slot: Placement) -> Bool {
 // The slots that are nearest in worth to their district's shortfall come first. So a missed ad is
 // replaced by its like if there's one, and a large shortfall isn't frittered away on small ads.
 fn candidates(card: RateCard, owed: Map<Text, Price>) -> List<Placement> {
+  proved require acceptance.can_be_priced(card.campaign)
+
   claim every slot in card.campaign.open_space {
     if is_usable(card.campaign, slot) { result.has(slot) }
   }
@@ -134,6 +139,8 @@ fn candidates(card: RateCard, owed: Map<Text, Price>) -> List<Placement> {
 }
 
 fn mismatch(card: RateCard, owed: Map<Text, Price>, slot: Placement) -> i128 {
+  proved require acceptance.is_known(card.campaign, slot)
+
   shortfall = owed.get(card.campaign.edition(slot.edition).district) else 0
   difference = card.paise(slot) - shortfall.units
   max(difference, -difference)
@@ -142,6 +149,8 @@ fn mismatch(card: RateCard, owed: Map<Text, Price>, slot: Placement) -> i128 {
 // Returns the tallest ad that the slot holds and the budget pays for, and its value. An ad keeps
 // the slot's width, which the page's columns fix.
 fn fit(card: RateCard, slot: Placement, budget: Price) -> (Placement, Price)? {
+  proved require acceptance.is_known(card.campaign, slot)
+
   spec least = Placement { ..slot, height_cm: card.campaign.order.smallest_replacement.height_cm }
   claim if result is none and least.height_cm <= slot.height_cm {
     not 0 < pricing.paise_at_package_rate(card.campaign, least) <= budget.units
