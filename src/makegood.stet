@@ -103,6 +103,13 @@ pub fn settle(campaign: Campaign) -> Settlement {
     }
   }
 
+  // Nor is a replacement cut shorter than it has to be.
+  claim if succeeds {
+    every item in result.replacements {
+      schedule.is_as_large_as_it_can_be(campaign, item, result.credit_note.by_district)
+    }
+  }
+
   validation.validate(campaign)
   assessments = assess_all(campaign)
   var owed = pool_by_district(assessments)

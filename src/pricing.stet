@@ -1,6 +1,6 @@
 // Spreads the package price over the booked placements, and values other space at the same rate.
 import ./acceptance
-import ./inputs { Campaign, Placement, Price, Rupees, area }
+import ./inputs { Campaign, Cm, Length, Placement, Price, Rupees, area }
 
 // How much advertising a placement is: its area, times the copies that carry it, times the weight
 // of its page. Only the ratios between weights matter.
@@ -29,6 +29,20 @@ pub spec fn paise_at_package_rate(campaign: Campaign, placement: Placement) -> I
   whole = package_weight(campaign)
   if whole <= 0 { return 0 }
   campaign.order.package_price.units * exact_weight(campaign, placement) / whole
+}
+
+// What the slot would cost if it were this many millimetres tall.
+pub spec fn paise_at_height(campaign: Campaign, slot: Placement, millimetres: Int) -> Int {
+  height_cm = Length.of(Cm.units(millimetres)) else return 0
+  paise_at_package_rate(campaign, Placement { ..slot, height_cm })
+}
+
+pub proof fn taller_never_costs_less(campaign: Campaign, slot: Placement) {
+  claim every taller in 1..=slot.height_cm.units {
+    every shorter in 1..=taller {
+      paise_at_height(campaign, slot, shorter) <= paise_at_height(campaign, slot, taller)
+    }
+  }
 }
 
 // Whether the share is less than a paisa from the placement's exact proportion of the price.

@@ -38,18 +38,45 @@ pub spec fn is_sound(campaign: Campaign, item: Replacement) -> Bool {
     and any slot in campaign.open_space { is_within(ad, slot) }
 }
 
-// Whether the smallest acceptable ad could run in this slot, in time, for its district's credit.
+// Whether an ad of any acceptable height could run in this slot, in time, for its district's
+// credit.
 pub spec fn could_run(campaign: Campaign, slot: Placement, credit: Map<Text, Price>) -> Bool {
-  smallest = campaign.order.smallest_replacement
-  paise =
-    pricing.paise_at_package_rate(campaign, Placement { ..slot, height_cm: smallest.height_cm })
   campaign.as_of < slot.date
     and slot.date <= campaign.order.event
     and slot.date <= campaign.order.campaign_ends
-    and slot.width_cm >= smallest.width_cm
-    and slot.height_cm >= smallest.height_cm
+    and slot.width_cm >= campaign.order.smallest_replacement.width_cm
     and campaign.circulation.get(slot.edition) is some(edition)
-    and 0 < paise <= (credit.get(edition.district) else 0).units
+    and pays_for_a_cut(campaign, slot, (credit.get(edition.district) else 0).units)
+}
+
+spec fn pays_for_a_cut(campaign: Campaign, slot: Placement, paise: Int) -> Bool {
+  any millimetres in campaign.order.smallest_replacement.height_cm.units..=slot.height_cm.units {
+    0 < pricing.paise_at_height(campaign, slot, millimetres) <= paise
+  }
+}
+
+// Whether the replacement takes all of its slot's width, and is only cut short because its
+// district's credit wouldn't pay for another millimetre.
+pub spec fn is_as_large_as_it_can_be(
+  campaign: Campaign,
+  item: Replacement,
+  credit: Map<Text, Price>,
+) -> Bool {
+  any slot in campaign.open_space {
+    is_tallest_cut(
+      campaign,
+      item.placement,
+      slot,
+      item.value.units + (credit.get(item.district) else 0).units,
+    )
+  }
+}
+
+spec fn is_tallest_cut(campaign: Campaign, ad: Placement, slot: Placement, paise: Int) -> Bool {
+  is_within(ad, slot)
+    and ad.width_cm == slot.width_cm
+    and (ad.height_cm == slot.height_cm
+      or pricing.paise_at_height(campaign, slot, ad.height_cm.units + 1) > paise)
 }
 
 pub spec fn takes(replacements: [Replacement], slot: Placement) -> Bool {
@@ -77,6 +104,8 @@ internal fn plan(campaign: Campaign, edit owed: Map<Text, Price>) -> List<Replac
     takes(result, slot) or not could_run(campaign, slot, owed)
   }
 
+  claim every item in result { is_as_large_as_it_can_be(campaign, item, owed) }
+
   card = RateCard(campaign)
   var replacements = List<Replacement>()
   slots = candidates(card, owed)
@@ -89,6 +118,7 @@ internal fn plan(campaign: Campaign, edit owed: Map<Text, Price>) -> List<Replac
 
     invariant every item in replacements { ((old owed).get(item.district) else 0) > 0 }
     invariant every item in replacements { is_sound(campaign, item) }
+    invariant every item in replacements { is_as_large_as_it_can_be(campaign, item, owed) }
     invariant every done in slots[..at] {
       takes(replacements, done) or not could_run(campaign, done, owed)
     }
@@ -151,25 +181,25 @@ fn mismatch(card: RateCard, owed: Map<Text, Price>, slot: Placement) -> i128 {
 fn fit(card: RateCard, slot: Placement, budget: Price) -> (Placement, Price)? {
   proved require acceptance.is_known(card.campaign, slot)
 
-  spec least = Placement { ..slot, height_cm: card.campaign.order.smallest_replacement.height_cm }
-  claim if result is none and least.height_cm <= slot.height_cm {
-    not 0 < pricing.paise_at_package_rate(card.campaign, least) <= budget.units
-  }
-
+  claim if result is none { not pays_for_a_cut(card.campaign, slot, budget.units) }
   claim if result is some((ad, value)) {
-    is_within(ad, slot)
-      and ad.width_cm == slot.width_cm
+    is_tallest_cut(card.campaign, ad, slot, budget.units)
       and ad.height_cm >= card.campaign.order.smallest_replacement.height_cm
       and 0 < value <= budget
       and value.units == pricing.paise_at_package_rate(card.campaign, ad)
   }
 
+  proof pricing.taller_never_costs_less(card.campaign, slot)
   shortest = card.campaign.order.smallest_replacement.height_cm
   var ad = Placement { ..slot, height_cm: shortest }
+  prove pricing.paise_at_package_rate(card.campaign, ad)
+    == pricing.paise_at_height(card.campaign, slot, shortest.units)
   if card.paise(ad) > budget.units { return none }  // This spares most slots the search below.
 
   for millimetres in reverse shortest.units..=slot.height_cm.units {
     ad.height_cm = Cm.units(millimetres)
+    prove pricing.paise_at_package_rate(card.campaign, ad)
+      == pricing.paise_at_height(card.campaign, slot, millimetres)
     paise = card.paise(ad)
     if 0 < paise <= budget.units { return (ad, Price.units(Int(paise))) }
   }
