@@ -27,13 +27,21 @@ pub data Settlement {
 pub Settlement is Json
 
 // Fails with a validation.Problem if the input is incomplete or contradicts itself.
-pub fn settle(campaign: Campaign) -> Settlement {
+pub fn settle(campaign: Campaign) -> Settlement uses nothing {
   // A campaign is refused only for one of the listed reasons, and always for those.
   claim succeeds == acceptance.is_acceptable(campaign)
 
   // No campaign can make it crash or hang.
   claim never panics
   claim terminates
+
+  // The settlement is headed by this order's own particulars.
+  claim if succeeds {
+    result.order == campaign.order.id
+      and result.advertiser == campaign.order.advertiser
+      and result.as_of == campaign.as_of
+      and result.package_price == campaign.order.package_price
+  }
 
   // The shares make up the price, and no placement is compensated beyond its share.
   claim if succeeds {
@@ -86,6 +94,12 @@ pub fn settle(campaign: Campaign) -> Settlement {
     every item in result.replacements {
       schedule.is_sound(campaign, item) and shortfall_in(result.assessments, item.district) > 0
     }
+  }
+
+  // The schedule is in order of date, and the credit note has no empty line.
+  claim if succeeds { schedule.is_in_date_order(result.replacements) }
+  claim if succeeds {
+    every _, credit in result.credit_note.by_district { credit > 0 }
   }
 
   // No slot is given twice.

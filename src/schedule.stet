@@ -83,6 +83,12 @@ pub spec fn takes(replacements: [Replacement], slot: Placement) -> Bool {
   any item in replacements { item.placement.id == slot.id }
 }
 
+pub spec fn is_in_date_order(replacements: [Replacement]) -> Bool {
+  every at in 1..replacements.size {
+    replacements[at - 1].placement.date <= replacements[at].placement.date
+  }
+}
+
 // Spends what each district is owed on that district's open space, and leaves the rest in `owed`.
 // Returns the replacements in order of date.
 internal fn plan(campaign: Campaign, edit owed: Map<Text, Price>) -> List<Replacement> {
@@ -93,6 +99,7 @@ internal fn plan(campaign: Campaign, edit owed: Map<Text, Price>) -> List<Replac
     value_in(result, district) + (owed.get(district) else 0) == ((old owed).get(district) else 0)
   }
 
+  claim is_in_date_order(result)
   claim every item in result { is_sound(campaign, item) }
   claim every item in result { ((old owed).get(item.district) else 0) > 0 }
   claim every id: Text {
