@@ -78,6 +78,41 @@ test "bad input exits with 1, and says where it's wrong" with scenarios {
   })
 }
 
+test "each refusal tells the bureau what to mend" with scenarios {
+  with_tool(() => {
+    expect run_edited(`"id":"P2"`, `"id":"p1"`) == refusal("the id 'p1' is used twice")
+    expect run_edited(`"front":200`, `"cover":200`)
+      == refusal("P1: the page 'front' has no weight in the order")
+    expect run_edited("2027-03-25", "2027-03-02")
+      == refusal("P3: it's booked for after the campaign ends")
+    expect run_edited(`"district":"Gaya"`, `"district":"PATNA"`)
+      == refusal("'Patna' and 'PATNA' spell one district two ways")
+    expect run_edited(`"P2":`, `"P9":`) == refusal("P9: it's reported on, but isn't in the order")
+    expect run_edited("2027-03-10", "2027-03-02")
+      == refusal("P3: it's reported as printed after as_of")
+
+    var campaign = samples.campaign()
+    campaign.ran.clear()
+    expect run_command("", input: json.encode(campaign))
+      == refusal("P1: it was due by as_of, but nothing says whether it ran")
+    campaign.order.placements.clear()
+    expect run_command("", input: json.encode(campaign)) == refusal("the order has no placements")
+  })
+}
+
+test "a number that's just past its limit is refused" with scenarios {
+  with_tool(() => {
+    expect run_edited(`"width_cm":8.0`, `"width_cm":200.1`)
+      == refusal("order.smallest_replacement.width_cm: must be 0.1 to 200")
+    expect run_edited(`"copies":50000`, `"copies":100000001`)
+      == refusal("circulation.Patna Rural.copies: must be 1 to 100000000")
+    expect run_edited(`"front":200`, `"front":10001`)
+      == refusal("order.page_weights.front: must be 1 to 10000")
+    expect run_edited(`"percent":20`, `"percent":101`)
+      == refusal("fault_table[0].percent: must be 0 to 100")
+  })
+}
+
 // One object of each kind in the example, with its fields.
 const objects: List<(Text, Text)> = [
   ("", "as_of order ran fault_table circulation open_space"),

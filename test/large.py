@@ -4,6 +4,7 @@
 import json
 import os
 import random
+import re
 import subprocess
 import sys
 from collections import Counter
@@ -86,4 +87,15 @@ for item in settlement["replacements"]:
 assert len(unused) < count, "nothing was replaced"
 credit = {district: amount for district, amount in owed.items() if amount != 0}
 assert credit == settlement["credit_note"]["by_district"]
-assert run().count(b"\n") > count + len(settlement["replacements"])
+
+statement = run().decode()
+assert statement.count("\n") > count + len(settlement["replacements"])
+
+# Every amount in the statement is the settlement's, in the same order.
+amounts = [item[key] for item in settlement["assessments"] for key in ["share", "shortfall"]]
+amounts += [item["value"] for item in settlement["replacements"]]
+amounts += settlement["credit_note"]["by_district"].values()
+amounts += [settlement[key] for key in ["package_price", "shortfall", "replacement_value"]]
+amounts.append(settlement["credit_note"]["total"])
+printed = re.findall(r"₹([\d,.]+)", statement)
+assert [Decimal(amount.replace(",", "")) for amount in printed] == amounts

@@ -9,3 +9,14 @@ echo '{' | "$PROGRAM" > out 2> err || code=$?
 test "$code" = 1
 test ! -s out
 grep -q '^makegood: ' err
+
+code=0
+"$PROGRAM" --no-such-option > out 2> err || code=$?
+test "$code" = 2
+test ! -s out
+
+# A statement that couldn't be written mustn't look like a success.
+code=0
+"$PROGRAM" "$(dirname "$0")/../examples/diwali-sale.json" > /dev/full 2> err || code=$?
+test "$code" = 3
+grep -q '^makegood: the output is incomplete' err
