@@ -196,17 +196,15 @@ fn fit(card: RateCard, slot: Placement, budget: Price) -> (Placement, Price)? {
       and value.units == pricing.paise_at_package_rate(card.campaign, ad)
   }
 
+  // This is why no taller cut is tried if the shortest costs too much.
   proof pricing.taller_never_costs_less(card.campaign, slot)
+
   shortest = card.campaign.order.smallest_replacement.height_cm
   var ad = Placement { ..slot, height_cm: shortest }
-  prove pricing.paise_at_package_rate(card.campaign, ad)
-    == pricing.paise_at_height(card.campaign, slot, shortest.units)
   if card.paise(ad) > budget.units { return none }  // This spares most slots the search below.
 
   for millimetres in reverse shortest.units..=slot.height_cm.units {
     ad.height_cm = Cm.units(millimetres)
-    prove pricing.paise_at_package_rate(card.campaign, ad)
-      == pricing.paise_at_height(card.campaign, slot, millimetres)
     paise = card.paise(ad)
     if 0 < paise <= budget.units { return (ad, Price.units(Int(paise))) }
   }

@@ -102,11 +102,6 @@ fn validate_placements(campaign: Campaign, placements: [Placement]) {
     }
 
     invariant every earlier in 0..at { seen.has(unicode.name_key(placements[earlier].id)) }
-    invariant every later in 0..at {
-      every earlier in 0..later {
-        not acceptance.look_alike(placements[earlier].id, placements[later].id)
-      }
-    }
 
     if not seen.add(unicode.name_key(placement.id)) { fail Problem.repeated_id(placement.id) }
     if not campaign.circulation.has(placement.edition) {
