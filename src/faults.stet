@@ -90,7 +90,17 @@ fn inspect(campaign: Campaign, booked: Placement) -> (Status, List<Fault>) {
   if booked.date <= campaign.order.event < printed.date { return (:after_event, []) }
 
   var faults = List<Fault>()
-  for kind in FaultKind.all {
+  for at, kind in FaultKind.all {
+    // Each kind that's been tried is listed once if the ad has it, and no other kind is listed.
+    invariant every other: FaultKind {
+      faults.count(fault => fault.kind == other)
+        == if Int(other) < at and entitlement.has_fault(campaign, booked, printed, other) {
+          1
+        } else {
+          0
+        }
+    }
+
     degree = degree_of(kind, campaign, booked, printed) else continue
     faults.push(Fault { kind, degree, percent: look_up(campaign.fault_table, kind, degree) })
   }
