@@ -89,25 +89,61 @@ A length may be up to 200 cm, an edition's copies up to 100 million, and a page 
 
 ## What's proved
 
-These hold for every settlement that `settle` returns.
+These are about `settle`, for every `Campaign`.
 
+- It refuses a campaign exactly when [NOTES.md](NOTES.md) says, and settles every other one. It never
+  crashes or hangs, unless memory runs out.
+- The settlement carries the order's own id, advertiser and price, and the campaign's `as_of`.
+
+**Shares and shortfalls**
+
+- Each booked placement is assessed once, in its own edition and district.
 - The shares add up to the package price, and each is within a paisa of its exact proportion.
+- Each placement's status, its faults and their degrees are those of what ran. Its shortfall is what
+  step 2 above gives, to the nearest paisa.
+- An ad that never ran, or that slipped past the event, loses its whole share. Nothing is owed for one
+  that isn't due or reported yet, or for one that ran by its day, at least as wide and as tall, and on
+  its own page or a better one.
+- Printing an ad later, smaller or on a page of lower weight never lowers the percentage that it
+  loses, whatever the fault table says.
 - No placement's shortfall exceeds its share, so the total never exceeds the package price.
+
+**Replacements and credit**
+
 - Replacement value plus credit equals the shortfall to the paisa, in each district and in all.
 - Each replacement is in an edition of a district that has a shortfall.
-- Each runs after `as_of`, and no later than the event or the campaign's last day.
-- Each lies within an open slot and is at least the smallest size, and no slot is given twice.
+- Each runs after `as_of`, and no later than the event or the campaign's last day. They're listed in
+  order of date.
+- Each lies within an open slot, has its full width and is at least the smallest size, and no slot is
+  given twice.
 - Each is valued at the package's rate, rounded down to the paisa.
 - No slot is left unused if it's in time and large enough, and its district's credit would pay for
-  an ad of its width and the smallest height, provided that ad is worth at least a paisa.
+  an ad of its width and any acceptable height, provided that ad is worth at least a paisa.
+- A replacement is only shorter than its slot if the credit wouldn't pay for another millimetre.
+- The credit note lists only districts that are due something.
+
+**Where the proofs stop**
+
+- They begin at a `Campaign` and end at a `Settlement`, so they say nothing of the command, the JSON
+  or the statement.
+- They take Stet's libraries on trust. That includes counting the days between two dates, and
+  `unicode.name_key`, which decides whether two names differ only in case, spaces or encoding.
+- They take the bureaus' figures as true. Two slots with different ids count as different space.
+
+The rules that the proofs go by are written out in src/acceptance.stet, src/entitlement.stet and the
+`spec fn`s beside the code.
 
 ## What's only tested
 
-- Finding each placement's faults, and the amount of its shortfall. These, the order in which slots
-  are tried and the height that they're cut to are compared with a plain model on generated campaigns.
-- That bad input is refused, and that good input is settled without a crash. Overflows and lookups
-  are checked at run time, and the tests try the largest values.
-- Reading JSON, and printing the statement and the JSON.
+- Which shares get the spare paise, and the order in which slots are tried. Whole settlements are
+  compared with a plain model, on generated campaigns that include placements not yet due and reports
+  ahead of their day.
+- Which problem a refusal names, and its words. Generated campaigns are spoiled in each way.
+- Reading JSON. A missing or unknown field is refused, and a number's range is checked at run time, as
+  it's read.
+- The statement. On generated campaigns it's read back, every row and total is compared with the
+  settlement, and its columns are added up. No name can add a line to it.
+- Printing the JSON, and the command's exit codes.
 - Size. 50,000 placements and as many slots take about 0.3 s and 70 MB.
 
 The choice of slots is greedy, so another combination may sometimes leave less credit.
