@@ -74,3 +74,14 @@ test "dates thousands of years apart are only late" {
   if edit campaign.ran["P3"] is :printed(ad) { ad.date = last_day }
   expect settle(campaign).shortfall == 5000
 }
+
+test "editions whose district was left blank don't make good for each other" {
+  blank = each("", " ", "\u{00A0}")
+  var campaign = samples.campaign()
+  campaign.circulation["Patna City"].district = blank
+  campaign.circulation["Gaya"].district = blank
+  campaign.ran["P3"] = :missed
+  campaign.open_space = [space("S1", "Patna City", 12)]
+  settlement = settle(campaign) catch _ { return }
+  expect settlement.replacements.map(item => item.placement.edition) == []
+}
