@@ -1,6 +1,7 @@
 // The library's entry point: `settle` turns what the bureaus supply into a Settlement.
 import json { Json }
 import time { Date }
+import unicode
 import ./acceptance
 import ./entitlement
 import ./faults { Assessment }
@@ -70,6 +71,11 @@ pub fn settle(campaign: Campaign) -> Settlement uses nothing {
 
   // Each booked placement is assessed once, in its own district and at its fair share.
   claim if succeeds { covers_the_order(campaign, result.assessments) }
+
+  // Nothing is owed to a district with no name, which could stand for several.
+  claim if succeeds {
+    every item in result.assessments { not unicode.name_key(item.district).is_empty() }
+  }
 
   // Each shortfall is what's due for the way that its ad ran.
   claim if succeeds { follows_what_ran(campaign, result.assessments) }
