@@ -47,8 +47,8 @@ SPEC.md is a short brief, so these were decided without the owner.
   millimetres.
 - Of two slots that are equally near in worth, the earlier is tried first, and then the lower id.
 - The credit note leaves out a district that's due no credit.
-- A campaign is refused if it has no placements, an unknown field, edition or page, a placement
-  that's due but unreported or is booked after the campaign ends, or a report that's for no placement
-  or is dated after `as_of`.
+- A campaign is refused if it has no placements, an unknown field, edition or page, an edition
+  whose district is blank, a placement that's due but unreported or is booked after the campaign ends,
+  or a report that's for no placement or is dated after `as_of`.
 - Names have to match exactly. Two ids in one list, or two districts' names, are refused if they
   differ only in case, outer spaces or how a letter is encoded.

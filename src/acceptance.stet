@@ -7,6 +7,7 @@ pub spec fn is_acceptable(campaign: Campaign) -> Bool {
     and ids_differ(campaign.order.placements)
     and ids_differ(campaign.open_space)
     and is_booked_in_time(campaign)
+    and names_every_district(campaign)
     and spells_districts_one_way(campaign)
     and reports_are_sound(campaign)
     and reports_are_complete(campaign)
@@ -35,6 +36,10 @@ pub spec fn ids_differ(placements: [Placement]) -> Bool {
 
 pub spec fn is_booked_in_time(campaign: Campaign) -> Bool {
   every booked in campaign.order.placements { booked.date <= campaign.order.campaign_ends }
+}
+
+pub spec fn names_every_district(campaign: Campaign) -> Bool {
+  every _, edition in campaign.circulation { not unicode.name_key(edition.district).is_empty() }
 }
 
 pub spec fn spells_districts_one_way(campaign: Campaign) -> Bool {

@@ -85,6 +85,8 @@ test "each refusal tells the bureau what to mend" with scenarios {
       == refusal("P1: the page 'front' has no weight in the order")
     expect run_edited("2027-03-25", "2027-03-02")
       == refusal("P3: it's booked for after the campaign ends")
+    expect run_edited(`"district":"Gaya"`, `"district":""`)
+      == refusal("the edition 'Gaya' has no district")
     expect run_edited(`"district":"Gaya"`, `"district":"PATNA"`)
       == refusal("'Patna' and 'PATNA' spell one district two ways")
     expect run_edited(`"P2":`, `"P9":`) == refusal("P9: it's reported on, but isn't in the order")

@@ -82,6 +82,5 @@ test "editions whose district was left blank don't make good for each other" {
   campaign.circulation["Gaya"].district = blank
   campaign.ran["P3"] = :missed
   campaign.open_space = [space("S1", "Patna City", 12)]
-  settlement = settle(campaign) catch _ { return }
-  expect settlement.replacements.map(item => item.placement.edition) == []
+  expect settle(campaign) fails :no_district("Patna City")
 }

@@ -3,7 +3,7 @@
 import ./inputs { Campaign, Edition, Placement, Printed }
 import ./makegood
 import ./validation { Problem }
-import ./worlds { Space, World, date }
+import ./worlds { Paper, Space, World, date }
 
 type Among = bookings | slots
 type Spelling = same | lower_case | outer_spaces
@@ -14,6 +14,7 @@ type Flaw =
   | unknown_edition(Among)
   | unknown_page(Among)
   | booked_after_campaign
+  | no_district(Paper, Spelling)
   | district_spelled_twice
   | unreported
   | unbooked(is_missed: Bool)
@@ -67,6 +68,10 @@ fn spoil(edit campaign: Campaign, world: World, flaw: Flaw, position: u8, slack:
     :booked_after_campaign => {
       campaign.order.placements[at].date = date(world.last_day() + 1 + slack)
       :booked_after_campaign(id)
+    }
+    :no_district(paper, spelling) => {
+      campaign.circulation[paper.title].district = spelling.of("")
+      :no_district(paper.title)
     }
     :district_spelled_twice => {
       campaign.circulation["Bodh Gaya"] = Edition { district: "GAYA", copies: 1 }

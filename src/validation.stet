@@ -9,6 +9,7 @@ pub type Problem =
   | unknown_edition(id: Text, edition: Text)
   | unknown_page(id: Text, page: Text)
   | booked_after_campaign(id: Text)
+  | no_district(edition: Text)
   | district_spelled_twice(first: Text, second: Text)
   | unreported(id: Text)
   | unbooked(id: Text)
@@ -21,6 +22,7 @@ pub fn Problem.message(self) -> Text {
     :unknown_edition(id, edition) => "{id}: the edition '{edition}' has no circulation figure"
     :unknown_page(id, page) => "{id}: the page '{page}' has no weight in the order"
     :booked_after_campaign(id) => "{id}: it's booked for after the campaign ends"
+    :no_district(edition) => "the edition '{edition}' has no district"
     :district_spelled_twice(first, second) => "'{first}' and '{second}' spell one district two ways"
     :unreported(id) => "{id}: it was due by as_of, but nothing says whether it ran"
     :unbooked(id) => "{id}: it's reported on, but isn't in the order"
@@ -43,6 +45,11 @@ pub fn validate(campaign: Campaign) {
   for booked in campaign.order.placements {
     // One of the dates is wrong, and if it's the campaign's, replacements would be ruled out.
     if booked.date > campaign.order.campaign_ends { fail Problem.booked_after_campaign(booked.id) }
+  }
+
+  // Editions with no district would be pooled as one, and make good for each other.
+  for name, edition in campaign.circulation {
+    if unicode.name_key(edition.district).is_empty() { fail Problem.no_district(name) }
   }
 
   validate_districts(campaign)
