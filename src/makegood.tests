@@ -76,7 +76,7 @@ test "dates thousands of years apart are only late" {
 }
 
 test "editions whose district was left blank don't make good for each other" {
-  blank = each("", " ", "\u{00A0}")
+  blank = each("", " ", "\u{00A0}", "\u{200B}")
   var campaign = samples.campaign()
   campaign.circulation["Patna City"].district = blank
   campaign.circulation["Gaya"].district = blank

@@ -62,3 +62,21 @@ test "an open slot needs its own id, and a known edition and page" {
   expect validate(with_slot(space("S2", "Ara", 12))) fails :unknown_edition("S2", "Ara")
   expect validate(with_slot(space("S2", "Gaya", 12, "back"))) fails :unknown_page("S2", "back")
 }
+
+test "a difference that nobody can see doesn't make a second district" {
+  (first, second) = each(
+    ("Patna", "Patna\u{200B}"),
+    ("West Champaran", "West\u{00A0}Champaran"),
+    ("बक्सर", "बक्\u{200D}सर"),
+    ("आरा", "अ\u{093E}रा"),
+  )
+
+  var campaign = samples.campaign()
+  campaign.circulation["City"] = Edition { district: first, copies: 1 }
+  campaign.circulation["Rural"] = Edition { district: second, copies: 1 }
+  expect validate(campaign) fails :district_spelled_twice(_, _)
+}
+
+test "nor does it make a second slot" {
+  expect validate(with_slot(space("S1\u{200B}", "Gaya", 11))) fails :repeated_id(_)
+}
