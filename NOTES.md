@@ -51,4 +51,5 @@ SPEC.md is a short brief, so these were decided without the owner.
   whose district is blank, a placement that's due but unreported or is booked after the campaign ends,
   or a report that's for no placement or is dated after `as_of`.
 - Names have to match exactly. Two ids in one list, or two districts' names, are refused if they
-  differ only in case, outer spaces or how a letter is encoded.
+  differ only in case, the kind or number of their spaces, invisible characters, or how a letter is
+  encoded. That includes the common ways of building a Hindi vowel from its parts, as in अ + ा for आ.

@@ -126,8 +126,8 @@ These are about `settle`, for every `Campaign`.
 
 - They begin at a `Campaign` and end at a `Settlement`, so they say nothing of the command, the JSON
   or the statement.
-- They take Stet's libraries on trust. That includes counting the days between two dates, and
-  `unicode.name_key`, which decides whether two names differ only in case, spaces or encoding.
+- They take Stet's libraries on trust. That includes counting the days between two dates.
+- They don't say which names are blank, or are one name typed in two ways. That's only tested.
 - They take the bureaus' figures as true. Two slots with different ids count as different space.
 
 The rules that the proofs go by are written out in src/acceptance.stet, src/entitlement.stet and the
@@ -139,6 +139,7 @@ The rules that the proofs go by are written out in src/acceptance.stet, src/enti
   compared with a plain model, on generated campaigns that include placements not yet due and reports
   ahead of their day.
 - Which problem a refusal names, and its words. Generated campaigns are spoiled in each way.
+- Which names count as one (src/names.stet). Generated names are typed in two ways.
 - Reading JSON. A missing or unknown field is refused, and a number's range is checked at run time, as
   it's read.
 - The statement. On generated campaigns it's read back, every row and total is compared with the

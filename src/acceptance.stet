@@ -1,6 +1,6 @@
 // Which campaigns are settled, as NOTES.md lists it. Only claims use this.
-import unicode
 import ./inputs { Campaign, Placement }
+import ./names
 
 pub spec fn is_acceptable(campaign: Campaign) -> Bool {
   can_be_priced(campaign)
@@ -39,7 +39,7 @@ pub spec fn is_booked_in_time(campaign: Campaign) -> Bool {
 }
 
 pub spec fn names_every_district(campaign: Campaign) -> Bool {
-  every _, edition in campaign.circulation { not unicode.name_key(edition.district).is_empty() }
+  every _, edition in campaign.circulation { not names.key(edition.district).is_empty() }
 }
 
 pub spec fn spells_districts_one_way(campaign: Campaign) -> Bool {
@@ -66,7 +66,5 @@ pub spec fn reports_are_complete(campaign: Campaign) -> Bool {
   }
 }
 
-// Whether two names differ at most in case, outer spaces or how a letter is encoded.
-pub spec fn look_alike(one: Str, other: Str) -> Bool {
-  unicode.name_key(one) == unicode.name_key(other)
-}
+// Whether two names are one name, however each was typed.
+pub spec fn look_alike(one: Str, other: Str) -> Bool { names.key(one) == names.key(other) }

@@ -1,11 +1,11 @@
 // The library's entry point: `settle` turns what the bureaus supply into a Settlement.
 import json { Json }
 import time { Date }
-import unicode
 import ./acceptance
 import ./entitlement
 import ./faults { Assessment }
 import ./inputs { Campaign, Price, Rupees }
+import ./names
 import ./pricing
 import ./schedule { Replacement }
 import ./validation
@@ -74,7 +74,7 @@ pub fn settle(campaign: Campaign) -> Settlement uses nothing {
 
   // Nothing is owed to a district with no name, which could stand for several.
   claim if succeeds {
-    every item in result.assessments { not unicode.name_key(item.district).is_empty() }
+    every item in result.assessments { not names.key(item.district).is_empty() }
   }
 
   // Each shortfall is what's due for the way that its ad ran.

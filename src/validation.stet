@@ -1,7 +1,7 @@
 // Refuses input that can't be valued without a guess.
-import unicode
 import ./acceptance
 import ./inputs { Campaign, Placement }
+import ./names
 
 pub type Problem =
   | no_placements
@@ -49,7 +49,7 @@ pub fn validate(campaign: Campaign) {
 
   // Editions with no district would be pooled as one, and make good for each other.
   for name, edition in campaign.circulation {
-    if unicode.name_key(edition.district).is_empty() { fail Problem.no_district(name) }
+    if names.key(edition.district).is_empty() { fail Problem.no_district(name) }
   }
 
   validate_districts(campaign)
@@ -64,15 +64,15 @@ fn validate_districts(campaign: Campaign) {
   var spellings = Map<Text, Text>()
   for _, edition in campaign.circulation {
     invariant every name, done in campaign.circulation {
-      _rest.has(name) or spellings.get(unicode.name_key(done.district)) == done.district
+      _rest.has(name) or spellings.get(names.key(done.district)) == done.district
     }
 
     invariant every key, spelling in spellings {
-      unicode.name_key(spelling) == key
+      names.key(spelling) == key
         and any _, done in campaign.circulation { done.district == spelling }
     }
 
-    first = spellings.get_or_insert(unicode.name_key(edition.district), edition.district)
+    first = spellings.get_or_insert(names.key(edition.district), edition.district)
     if first != edition.district { fail Problem.district_spelled_twice(first, edition.district) }
   }
 }
@@ -105,12 +105,12 @@ fn validate_placements(campaign: Campaign, placements: [Placement]) {
   var seen = Set<Text>()
   for at, placement in placements {
     invariant every key in seen {
-      any earlier in 0..at { unicode.name_key(placements[earlier].id) == key }
+      any earlier in 0..at { names.key(placements[earlier].id) == key }
     }
 
-    invariant every earlier in 0..at { seen.has(unicode.name_key(placements[earlier].id)) }
+    invariant every earlier in 0..at { seen.has(names.key(placements[earlier].id)) }
 
-    if not seen.add(unicode.name_key(placement.id)) { fail Problem.repeated_id(placement.id) }
+    if not seen.add(names.key(placement.id)) { fail Problem.repeated_id(placement.id) }
     if not campaign.circulation.has(placement.edition) {
       fail Problem.unknown_edition(placement.id, placement.edition)
     }
