@@ -7,9 +7,9 @@ rest. A small command drives it.
 
 ## The command
 
-    stet build
-    tmp/main examples/diwali-sale.json
-    tmp/main --json < examples/diwali-sale.json
+    stet build src/makegood/main.stet -o tmp/makegood
+    tmp/makegood examples/diwali-sale.json
+    tmp/makegood --json < examples/diwali-sale.json
 
 The first run prints this, and the second prints the same settlement as JSON.
 
@@ -46,14 +46,14 @@ if the output can't be written.
 
 ## The library
 
-`makegood.settle` takes a `Campaign` (src/inputs.stet) and returns a `Settlement`
-(src/makegood.stet), or fails with a `validation.Problem`, whose `message()` says what's wrong. It
-uses no files and no clock. From a module in src/:
+`makegood.settle` takes a `Campaign` and returns a `Settlement`, or fails with a `Problem`, whose
+`message()` says what's wrong. It uses no files and no clock. [makegood.stet](makegood.stet) has
+every public name. In your own Stet project, run `stet add DIR news/makegood`, where DIR is this
+folder, and then write:
 
 ```stet
 import json
-import ./inputs { Campaign, Rupees }
-import ./makegood
+import news/makegood { Campaign, Rupees }
 
 pub fn credit_due(campaign_json: Str) -> Rupees {
   makegood.settle(json.decode_strict<Campaign>(campaign_json)).credit_note.total

@@ -23,7 +23,7 @@ pub data Assessment {
   shortfall: Price,  // the compensation that's due for this placement
 }
 
-internal fn assess(campaign: Campaign, booked: Placement, share: Price) -> Assessment {
+pub fn assess(campaign: Campaign, booked: Placement, share: Price) -> Assessment {
   proved require can_be_assessed(campaign, booked)
 
   claim result.placement == booked.id and result.share == share

@@ -1,7 +1,7 @@
 // Compares `settle` with a slow and plain model, on generated campaigns. The model works on the
 // generated numbers, and calls nothing in the library.
+import makegood
 import ./inputs { FaultKind, Placement }
-import ./makegood
 import ./worlds { Ad, Booking, Paper, Row, Space, World, placement, slot_id }
 
 fn weight(paper: Paper, ad: Space) -> Int { ad.width * ad.height * paper.copies * ad.page.weight }

@@ -53,7 +53,7 @@ pub spec fn is_fair_share(campaign: Campaign, booked: Placement, share: Rupees) 
 }
 
 // Returns each booked placement's share of the package price, in the order of the booking.
-internal fn shares(campaign: Campaign) -> List<Rupees> {
+pub fn shares(campaign: Campaign) -> List<Rupees> {
   require not campaign.order.placements.is_empty()
   proved require acceptance.can_be_priced(campaign)
 

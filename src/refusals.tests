@@ -1,7 +1,7 @@
 // Spoils a generated campaign in one way, and expects `settle` to name that very problem. The model
 // test shows that the same campaigns are settled when they aren't spoiled.
+import makegood
 import ./inputs { Campaign, Edition, Placement, Printed }
-import ./makegood
 import ./validation { Problem }
 import ./worlds { Paper, Space, World, date }
 

@@ -91,7 +91,7 @@ pub spec fn is_in_date_order(replacements: [Replacement]) -> Bool {
 
 // Spends what each district is owed on that district's open space, and leaves the rest in `owed`.
 // Returns the replacements in order of date.
-internal fn plan(campaign: Campaign, edit owed: Map<Text, Price>) -> List<Replacement> {
+pub fn plan(campaign: Campaign, edit owed: Map<Text, Price>) -> List<Replacement> {
   proved require acceptance.can_be_priced(campaign)
 
   claim result.sum(item => item.value) + owed.values().sum() == (old owed).values().sum()

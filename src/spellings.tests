@@ -1,7 +1,7 @@
 // Types a generated name in two ways. Whether the two read the same is known from how they were
 // built, so these tests don't share the library's idea of it, as the claims do.
+import makegood
 import ./inputs { Campaign, Edition }
-import ./makegood
 import ./samples { space }
 
 // No two of these read the same.

@@ -1,6 +1,11 @@
 #!/bin/sh
-# Tests the output and exit codes of the built program, $PROGRAM. It runs in an empty folder.
+# Tests the output and exit codes of the built program, $PROGRAM.
 set -eu
+
+example=$(cd "$(dirname "$0")/../examples" && pwd)/diwali-sale.json
+folder=$(mktemp -d)
+trap 'rm -rf "$folder"' EXIT
+cd "$folder"
 
 "$PROGRAM" --help | grep -q usage
 
@@ -17,6 +22,6 @@ test ! -s out
 
 # A statement that couldn't be written mustn't look like a success.
 code=0
-"$PROGRAM" "$(dirname "$0")/../examples/diwali-sale.json" > /dev/full 2> err || code=$?
+"$PROGRAM" "$example" > /dev/full 2> err || code=$?
 test "$code" = 3
 grep -q '^makegood: the output is incomplete' err

@@ -1,9 +1,11 @@
 // This file imports the library by its name, so it sees only what another project would.
-import time { Date }
 import makegood { AdSize, Assessment, Campaign, CreditNote, Edition, Fault, FaultKind, FaultRule }
 import makegood { Order, Outcome, Placement, Printed, Problem, Replacement, Settlement, Status }
+import time { Date }
 
-fn march(day: Int) -> Date { Date { year: 2027, month: 3, day: 1 }.plus_days(day - 1) else panic("the day is a small number") }
+fn march(day: Int) -> Date {
+  Date { year: 2027, month: 3, day: 1 }.plus_days(day - 1) else panic("the day is a small number")
+}
 
 fn space(id: Str, day: Int, height_cm: makegood.Length) -> Placement {
   Placement { id, edition: "Gaya", date: march(day), page: "front", width_cm: 20, height_cm }

@@ -1,5 +1,4 @@
-import ./inputs { AdSize, Placement }
-import ./samples { printed, space }
+import ./src/samples { printed, space }
 
 test "a campaign that ran as booked is owed nothing" {
   settlement = settle(samples.campaign())

@@ -1,10 +1,7 @@
 // Writes a Settlement for people to read.
+import makegood { Assessment, CreditNote, Fault, Replacement, Rupees, Settlement }
 import printf
 import unicode { format_table }
-import ./faults { Assessment, Fault }
-import ./inputs { Rupees }
-import ./makegood { CreditNote, Settlement }
-import ./schedule { Replacement }
 
 pub fn text(settlement: Settlement) -> Text {
   title = "Order {settlement.order} for {settlement.advertiser}, as of {settlement.as_of}"

@@ -1,6 +1,6 @@
-import ./inputs { Edition, Price }
-import ./samples { march, printed, space }
-import ./worlds { World }
+import makegood { Edition, Price, Status }
+import ../samples { march, printed, space }
+import ../worlds { World }
 
 expect rupees(0) == "₹0.00"
 expect rupees(999.99) == "₹999.99"
@@ -126,7 +126,7 @@ fn fault_in(phrase: Str) -> Fault {
   }
 }
 
-fn outcome_in(cell: Str) -> (faults.Status, List<Fault>) {
+fn outcome_in(cell: Str) -> (Status, List<Fault>) {
   match cell {
     "not due yet" => (:pending, [])
     "never ran" => (:missed, [])

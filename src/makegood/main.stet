@@ -2,11 +2,9 @@
 import cli
 import io
 import json
+import makegood { Campaign, Problem }
 import system
-import ./inputs { Campaign }
-import ./makegood
 import ./statement
-import ./validation { Problem }
 
 // Values the faults in a prepaid ad campaign, and proposes replacement ads and credit.
 data Options {

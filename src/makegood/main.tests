@@ -1,10 +1,10 @@
 // These tests run the real main on a simulated machine.
 import server/scenarios { CommandResult, run_command }
-import ./samples
-import ./worlds { World }
+import ../samples
+import ../worlds { World }
 
-const example: [u8] = embed "../examples/diwali-sale.json"
-const example_statement: [u8] = embed "../examples/diwali-sale.txt"
+const example: [u8] = embed "../../examples/diwali-sale.json"
+const example_statement: [u8] = embed "../../examples/diwali-sale.txt"
 
 fn with_tool(scene: fn()) {
   scenarios.run(main, autostart: false, files: [("in.json", sample_json())], scene)

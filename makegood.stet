@@ -1,14 +1,45 @@
 // The library's entry point: `settle` turns what the bureaus supply into a Settlement.
+
+pub module
+
 import json { Json }
 import time { Date }
-import ./acceptance
-import ./entitlement
-import ./faults { Assessment }
-import ./inputs { Campaign, Price, Rupees }
-import ./names
-import ./pricing
-import ./schedule { Replacement }
-import ./validation
+import ./src/acceptance
+import ./src/entitlement
+import ./src/faults
+import ./src/inputs
+import ./src/names
+import ./src/pricing
+import ./src/schedule
+import ./src/validation
+
+// What the bureaus supply.
+pub type Campaign = inputs.Campaign
+pub type Order = inputs.Order
+pub type Placement = inputs.Placement
+pub type AdSize = inputs.AdSize
+pub type Edition = inputs.Edition
+pub type Outcome = inputs.Outcome
+pub type Printed = inputs.Printed
+pub type FaultRule = inputs.FaultRule
+pub type FaultKind = inputs.FaultKind
+
+// Amounts and measures.
+pub type Rupees = inputs.Rupees
+pub type Price = inputs.Price
+pub type Percent = inputs.Percent
+pub type Cm = inputs.Cm
+pub type Length = inputs.Length
+pub type Copies = inputs.Copies
+pub type PageWeight = inputs.PageWeight
+pub type Degree = inputs.Degree
+
+// The parts of a settlement, and the reasons for a refusal.
+pub type Assessment = faults.Assessment
+pub type Status = faults.Status
+pub type Fault = faults.Fault
+pub type Replacement = schedule.Replacement
+pub type Problem = validation.Problem
 
 // A district that's due no credit is left out.
 pub data CreditNote { by_district: Map<Text, Price>, total: Rupees }
@@ -27,8 +58,8 @@ pub data Settlement {
 
 pub Settlement is Json
 
-// Fails with a validation.Problem if the input is incomplete or contradicts itself.
-pub fn settle(campaign: Campaign) -> Settlement uses nothing {
+// Fails with a Problem if the input is incomplete or contradicts itself.
+pub fn settle(campaign: Campaign) -> Settlement fails Problem uses nothing {
   // A campaign is refused only for one of the listed reasons, and always for those.
   claim succeeds == acceptance.is_acceptable(campaign)
 
