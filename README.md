@@ -68,7 +68,7 @@ in rupees with up to two decimal places, and lengths are in centimetres with up 
 | Field | What it holds |
 |-|-|
 | `as_of` | The date of the last issue that has gone to press. |
-| `order` | The `package_price`, the booked `placements`, the relative worth of each page, the last days of the campaign and of the advertised `event`, and the `smallest_replacement` that the advertiser accepts. If the ad announces no event, give the campaign's last day. |
+| `order` | The `package_price`, the booked `placements`, the relative worth of each page, the last days of the campaign and of the advertised `event`, and the `smallest_replacement` that the advertiser accepts. If the ad announces no event, give 9999-12-31. |
 | `ran` | For each placement that was due by `as_of`, either how it was `printed` or that it was `missed`. |
 | `fault_table` | Rows that say what `percent` of a share is lost by a fault of `at_least` some degree: days for `late`, percent of the area lost for `small`, and percent of the page's weight lost for `wrong_page`. |
 | `circulation` | Each edition's district and copies. |

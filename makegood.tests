@@ -83,3 +83,17 @@ test "editions whose district was left blank don't make good for each other" {
   campaign.open_space = [space("S1", "Patna City", 12)]
   expect settle(campaign) fails :no_district("Patna City")
 }
+
+// README.md tells the bureau to give this date.
+test "with no event, the campaign's end limits replacements, and a late last ad is only late" {
+  var campaign = samples.campaign()
+  campaign.order.event = Date.of(9999, 12, 31) else panic("that's a date")
+  campaign.open_space = [space("S1", "Gaya", 25, height_cm: 5), space("S2", "Gaya", 26)]
+  campaign.ran["P3"] = :missed
+  expect settle(campaign).replacements.map(item => item.placement.id) == ["S1"]
+
+  campaign.as_of = samples.march(26)
+  campaign.order.placements[2].date = campaign.order.campaign_ends
+  campaign.ran["P3"] = printed(26)
+  expect settle(campaign).assessments[2].lost_percent == 20
+}

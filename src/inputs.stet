@@ -30,7 +30,7 @@ pub data Order {
   package_price: Price,                 // what was prepaid, after the discount
   page_weights: Map<Text, PageWeight>,  // what the same ad is worth on each page, relatively
   campaign_ends: Date,                  // the campaign's last day
-  event: Date,                          // the last day of what the ad announces
+  event: Date,                          // the last day of what the ad announces, or 9999-12-31
   smallest_replacement: AdSize,         // below this, the advertiser would rather have credit
   placements: List<Placement>,
 }
