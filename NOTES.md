@@ -8,7 +8,8 @@ SPEC.md is a short brief, so these were decided without the owner.
 2. **Do several faults add up, or does only the worst count?** They add up, to at most 100%.
 3. **Is an ad that ran after the event merely late?** It's treated as wholly lost, whatever the fault
    table says, since nobody who read it could still go.
-4. **Is an ad that ran early at fault?** No. The spec names only late, small and wrong page.
+4. **Is an ad that ran early at fault?** No. The spec names only late, small and wrong page. There's
+   no limit, so a late ad whose year is mistyped as last year's is owed nothing.
 5. **Is a make-good owed for each placement, or for each district?** For each district. Its
    shortfalls are pooled, so that several small faults can earn one ad of a useful size.
 6. **Can an edition serve several districts?** No. Each serves one, and a district may have several
@@ -18,6 +19,24 @@ SPEC.md is a short brief, so these were decided without the owner.
    doesn't want that leaves the slot out of the open space.
 9. **Is an order settled more than once?** Nothing is remembered between runs. A settlement covers
    the whole order so far, so a later one replaces an earlier one, and mustn't be added to it.
+   But a make-good that has run can't be reported, so a later settlement pays for its fault again.
+   The example as of 25 October credits the ₹1,01,410.46 that S1 and S2 had already made good. Should
+   the input list the make-goods that were given?
+10. **Should the slots be chosen to leave the least credit?** They're tried one at a time, so more
+    open space can mean more credit. Two missed 25 cm ads of ₹50,000 each get two like slots, but
+    add a 41 cm slot and they get that one and ₹18,000, if the smallest replacement is 10 cm tall.
+11. **May a replacement be narrower than its slot?** No. So a missed 16 x 25 cm ad gets only credit if
+    the one open slot is a whole front page, and a full-width strip of it costs too much.
+12. **Can the open space list the same space twice, or space that's booked?** It's taken as given. Two
+    slots that differ only in id are both used, since a page can have two such spaces. So is a slot
+    that repeats a booking of this order, id and all.
+13. **Is there a fixed list of districts and pages?** No, they go by their names. "Patna" and "पटना"
+    are two districts, and the Hamirpurs of two states are one unless they're named apart. If the
+    order weighs both "front" and "Front", an ad on one is on the wrong page for the other.
+14. **Should figures that look like slips be refused?** They aren't. A fault table with no row for a
+    kind of fault makes it free, and an event that's dated before every booking leaves only credit.
+15. **Is an ad of the wrong shape at fault?** No. A 16 x 25 cm ad that's printed 8 x 50 cm has lost no
+    area.
 
 ## Rules that must always hold
 1. The placements' shares add up to exactly what the advertiser paid, so faults are valued at the
@@ -29,7 +48,8 @@ SPEC.md is a short brief, so these were decided without the owner.
    already gone to press.
 5. Replacement value plus credit equals the shortfall in whole paise, in each district and in all.
 6. A replacement only uses space that's really open, and no slot is given twice.
-7. Nobody is given credit in place of a replacement that could have run.
+7. No slot is left unused if its district's credit would pay for an acceptable ad across its full
+   width. Questions 10 and 11 say where that falls short of replacing all that could be.
 
 ## Other rules
 - The paise that are left over when the price is split go to the shares that lost most by rounding,

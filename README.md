@@ -87,6 +87,9 @@ A length may be up to 200 cm, an edition's copies up to 100 million, and a page 
    costs more than is still owed is cut down in height, or passed over if the ad would be too small.
 5. What's left is credited.
 
+A settlement knows nothing of an earlier one. If you settle an order again after a make-good has run
+or credit has been paid, take those off by hand, or the same fault is paid for twice.
+
 ## What's proved
 
 These are about `settle`, for every `Campaign`.
@@ -128,7 +131,8 @@ These are about `settle`, for every `Campaign`.
   or the statement.
 - They take Stet's libraries on trust. That includes counting the days between two dates.
 - They don't say which names are blank, or are one name typed in two ways. That's only tested.
-- They take the bureaus' figures as true. Two slots with different ids count as different space.
+- They take the bureaus' figures as true. Two slots with different ids count as different space, and
+  editions are in one district only if they give it the same name.
 
 The rules that the proofs go by are written out in src/acceptance.stet, src/entitlement.stet and the
 `spec fn`s beside the code.
@@ -147,5 +151,6 @@ The rules that the proofs go by are written out in src/acceptance.stet, src/enti
 - Printing the JSON, and the command's exit codes.
 - Size. 50,000 placements and as many slots take about 0.3 s and 70 MB.
 
-The choice of slots is greedy, so another combination may sometimes leave less credit.
+The choice of slots is greedy, and a slot is never narrowed, so another choice may leave much less
+credit.
 [NOTES.md](NOTES.md) has the questions that the spec left open.

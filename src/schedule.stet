@@ -153,8 +153,9 @@ fn is_usable(campaign: Campaign, slot: Placement) -> Bool {
     and slot.height_cm >= order.smallest_replacement.height_cm
 }
 
-// The slots that are nearest in worth to their district's shortfall come first. So a missed ad is
-// replaced by its like if there's one, and a large shortfall isn't frittered away on small ads.
+// The slots that are nearest in worth to their district's shortfall come first. So a district's
+// only missed ad is replaced by its like if there's one, and a large shortfall isn't frittered away
+// on small ads.
 fn candidates(card: RateCard, owed: Map<Text, Price>) -> List<Placement> {
   proved require acceptance.can_be_priced(card.campaign)
 
