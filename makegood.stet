@@ -146,7 +146,8 @@ pub fn settle(campaign: Campaign) -> Settlement fails Problem uses nothing {
     }
   }
 
-  // No slot is left unused if its district's credit would pay for an ad there.
+  // No slot is left unused if its district's credit would pay for an ad there, at the slot's width
+  // or at the smallest.
   claim if succeeds {
     every slot in campaign.open_space {
       schedule.takes(result.replacements, slot)

@@ -60,13 +60,20 @@ fn World.replacements(self, district: Str, shortfall: Int) -> List<(Placement, I
   }
 
   var chosen = List<(Placement, Int)>(), left = shortfall
-  for (_, day, at) in queue.sorted() {
-    slot = @slots[at]
-    var cuts = List<Space>()
-    for height in @least_height..=slot.space.height { cuts.push(Space { ..slot.space, height }) }
-    ad = cuts.last_where(cut => 0 < @worth(slot.paper, cut) <= left) else continue
-    left -= @worth(slot.paper, ad)
-    chosen.push((placement(slot_id(at), slot.paper, day, ad), @worth(slot.paper, ad)))
+  for is_narrowed in [false, true] {
+    for (_, day, at) in queue.sorted() {
+      if chosen.any(item => item.0.id == slot_id(at)) { continue }
+      slot = @slots[at]
+      width = if is_narrowed { @least_width } else { slot.space.width }
+      var cuts = List<Space>()
+      for height in @least_height..=slot.space.height {
+        cuts.push(Space { ..slot.space, width, height })
+      }
+
+      ad = cuts.last_where(cut => 0 < @worth(slot.paper, cut) <= left) else continue
+      left -= @worth(slot.paper, ad)
+      chosen.push((placement(slot_id(at), slot.paper, day, ad), @worth(slot.paper, ad)))
+    }
   }
 
   chosen

@@ -39,14 +39,27 @@ pub spec fn is_sound(campaign: Campaign, item: Replacement) -> Bool {
 }
 
 // Whether an ad of any acceptable height could run in this slot, in time, for its district's
-// credit.
+// credit, at the slot's width or at the smallest.
 pub spec fn could_run(campaign: Campaign, slot: Placement, credit: Map<Text, Price>) -> Bool {
   campaign.as_of < slot.date
     and slot.date <= campaign.order.event
     and slot.date <= campaign.order.campaign_ends
     and slot.width_cm >= campaign.order.smallest_replacement.width_cm
     and campaign.circulation.get(slot.edition) is some(edition)
-    and pays_for_a_cut(campaign, slot, (credit.get(edition.district) else 0).units)
+    and (pays_for_a_cut(campaign, slot, paise_for(credit, edition.district))
+      or pays_for_a_cut(
+        campaign,
+        at_smallest_width(campaign, slot),
+        paise_for(credit, edition.district),
+      ))
+}
+
+spec fn paise_for(credit: Map<Text, Price>, district: Str) -> Int {
+  (credit.get(district) else 0).units
+}
+
+spec fn at_smallest_width(campaign: Campaign, slot: Placement) -> Placement {
+  Placement { ..slot, width_cm: campaign.order.smallest_replacement.width_cm }
 }
 
 spec fn pays_for_a_cut(campaign: Campaign, slot: Placement, paise: Int) -> Bool {
