@@ -25,8 +25,8 @@ SPEC.md is a short brief, so these were decided without the owner.
 10. **Should the slots be chosen to leave the least credit?** They're tried one at a time, so more
     open space can mean more credit. Two missed 25 cm ads of ₹50,000 each get two like slots, but
     add a 41 cm slot and they get that one and ₹18,000, if the smallest replacement is 10 cm tall.
-11. **May a replacement be narrower than its slot?** No. So a missed 16 x 25 cm ad gets only credit if
-    the one open slot is a whole front page, and a full-width strip of it costs too much.
+11. **May a replacement be narrower than its slot?** Yes, at the width of the smallest replacement
+    and no other, once every slot has been tried at its full width.
 12. **Can the open space list the same space twice, or space that's booked?** It's taken as given. Two
     slots that differ only in id are both used, since a page can have two such spaces. So is a slot
     that repeats a booking of this order, id and all.
@@ -48,8 +48,9 @@ SPEC.md is a short brief, so these were decided without the owner.
    already gone to press.
 5. Replacement value plus credit equals the shortfall in whole paise, in each district and in all.
 6. A replacement only uses space that's really open, and no slot is given twice.
-7. No slot is left unused if its district's credit would pay for an acceptable ad across its full
-   width. Questions 10 and 11 say where that falls short of replacing all that could be.
+7. No slot that's in time is left unused if its district's credit would pay for an acceptable ad
+   there, worth at least a paisa, at the slot's width or at the smallest width.
+8. A narrowed ad keeps every rule that a replacement has, apart from filling its slot's width.
 
 ## Other rules
 - The paise that are left over when the price is split go to the shares that lost most by rounding,
@@ -63,8 +64,7 @@ SPEC.md is a short brief, so these were decided without the owner.
 - An ad that was booked for after the event is judged by the table like any other.
 - A placement that's booked for after `as_of` is owed nothing, unless it's already reported as
   missed, or as printed early with a fault.
-- A slot carries at most one replacement, which keeps the slot's width. Its height is cut by
-  millimetres.
+- A slot carries at most one replacement, whose height is cut by millimetres.
 - Of two slots that are equally near in worth, the earlier is tried first, and then the lower id.
 - The credit note leaves out a district that's due no credit.
 - A campaign is refused if it has no placements, an unknown field, edition or page, an edition

@@ -85,7 +85,9 @@ A length may be up to 200 cm, an edition's copies up to 100 million, and a page 
 3. The shortfalls are pooled by district, and open slots are valued at the package's rate.
 4. A district's slots are tried in turn, starting with the nearest in worth to its shortfall. One that
    costs more than is still owed is cut down in height, or passed over if the ad would be too small.
-5. What's left is credited.
+5. The slots that are still unused are tried again in the same order, at the width of the smallest
+   replacement. No other width is tried, since pages are made up in columns.
+6. What's left is credited.
 
 A settlement knows nothing of an earlier one. If you settle an order again after a make-good has run
 or credit has been paid, take those off by hand, or the same fault is paid for twice.
@@ -117,11 +119,13 @@ These are about `settle`, for every `Campaign`.
 - Each replacement is in an edition of a district that has a shortfall.
 - Each runs after `as_of`, and no later than the event or the campaign's last day. They're listed in
   order of date.
-- Each lies within an open slot, has its full width and is at least the smallest size, and no slot is
-  given twice.
+- Each lies within an open slot and is at least the smallest size, and no slot is given twice.
+- Each has its slot's full width or the smallest width. It's only narrowed if its value and its
+  district's credit together wouldn't pay for an acceptable ad across the slot.
 - Each is valued at the package's rate, rounded down to the paisa.
 - No slot is left unused if it's in time and large enough, and its district's credit would pay for
-  an ad of its width and any acceptable height, provided that ad is worth at least a paisa.
+  an ad of any acceptable height there, at its width or at the smallest, provided that ad is worth at
+  least a paisa.
 - A replacement is only shorter than its slot if the credit wouldn't pay for another millimetre.
 - The credit note lists only districts that are due something.
 
@@ -139,9 +143,9 @@ The rules that the proofs go by are written out in src/acceptance.stet, src/enti
 
 ## What's only tested
 
-- Which shares get the spare paise, and the order in which slots are tried. Whole settlements are
-  compared with a plain model, on generated campaigns that include placements not yet due and reports
-  ahead of their day.
+- Which shares get the spare paise, and the order in which slots are tried and narrowed. Whole
+  settlements are compared with a plain model, on generated campaigns that include placements not yet
+  due and reports ahead of their day.
 - Which problem a refusal names, and its words. Generated campaigns are spoiled in each way.
 - Which names count as one (src/names.stet). Generated names are typed in two ways.
 - Reading JSON. A missing or unknown field is refused, and a number's range is checked at run time, as
@@ -151,6 +155,5 @@ The rules that the proofs go by are written out in src/acceptance.stet, src/enti
 - Printing the JSON, and the command's exit codes.
 - Size. 50,000 placements and as many slots take about 0.3 s and 70 MB.
 
-The choice of slots is greedy, and a slot is never narrowed, so another choice may leave much less
-credit.
+The choice of slots is greedy, so another choice may leave much less credit.
 [NOTES.md](NOTES.md) has the questions that the spec left open.

@@ -155,7 +155,7 @@ pub fn settle(campaign: Campaign) -> Settlement fails Problem uses nothing {
     }
   }
 
-  // Nor is a replacement cut shorter than it has to be.
+  // Nor is a replacement cut shorter than it has to be, or narrowed if it needn't be.
   claim if succeeds {
     every item in result.replacements {
       schedule.is_as_large_as_it_can_be(campaign, item, result.credit_note.by_district)

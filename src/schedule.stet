@@ -4,7 +4,7 @@ import ./inputs { Campaign, Cm, Placement, Price, Rupees }
 import ./pricing { RateCard }
 
 pub data Replacement {
-  placement: Placement,  // the open slot with this id, or the top of it
+  placement: Placement,  // the open slot with this id, or a part of it
   district: Text,
   value: Price,
 }
@@ -45,13 +45,13 @@ pub spec fn could_run(campaign: Campaign, slot: Placement, credit: Map<Text, Pri
     and slot.date <= campaign.order.event
     and slot.date <= campaign.order.campaign_ends
     and slot.width_cm >= campaign.order.smallest_replacement.width_cm
-    and campaign.circulation.get(slot.edition) is some(edition)
-    and (pays_for_a_cut(campaign, slot, paise_for(credit, edition.district))
-      or pays_for_a_cut(
-        campaign,
-        at_smallest_width(campaign, slot),
-        paise_for(credit, edition.district),
-      ))
+    and (is_paid_for(campaign, slot, credit)
+      or is_paid_for(campaign, at_smallest_width(campaign, slot), credit))
+}
+
+spec fn is_paid_for(campaign: Campaign, slot: Placement, credit: Map<Text, Price>) -> Bool {
+  campaign.circulation.get(slot.edition) is some(edition)
+    and pays_for_a_cut(campaign, slot, paise_for(credit, edition.district))
 }
 
 spec fn paise_for(credit: Map<Text, Price>, district: Str) -> Int {
@@ -68,20 +68,19 @@ spec fn pays_for_a_cut(campaign: Campaign, slot: Placement, paise: Int) -> Bool 
   }
 }
 
-// Whether the replacement takes all of its slot's width, and is only cut short because its
-// district's credit wouldn't pay for another millimetre.
+// Whether the replacement is only cut short because its district's credit wouldn't pay for another
+// millimetre. It takes all of its slot's width, or the smallest width if the credit wouldn't pay
+// for any ad across the slot.
 pub spec fn is_as_large_as_it_can_be(
   campaign: Campaign,
   item: Replacement,
   credit: Map<Text, Price>,
 ) -> Bool {
+  paise = item.value.units + paise_for(credit, item.district)
   any slot in campaign.open_space {
-    is_tallest_cut(
-      campaign,
-      item.placement,
-      slot,
-      item.value.units + (credit.get(item.district) else 0).units,
-    )
+    is_tallest_cut(campaign, item.placement, slot, paise)
+      or (is_tallest_cut(campaign, item.placement, at_smallest_width(campaign, slot), paise)
+        and not pays_for_a_cut(campaign, slot, paise))
   }
 }
 
@@ -127,36 +126,125 @@ pub fn plan(campaign: Campaign, edit owed: Map<Text, Price>) -> List<Replacement
   claim every item in result { is_as_large_as_it_can_be(campaign, item, owed) }
 
   card = RateCard(campaign)
-  var replacements = List<Replacement>()
-  slots = candidates(card, owed)
-  for at, slot in slots {
+  (full_width, unused) = fill(card, candidates(card, owed), edit owed)
+
+  // Pages are made up in columns, so no width between the two is tried.
+  width_cm = campaign.order.smallest_replacement.width_cm
+  narrow_slots = unused.map(slot => Placement { ..slot, width_cm })
+  prove every slot in unused { narrow_slots.has(at_smallest_width(campaign, slot)) }
+  prove every narrow in narrow_slots {
+    any slot in unused { narrow == at_smallest_width(campaign, slot) }
+  }
+
+  prove every slot in campaign.open_space {
+    if is_usable(campaign, slot) { takes(full_width, slot) or unused.has(slot) }
+  }
+
+  (narrowed, _) = fill(card, narrow_slots, edit owed)
+  prove every slot in unused { not is_paid_for(campaign, slot, owed) }
+  prove every slot in unused {
+    takes(narrowed, slot) or not is_paid_for(campaign, at_smallest_width(campaign, slot), owed)
+  }
+
+  prove every slot in campaign.open_space {
+    if could_run(campaign, slot, owed) { is_usable(campaign, slot) }
+  }
+
+  prove every slot in campaign.open_space {
+    takes(full_width, slot) or takes(narrowed, slot) or not could_run(campaign, slot, owed)
+  }
+
+  prove every item in full_width { is_as_large_as_it_can_be(campaign, item, owed) }
+  prove every item in narrowed { is_as_large_as_it_can_be(campaign, item, owed) }
+
+  var replacements = full_width + narrowed
+  replacements.sort_by(item => (item.placement.date, item.placement.id[..]))
+  replacements
+}
+
+// Gives each space in turn the tallest ad of its width that its district is still owed. Returns
+// those ads, and the spaces that were passed over.
+fn fill(
+  card: RateCard,
+  spaces: [Placement],
+  edit owed: Map<Text, Price>,
+) -> (List<Replacement>, List<Placement>) {
+  proved require acceptance.can_be_priced(card.campaign)
+  proved require every space in spaces { is_open(card.campaign, space) }
+
+  claim result.0.sum(item => item.value) + owed.values().sum() == (old owed).values().sum()
+  claim every name: Text {
+    value_in(result.0, name) + (owed.get(name) else 0) == ((old owed).get(name) else 0)
+  }
+
+  claim every name: Text { paise_for(owed, name) <= paise_for(old owed, name) }
+  claim every item in result.0 {
+    is_sound(card.campaign, item) and spends(item, old owed, owed)
+  }
+
+  claim every item in result.0 { fills_one_of(card.campaign, item, spaces, owed) }
+  claim every space in spaces { takes(result.0, space) or result.1.has(space) }
+  claim every space in result.1 {
+    spaces.has(space) and not is_paid_for(card.campaign, space, owed)
+  }
+
+  claim every id: Text {
+    result.0.count(item => item.placement.id == id) + result.1.count(space => space.id == id)
+      == spaces.count(space => space.id == id)
+  }
+
+  var replacements = List<Replacement>(), unused = List<Placement>()
+  for at, space in spaces {
     invariant replacements.sum(item => item.value) + owed.values().sum()
       == (old owed).values().sum()
     invariant every name: Text {
       value_in(replacements, name) + (owed.get(name) else 0) == ((old owed).get(name) else 0)
     }
 
-    invariant every item in replacements { ((old owed).get(item.district) else 0) > 0 }
-    invariant every item in replacements { is_sound(campaign, item) }
-    invariant every item in replacements { is_as_large_as_it_can_be(campaign, item, owed) }
-    invariant every done in slots[..at] {
-      takes(replacements, done) or not could_run(campaign, done, owed)
+    invariant every name: Text { paise_for(owed, name) <= paise_for(old owed, name) }
+    invariant every item in replacements { is_sound(card.campaign, item) }
+    invariant every item in replacements { spends(item, old owed, owed) }
+    invariant every item in replacements { fills_one_of(card.campaign, item, spaces, owed) }
+    invariant every done in spaces[..at] { takes(replacements, done) or unused.has(done) }
+    invariant every done in unused {
+      spaces.has(done) and not is_paid_for(card.campaign, done, owed)
     }
 
     invariant every id: Text {
-      replacements.count(item => item.placement.id == id)
-        <= slots[..at].count(open => open.id == id)
+      replacements.count(item => item.placement.id == id) + unused.count(done => done.id == id)
+        == spaces[..at].count(done => done.id == id)
     }
 
-    district = campaign.edition(slot.edition).district
-    edit left = owed.get(district) else continue
-    (placement, value) = fit(card, slot, left) else continue
-    left -= value
-    replacements.push(Replacement { placement, district, value })
+    district = card.campaign.edition(space.edition).district
+    if edit owed.get(district) is some(left)
+        and fit(card, space, left) is some((placement, value)) {
+      left -= value
+      replacements.push(Replacement { placement, district, value })
+    } else {
+      unused.push(space)
+    }
   }
 
-  replacements.sort_by(item => (item.placement.date, item.placement.id[..]))
-  replacements
+  (replacements, unused)
+}
+
+spec fn is_open(campaign: Campaign, space: Placement) -> Bool {
+  is_usable(campaign, space) and any slot in campaign.open_space { is_within(space, slot) }
+}
+
+// Whether the replacement's value has been taken off what its district was owed.
+spec fn spends(item: Replacement, before: Map<Text, Price>, after: Map<Text, Price>) -> Bool {
+  item.value.units + paise_for(after, item.district) <= paise_for(before, item.district)
+}
+
+spec fn fills_one_of(
+  campaign: Campaign,
+  item: Replacement,
+  spaces: [Placement],
+  credit: Map<Text, Price>,
+) -> Bool {
+  paise = item.value.units + paise_for(credit, item.district)
+  any space in spaces { is_tallest_cut(campaign, item.placement, space, paise) }
 }
 
 fn is_usable(campaign: Campaign, slot: Placement) -> Bool {
@@ -197,8 +285,7 @@ fn mismatch(card: RateCard, owed: Map<Text, Price>, slot: Placement) -> i128 {
   max(difference, -difference)
 }
 
-// Returns the tallest ad that the slot holds and the budget pays for, and its value. An ad keeps
-// the slot's width, which the page's columns fix.
+// Returns the tallest ad of the slot's width that it holds and the budget pays for, and its value.
 fn fit(card: RateCard, slot: Placement, budget: Price) -> (Placement, Price)? {
   proved require acceptance.is_known(card.campaign, slot)
 

@@ -61,7 +61,28 @@ test "a slot that costs too much is cut down, to the millimetre" {
 
 test "a slot isn't cut below the smallest replacement" {
   expect planned(10_000, [space("A", "Patna City", 12)]) == ("A 10000.00", 0)
-  expect planned(9999.99, [space("A", "Patna City", 12)]) == ("", 9999.99)
+  expect planned(4000, [space("A", "Patna City", 12)]) == ("A 4000.00", 0)
+  expect planned(3999.99, [space("A", "Patna City", 12)]) == ("", 3999.99)
+}
+
+test "a slot is narrowed to the smallest width and no other, and carries one ad" {
+  campaign = Campaign {
+    ..samples.campaign(),
+    open_space: [space("A", "Patna City", 12, height_cm: 5)],
+  }
+
+  var owed = Map.of_pairs([(Text("Patna"), Price(9999.99))])
+  expect plan(campaign, edit owed).map(item => item.placement)
+    == [Placement { ..campaign.open_space[0], width_cm: 8 }]
+  expect owed["Patna"] == 5999.99
+}
+
+test "a narrowed ad that's worth less than a paisa isn't offered" {
+  var campaign = samples.campaign()
+  campaign.order.package_price = 0.06
+  slots = [space("A", "Patna City", 12, "front", 5)]
+  expect planned(0.01, slots, campaign) == ("", 0.01)
+  expect planned(0.02, slots, campaign) == ("A 0.02", 0)
 }
 
 test "a slot that's too short or too narrow is passed over" {
