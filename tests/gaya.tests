@@ -71,3 +71,19 @@ test "a narrowed ad is never shorter than the smallest replacement" {
   campaign.open_space[0].page = "inside"
   expect settled(campaign) == ("S1 8.0 x 10.0 for 10000.00", 0)
 }
+
+// Returns none if the campaign is settled.
+fn refusal(campaign: Campaign) -> Text? {
+  _ = makegood.settle(campaign) catch problem { return problem.message() }
+  none
+}
+
+test "a booking that's copied into the open space is refused" {
+  id = each("P2", "p2 ")
+  expect refusal(gaya([space(id, 25, "inside", 16, 25)]))
+    == "the open slot '{id}' has the id of a booked placement"
+}
+
+test "under another id, it can't be told from real space" {
+  expect settled(gaya([space("S1", 25, "inside", 16, 25)])) == ("S1 16.0 x 25.0 for 50000.00", 0)
+}
