@@ -146,6 +146,15 @@ pub fn settle(campaign: Campaign) -> Settlement fails Problem uses nothing {
     }
   }
 
+  // The advertiser is never offered one of their own bookings as compensation.
+  claim if succeeds {
+    every item in result.replacements {
+      every booked in campaign.order.placements {
+        not acceptance.look_alike(item.placement.id, booked.id)
+      }
+    }
+  }
+
   // No slot is left unused if its district's credit would pay for an ad there, at the slot's width
   // or at the smallest.
   claim if succeeds {

@@ -6,6 +6,7 @@ pub spec fn is_acceptable(campaign: Campaign) -> Bool {
   can_be_priced(campaign)
     and ids_differ(campaign.order.placements)
     and ids_differ(campaign.open_space)
+    and offers_no_booking(campaign)
     and is_booked_in_time(campaign)
     and names_every_district(campaign)
     and spells_districts_one_way(campaign)
@@ -31,6 +32,12 @@ pub spec fn names_are_known(campaign: Campaign, placements: [Placement]) -> Bool
 pub spec fn ids_differ(placements: [Placement]) -> Bool {
   every at, placement in placements {
     every earlier in 0..at { not look_alike(placements[earlier].id, placement.id) }
+  }
+}
+
+pub spec fn offers_no_booking(campaign: Campaign) -> Bool {
+  every slot in campaign.open_space {
+    every booked in campaign.order.placements { not look_alike(slot.id, booked.id) }
   }
 }
 
