@@ -27,9 +27,9 @@ SPEC.md is a short brief, so these were decided without the owner.
     add a 41 cm slot and they get that one and ₹18,000, if the smallest replacement is 10 cm tall.
 11. **May a replacement be narrower than its slot?** Yes, at the width of the smallest replacement
     and no other, once every slot has been tried at its full width.
-12. **Can the open space list the same space twice, or space that's booked?** It's taken as given. Two
-    slots that differ only in id are both used, since a page can have two such spaces. So is a slot
-    that repeats a booking of this order, id and all.
+12. **Can the open space list the same space twice, or space that's booked?** A slot with the id
+    of a placement is refused. Space that's repeated under another id is used, since it can't be told
+    from real space.
 13. **Is there a fixed list of districts and pages?** No, they go by their names. "Patna" and "पटना"
     are two districts, and the Hamirpurs of two states are one unless they're named apart. If the
     order weighs both "front" and "Front", an ad on one is on the wrong page for the other.
@@ -70,6 +70,7 @@ SPEC.md is a short brief, so these were decided without the owner.
 - A campaign is refused if it has no placements, an unknown field, edition or page, an edition
   whose district is blank, a placement that's due but unreported or is booked after the campaign ends,
   or a report that's for no placement or is dated after `as_of`.
-- Names have to match exactly. Two ids in one list, or two districts' names, are refused if they
-  differ only in case, the kind or number of their spaces, invisible characters, or how a letter is
-  encoded. That includes the common ways of building a Hindi vowel from its parts, as in अ + ा for आ.
+- Names have to match exactly. Two ids among the placements and slots, or two districts' names, are
+  refused if they differ only in case, the kind or number of their spaces, invisible characters, or
+  how a letter is encoded. That includes the common ways of building a Hindi vowel from its parts, as
+  in अ + ा for आ.

@@ -72,9 +72,11 @@ in rupees with up to two decimal places, and lengths are in centimetres with up 
 | `ran` | For each placement that was due by `as_of`, either how it was `printed` or that it was `missed`. |
 | `fault_table` | Rows that say what `percent` of a share is lost by a fault of `at_least` some degree: days for `late`, percent of the area lost for `small`, and percent of the page's weight lost for `wrong_page`. |
 | `circulation` | Each edition's district and copies. |
-| `open_space` | The slots that are free for replacements. |
+| `open_space` | The slots that are free for replacements. No slot may have the id of a placement. |
 
 A length may be up to 200 cm, an edition's copies up to 100 million, and a page weight up to 10,000.
+
+Space that repeats a booking or a slot under another id can't be told from real space, so it's used.
 
 ## How it settles
 
@@ -120,6 +122,7 @@ These are about `settle`, for every `Campaign`.
 - Each runs after `as_of`, and no later than the event or the campaign's last day. They're listed in
   order of date.
 - Each lies within an open slot and is at least the smallest size, and no slot is given twice.
+- None has the id of a booked placement.
 - Each has its slot's full width or the smallest width. It's only narrowed if its value and its
   district's credit together wouldn't pay for an acceptable ad across the slot.
 - Each is valued at the package's rate, rounded down to the paisa.

@@ -11,6 +11,7 @@ type Spelling = same | lower_case | outer_spaces
 type Flaw =
   | no_placements
   | repeated_id(Among, Spelling)
+  | booked_slot(Spelling)
   | unknown_edition(Among)
   | unknown_page(Among)
   | booked_after_campaign
@@ -56,6 +57,10 @@ fn spoil(edit campaign: Campaign, world: World, flaw: Flaw, position: u8, slack:
       add(edit campaign, among, position, extra)
       add(edit campaign, among, 0, Placement { ..extra, id: spelling.of("X") })
       :repeated_id("X")
+    }
+    :booked_slot(spelling) => {
+      add(edit campaign, :slots, position, Placement { ..extra, id: spelling.of(id) })
+      :booked_slot(spelling.of(id))
     }
     :unknown_edition(among) => {
       add(edit campaign, among, position, Placement { ..extra, edition: "gaya" })
@@ -113,10 +118,4 @@ test "a campaign with a flaw is refused for it" (
   var campaign = world.campaign()
   problem = spoil(edit campaign, world, flaw, position, slack)
   expect problem_with(campaign) == problem
-}
-
-test "a slot may have the id of a booking" (world: World, position: u8) {
-  var campaign = world.campaign()
-  add(edit campaign, :slots, position, worlds.placement("P0", :gaya, 1, any_space))
-  expect problem_with(campaign) is none
 }

@@ -41,7 +41,7 @@ table Unseen       | text: Str {
 
 data Stroke { letter: Letter, is_usual: Bool, unseen: Unseen }
 
-type Use = district | booking_id | slot_id
+type Use = district | booking_id | slot_id | booking_and_slot_ids
 
 fn usual(letters: [Letter]) -> Text { "N" + letters.map(letter => letter.usual).join("") }
 
@@ -61,7 +61,8 @@ fn with_names(use: Use, names: [Text]) -> Campaign {
     match use {
       :district => campaign.circulation["Edition {at}"] = Edition { district: name, copies: 1 }
       :booking_id => campaign.order.placements.push(space(name, "Gaya", 11))
-      :slot_id => campaign.open_space.push(space(name, "Gaya", 11))
+      :booking_and_slot_ids if at == 0 => campaign.order.placements.push(space(name, "Gaya", 11))
+      :slot_id | :booking_and_slot_ids => campaign.open_space.push(space(name, "Gaya", 11))
     }
   }
 
@@ -71,12 +72,11 @@ fn with_names(use: Use, names: [Text]) -> Campaign {
 test "a name that's typed in two ways never counts as two" (use: Use, strokes: List<Stroke>) {
   (first, second) = (usual(strokes.map(stroke => stroke.letter)), typed(strokes))
   campaign = with_names(use, [first, second])
-  if use != :district {
-    expect makegood.settle(campaign) fails :repeated_id(_)
-  } else if first != second {
-    expect makegood.settle(campaign) fails :district_spelled_twice(_, _)
-  } else {
-    _ = makegood.settle(campaign)
+  match use {
+    :booking_id | :slot_id => expect makegood.settle(campaign) fails :repeated_id(_)
+    :booking_and_slot_ids => expect makegood.settle(campaign) fails :booked_slot(_)
+    :district if first == second => _ = makegood.settle(campaign)
+    :district => expect makegood.settle(campaign) fails :district_spelled_twice(_, _)
   }
 }
 

@@ -6,6 +6,7 @@ import ./names
 pub type Problem =
   | no_placements
   | repeated_id(id: Text)
+  | booked_slot(id: Text)
   | unknown_edition(id: Text, edition: Text)
   | unknown_page(id: Text, page: Text)
   | booked_after_campaign(id: Text)
@@ -19,6 +20,7 @@ pub fn Problem.message(self) -> Text {
   match self {
     :no_placements => "the order has no placements"
     :repeated_id(id) => "the id '{id}' is used twice"
+    :booked_slot(id) => "the open slot '{id}' has the id of a booked placement"
     :unknown_edition(id, edition) => "{id}: the edition '{edition}' has no circulation figure"
     :unknown_page(id, page) => "{id}: the page '{page}' has no weight in the order"
     :booked_after_campaign(id) => "{id}: it's booked for after the campaign ends"
@@ -42,6 +44,7 @@ pub fn validate(campaign: Campaign) {
   if campaign.order.placements.is_empty() { fail Problem.no_placements }
   validate_placements(campaign, campaign.order.placements)
   validate_placements(campaign, campaign.open_space)
+  validate_slots_are_unbooked(campaign)
   for booked in campaign.order.placements {
     // One of the dates is wrong, and if it's the campaign's, replacements would be ruled out.
     if booked.date > campaign.order.campaign_ends { fail Problem.booked_after_campaign(booked.id) }
@@ -54,6 +57,16 @@ pub fn validate(campaign: Campaign) {
 
   validate_districts(campaign)
   validate_reports(campaign)
+}
+
+// A booking that's copied into the open space would be offered to the advertiser who paid for it.
+fn validate_slots_are_unbooked(campaign: Campaign) {
+  claim succeeds == acceptance.offers_no_booking(campaign)
+
+  booked_keys = Set.of(campaign.order.placements.map(booked => names.key(booked.id)))
+  for slot in campaign.open_space {
+    if booked_keys.has(names.key(slot.id)) { fail Problem.booked_slot(slot.id) }
+  }
 }
 
 // Two spellings would split a district, and keep its editions from making good for each other. They

@@ -41,7 +41,7 @@ test "no name, wherever it's printed, can add a line or reach the terminal" (gen
   campaign.circulation[name] = Edition { district: name, copies: 1000 }
   campaign.order.placements = [space(name, name, 1)]
   campaign.ran = Map.of_pairs([(name, :missed)])
-  campaign.open_space = [space(name, name, 11, name, height_cm: 5)]
+  campaign.open_space = [space("S{name}", name, 11, name, height_cm: 5)]
 
   statement = text(makegood.settle(campaign))
   expect statement.split_text("\n\n").map(section => section.lines().size) == [1, 3, 3, 3, 4]
