@@ -87,3 +87,23 @@ test "a booking that's copied into the open space is refused" {
 test "under another id, it can't be told from real space" {
   expect settled(gaya([space("S1", 25, "inside", 16, 25)])) == ("S1 16.0 x 25.0 for 50000.00", 0)
 }
+
+test "an event that's earlier than every booking is refused" {
+  var campaign = gaya()
+  campaign.order.event = october(15)
+  expect settled(campaign) == ("", 50_000)
+
+  campaign.order.event = october(14)
+  expect refusal(campaign)
+    == "the event, 2027-10-14, is earlier than every placement (9999-12-31 stands for no event)"
+}
+
+test "a report that's more than 30 days early is refused" {
+  var campaign = gaya()
+  campaign.ran["P1"] = printed(Date { year: 2027, month: 9, day: 15 })
+  expect settled(campaign) == ("", 0)
+
+  campaign.ran["P1"] = printed(Date { year: 2027, month: 9, day: 14 })
+  expect refusal(campaign)
+    == "P1: it's reported as printed on 2027-09-14, more than 30 days before its booked date, 2027-10-15"
+}
