@@ -1,4 +1,5 @@
 // Which campaigns are settled, as NOTES.md lists it. Only claims use this.
+import time
 import ./inputs { Campaign, Placement }
 import ./names
 
@@ -8,10 +9,12 @@ pub spec fn is_acceptable(campaign: Campaign) -> Bool {
     and ids_differ(campaign.open_space)
     and offers_no_booking(campaign)
     and is_booked_in_time(campaign)
+    and announces_the_event(campaign)
     and names_every_district(campaign)
     and spells_districts_one_way(campaign)
     and reports_are_sound(campaign)
     and reports_are_complete(campaign)
+    and no_report_is_far_ahead(campaign)
 }
 
 // There's a package to take the rate from, and every booking and slot has its figures.
@@ -45,6 +48,10 @@ pub spec fn is_booked_in_time(campaign: Campaign) -> Bool {
   every booked in campaign.order.placements { booked.date <= campaign.order.campaign_ends }
 }
 
+pub spec fn announces_the_event(campaign: Campaign) -> Bool {
+  any booked in campaign.order.placements { booked.date <= campaign.order.event }
+}
+
 pub spec fn names_every_district(campaign: Campaign) -> Bool {
   every _, edition in campaign.circulation { not names.key(edition.district).is_empty() }
 }
@@ -70,6 +77,14 @@ pub spec fn reports_are_sound(campaign: Campaign) -> Bool {
 pub spec fn reports_are_complete(campaign: Campaign) -> Bool {
   every booked in campaign.order.placements {
     booked.date > campaign.as_of or campaign.ran.has(booked.id)
+  }
+}
+
+pub spec fn no_report_is_far_ahead(campaign: Campaign) -> Bool {
+  every booked in campaign.order.placements {
+    if campaign.ran.get(booked.id) is some(:printed(ad)) {
+      time.days_between(ad.date, booked.date) <= 30
+    }
   }
 }
 

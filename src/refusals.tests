@@ -1,6 +1,7 @@
 // Spoils a generated campaign in one way, and expects `settle` to name that very problem. The model
 // test shows that the same campaigns are settled when they aren't spoiled.
 import makegood
+import time { Date }
 import ./inputs { Campaign, Edition, Placement, Printed }
 import ./validation { Problem }
 import ./worlds { Paper, Space, World, date }
@@ -118,4 +119,21 @@ test "a campaign with a flaw is refused for it" (
   var campaign = world.campaign()
   problem = spoil(edit campaign, world, flaw, position, slack)
   expect problem_with(campaign) == problem
+}
+
+fn last_year(day: Date) -> Date { Date { ..day, year: day.year - 1 } }
+
+test "an event that's dated last year is never settled" (world: World) {
+  var campaign = world.campaign()
+  campaign.order.event = last_year(campaign.order.event)
+  expect problem_with(campaign) is not none
+}
+
+test "nor is any report that's dated last year" (world: World, position: u8) {
+  var campaign = world.campaign()
+  id = "P{position % campaign.order.placements.size}"
+  if edit campaign.ran.get(id) is some(:printed(ad)) {
+    ad.date = last_year(ad.date)
+    expect problem_with(campaign) is not none
+  }
 }
