@@ -8,8 +8,8 @@ SPEC.md is a short brief, so these were decided without the owner.
 2. **Do several faults add up, or does only the worst count?** They add up, to at most 100%.
 3. **Is an ad that ran after the event merely late?** It's treated as wholly lost, whatever the fault
    table says, since nobody who read it could still go.
-4. **Is an ad that ran early at fault?** No. The spec names only late, small and wrong page. There's
-   no limit, so a late ad whose year is mistyped as last year's is owed nothing.
+4. **Is an ad that ran early at fault?** No. The spec names only late, small and wrong page. But a
+   report that's more than 30 days early is refused.
 5. **Is a make-good owed for each placement, or for each district?** For each district. Its
    shortfalls are pooled, so that several small faults can earn one ad of a useful size.
 6. **Can an edition serve several districts?** No. Each serves one, and a district may have several
@@ -33,8 +33,8 @@ SPEC.md is a short brief, so these were decided without the owner.
 13. **Is there a fixed list of districts and pages?** No, they go by their names. "Patna" and "पटना"
     are two districts, and the Hamirpurs of two states are one unless they're named apart. If the
     order weighs both "front" and "Front", an ad on one is on the wrong page for the other.
-14. **Should figures that look like slips be refused?** They aren't. A fault table with no row for a
-    kind of fault makes it free, and an event that's dated before every booking leaves only credit.
+14. **Should figures that look like slips be refused?** An event that's earlier than every
+    placement's booked date is. A fault table with no row for a kind of fault isn't, and makes it free.
 15. **Is an ad of the wrong shape at fault?** No. A 16 x 25 cm ad that's printed 8 x 50 cm has lost no
     area.
 
@@ -69,7 +69,8 @@ SPEC.md is a short brief, so these were decided without the owner.
 - The credit note leaves out a district that's due no credit.
 - A campaign is refused if it has no placements, an unknown field, edition or page, an edition
   whose district is blank, a placement that's due but unreported or is booked after the campaign ends,
-  or a report that's for no placement or is dated after `as_of`.
+  an event that's earlier than every placement, or a report that's for no placement or is dated after
+  `as_of` or more than 30 days before its booked date.
 - Names have to match exactly. Two ids among the placements and slots, or two districts' names, are
   refused if they differ only in case, the kind or number of their spaces, invisible characters, or
   how a letter is encoded. That includes the common ways of building a Hindi vowel from its parts, as

@@ -76,6 +76,10 @@ in rupees with up to two decimal places, and lengths are in centimetres with up 
 
 A length may be up to 200 cm, an edition's copies up to 100 million, and a page weight up to 10,000.
 
+To catch a slip in the year, a campaign is refused if its event is earlier than every placement's
+booked date, or if a report is dated more than 30 days before its booked date. Smaller slips aren't
+caught.
+
 Space that repeats a booking or a slot under another id can't be told from real space, so it's used.
 
 ## How it settles

@@ -22,6 +22,8 @@ type Flaw =
   | unbooked(is_missed: Bool)
   | printed_in_future
   | printed_on_unknown_page
+  | printed_too_early
+  | event_before_bookings
 
 // How many days further a wrong date is from the first that would be wrong.
 type Slack = Int where 0 <= it <= 2
@@ -101,6 +103,15 @@ fn spoil(edit campaign: Campaign, world: World, flaw: Flaw, position: u8, slack:
     :printed_on_unknown_page => {
       campaign.ran[id] = :printed(Printed { ..worlds.printed(1, any_space), page: "back" })
       :unknown_page(id, "back")
+    }
+    :printed_too_early => {
+      day = world.bookings()[at].ad.day
+      campaign.ran[id] = :printed(worlds.printed(day - 31 - slack, any_space))
+      :printed_too_early(id, date(day - 31 - slack), date(day))
+    }
+    :event_before_bookings => {
+      campaign.order.event = date(world.first_day() - 1 - slack)
+      :event_before_bookings(campaign.order.event)
     }
   }
 }

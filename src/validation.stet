@@ -1,7 +1,10 @@
 // Refuses input that can't be valued without a guess.
+import time { Date }
 import ./acceptance
 import ./inputs { Campaign, Placement }
 import ./names
+
+const most_days_early = 30
 
 pub type Problem =
   | no_placements
@@ -15,6 +18,8 @@ pub type Problem =
   | unreported(id: Text)
   | unbooked(id: Text)
   | printed_in_future(id: Text)
+  | printed_too_early(id: Text, printed: Date, booked: Date)
+  | event_before_bookings(event: Date)
 
 pub fn Problem.message(self) -> Text {
   match self {
@@ -29,6 +34,11 @@ pub fn Problem.message(self) -> Text {
     :unreported(id) => "{id}: it was due by as_of, but nothing says whether it ran"
     :unbooked(id) => "{id}: it's reported on, but isn't in the order"
     :printed_in_future(id) => "{id}: it's reported as printed after as_of"
+    :printed_too_early(id, printed, booked) =>
+      "{id}: it's reported as printed on {printed}, more than {most_days_early} days before "
+        + "its booked date, {booked}"
+    :event_before_bookings(event) =>
+      "the event, {event}, is earlier than every placement (9999-12-31 stands for no event)"
   }
 }
 
@@ -57,6 +67,7 @@ pub fn validate(campaign: Campaign) {
 
   validate_districts(campaign)
   validate_reports(campaign)
+  validate_early_dates(campaign)
 }
 
 // A booking that's copied into the open space would be offered to the advertiser who paid for it.
@@ -107,6 +118,25 @@ fn validate_reports(campaign: Campaign) {
     if placement.date <= campaign.as_of and not campaign.ran.has(placement.id) {
       fail Problem.unreported(placement.id)
     }
+  }
+}
+
+// These dates are likely to have the wrong year. Such a report would clear a late ad of its fault,
+// and such an event would turn every make-good into credit.
+fn validate_early_dates(campaign: Campaign) {
+  claim succeeds
+    == (acceptance.no_report_is_far_ahead(campaign) and acceptance.announces_the_event(campaign))
+
+  for booked in campaign.order.placements {
+    some(:printed(printed)) = campaign.ran.get(booked.id) else continue
+    if time.days_between(printed.date, booked.date) > most_days_early {
+      fail Problem.printed_too_early(booked.id, printed.date, booked.date)
+    }
+  }
+
+  event = campaign.order.event
+  if campaign.order.placements.all(booked => event < booked.date) {
+    fail Problem.event_before_bookings(event)
   }
 }
 

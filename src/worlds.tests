@@ -47,7 +47,13 @@ pub data World {
 }
 
 pub fn World.slot_day(self, slot: Slot) -> Int { @as_of + slot.days_ahead }
-pub fn World.event_day(self) -> Int { @as_of + @event }
+
+pub fn World.first_day(self) -> Int {
+  @bookings().map(booking => booking.ad.day).min() else panic("there's one")
+}
+
+// The event is no earlier than the first booking.
+pub fn World.event_day(self) -> Int { max(@as_of + @event, @first_day()) }
 
 // The campaign lasts at least until its last booking.
 pub fn World.last_day(self) -> Int {
