@@ -107,3 +107,10 @@ test "a report that's more than 30 days early is refused" {
   expect refusal(campaign)
     == "P1: it's reported as printed on 2027-09-14, more than 30 days before its booked date, 2027-10-15"
 }
+
+test "an order that weighs one page under two spellings is refused, even if no ad uses both" {
+  var campaign = gaya()
+  campaign.order.page_weights["Inside"] = 100
+  campaign.ran["P1"] = each(printed(october(15), "Inside"), :missed)
+  expect refusal(campaign) == "'inside' and 'Inside' spell one page two ways"
+}
