@@ -12,6 +12,7 @@ pub spec fn is_acceptable(campaign: Campaign) -> Bool {
     and announces_the_event(campaign)
     and names_every_district(campaign)
     and spells_districts_one_way(campaign)
+    and spells_pages_one_way(campaign)
     and reports_are_sound(campaign)
     and reports_are_complete(campaign)
     and no_report_is_far_ahead(campaign)
@@ -60,6 +61,14 @@ pub spec fn spells_districts_one_way(campaign: Campaign) -> Bool {
   every _, one in campaign.circulation {
     every _, other in campaign.circulation {
       if look_alike(one.district, other.district) { one.district == other.district }
+    }
+  }
+}
+
+pub spec fn spells_pages_one_way(campaign: Campaign) -> Bool {
+  every one, _ in campaign.order.page_weights {
+    every other, _ in campaign.order.page_weights {
+      if look_alike(one, other) { one == other }
     }
   }
 }

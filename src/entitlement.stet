@@ -1,6 +1,7 @@
 // What the advertiser is entitled to for one placement, worked out from the campaign alone. Only
 // claims use this. It calls nothing in faults.stet, so that one slip can't change both.
 import time
+import ./acceptance
 import ./faults { Assessment, Fault, Status }
 import ./inputs { Campaign, FaultKind, FaultRule, Placement, Printed }
 
@@ -115,7 +116,8 @@ pub spec fn was_wasted(campaign: Campaign, booked: Placement) -> Bool {
   }
 }
 
-// The paper never pays for an ad that's still to come, or that was all that was booked, or better.
+// The paper never pays for an ad that's still to come, or that was all that was booked, or better,
+// however its page was typed.
 pub spec fn is_blameless(campaign: Campaign, booked: Placement) -> Bool {
   match campaign.ran.get(booked.id) {
     none => true
@@ -123,7 +125,8 @@ pub spec fn is_blameless(campaign: Campaign, booked: Placement) -> Bool {
     some(:printed(ad)) => ad.date <= booked.date
       and ad.width_cm >= booked.width_cm
       and ad.height_cm >= booked.height_cm
-      and (ad.page == booked.page or weight(campaign, ad.page) > weight(campaign, booked.page))
+      and (acceptance.look_alike(ad.page, booked.page)
+        or weight(campaign, ad.page) > weight(campaign, booked.page))
   }
 }
 
