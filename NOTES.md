@@ -31,8 +31,8 @@ SPEC.md is a short brief, so these were decided without the owner.
     of a placement is refused. Space that's repeated under another id is used, since it can't be told
     from real space.
 13. **Is there a fixed list of districts and pages?** No, they go by their names. "Patna" and "पटना"
-    are two districts, and the Hamirpurs of two states are one unless they're named apart. If the
-    order weighs both "front" and "Front", an ad on one is on the wrong page for the other.
+    are two districts, and the Hamirpurs of two states are one unless they're named apart. An order
+    that weighs both "front" and "Front" is refused.
 14. **Should figures that look like slips be refused?** An event that's earlier than every
     placement's booked date is. A fault table with no row for a kind of fault isn't, and makes it free.
 15. **Is an ad of the wrong shape at fault?** No. A 16 x 25 cm ad that's printed 8 x 50 cm has lost no
@@ -71,7 +71,7 @@ SPEC.md is a short brief, so these were decided without the owner.
   whose district is blank, a placement that's due but unreported or is booked after the campaign ends,
   an event that's earlier than every placement, or a report that's for no placement or is dated after
   `as_of` or more than 30 days before its booked date.
-- Names have to match exactly. Two ids among the placements and slots, or two districts' names, are
-  refused if they differ only in case, the kind or number of their spaces, invisible characters, or
-  how a letter is encoded. That includes the common ways of building a Hindi vowel from its parts, as
-  in अ + ा for आ.
+- Names have to match exactly. Two ids among the placements and slots, two districts' names, or two
+  pages that the order weighs, are refused if they differ only in case, the kind or number of their
+  spaces, invisible characters, or how a letter is encoded. That includes the common ways of building
+  a Hindi vowel from its parts, as in अ + ा for आ.

@@ -114,7 +114,7 @@ These are about `settle`, for every `Campaign`.
   step 2 above gives, to the nearest paisa.
 - An ad that never ran, or that slipped past the event, loses its whole share. Nothing is owed for one
   that's still to come and has no report, or for one that ran by its day, at least as wide and as
-  tall, and on its own page or a better one.
+  tall, and on its own page, however that was typed, or a better one.
 - Printing an ad later, smaller or on a page of lower weight never lowers the percentage that it
   loses, whatever the fault table says.
 - No placement's shortfall exceeds its share, so the total never exceeds the package price.

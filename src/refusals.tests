@@ -4,7 +4,7 @@ import makegood
 import time { Date }
 import ./inputs { Campaign, Edition, Placement, Printed }
 import ./validation { Problem }
-import ./worlds { Paper, Space, World, date }
+import ./worlds { Page, Paper, Space, World, date }
 
 type Among = bookings | slots
 type Spelling = same | lower_case | outer_spaces
@@ -18,6 +18,7 @@ type Flaw =
   | booked_after_campaign
   | no_district(Paper, Spelling)
   | district_spelled_twice
+  | page_spelled_twice(Page)
   | unreported
   | unbooked(is_missed: Bool)
   | printed_in_future
@@ -84,6 +85,10 @@ fn spoil(edit campaign: Campaign, world: World, flaw: Flaw, position: u8, slack:
     :district_spelled_twice => {
       campaign.circulation["Bodh Gaya"] = Edition { district: "GAYA", copies: 1 }
       :district_spelled_twice("Gaya", "GAYA")
+    }
+    :page_spelled_twice(page) => {
+      campaign.order.page_weights[page.name.upper_ascii()] = page.weight + slack
+      :page_spelled_twice(page.name, page.name.upper_ascii())
     }
     :unreported => {
       campaign.order.placements[at].date = date(min(world.as_of - slack, world.last_day()))

@@ -41,7 +41,7 @@ table Unseen       | text: Str {
 
 data Stroke { letter: Letter, is_usual: Bool, unseen: Unseen }
 
-type Use = district | booking_id | slot_id | booking_and_slot_ids
+type Use = district | page | booking_id | slot_id | booking_and_slot_ids
 
 fn usual(letters: [Letter]) -> Text { "N" + letters.map(letter => letter.usual).join("") }
 
@@ -60,6 +60,7 @@ fn with_names(use: Use, names: [Text]) -> Campaign {
   for at, name in names {
     match use {
       :district => campaign.circulation["Edition {at}"] = Edition { district: name, copies: 1 }
+      :page => campaign.order.page_weights[name] = 100
       :booking_id => campaign.order.placements.push(space(name, "Gaya", 11))
       :booking_and_slot_ids if at == 0 => campaign.order.placements.push(space(name, "Gaya", 11))
       :slot_id | :booking_and_slot_ids => campaign.open_space.push(space(name, "Gaya", 11))
@@ -75,8 +76,9 @@ test "a name that's typed in two ways never counts as two" (use: Use, strokes: L
   match use {
     :booking_id | :slot_id => expect makegood.settle(campaign) fails :repeated_id(_)
     :booking_and_slot_ids => expect makegood.settle(campaign) fails :booked_slot(_)
-    :district if first == second => _ = makegood.settle(campaign)
+    :district | :page if first == second => _ = makegood.settle(campaign)
     :district => expect makegood.settle(campaign) fails :district_spelled_twice(_, _)
+    :page => expect makegood.settle(campaign) fails :page_spelled_twice(_, _)
   }
 }
 

@@ -15,6 +15,7 @@ pub type Problem =
   | booked_after_campaign(id: Text)
   | no_district(edition: Text)
   | district_spelled_twice(first: Text, second: Text)
+  | page_spelled_twice(first: Text, second: Text)
   | unreported(id: Text)
   | unbooked(id: Text)
   | printed_in_future(id: Text)
@@ -31,6 +32,7 @@ pub fn Problem.message(self) -> Text {
     :booked_after_campaign(id) => "{id}: it's booked for after the campaign ends"
     :no_district(edition) => "the edition '{edition}' has no district"
     :district_spelled_twice(first, second) => "'{first}' and '{second}' spell one district two ways"
+    :page_spelled_twice(first, second) => "'{first}' and '{second}' spell one page two ways"
     :unreported(id) => "{id}: it was due by as_of, but nothing says whether it ran"
     :unbooked(id) => "{id}: it's reported on, but isn't in the order"
     :printed_in_future(id) => "{id}: it's reported as printed after as_of"
@@ -66,6 +68,7 @@ pub fn validate(campaign: Campaign) {
   }
 
   validate_districts(campaign)
+  validate_page_weights(campaign)
   validate_reports(campaign)
   validate_early_dates(campaign)
 }
@@ -98,6 +101,25 @@ fn validate_districts(campaign: Campaign) {
 
     first = spellings.get_or_insert(names.key(edition.district), edition.district)
     if first != edition.district { fail Problem.district_spelled_twice(first, edition.district) }
+  }
+}
+
+// An ad that was booked under one spelling and reported under the other would be on a wrong page.
+fn validate_page_weights(campaign: Campaign) {
+  claim succeeds == acceptance.spells_pages_one_way(campaign)
+
+  var spellings = Map<Text, Text>()
+  for page, _ in campaign.order.page_weights {
+    invariant every done, _ in campaign.order.page_weights {
+      _rest.has(done) or spellings.get(names.key(done)) == done
+    }
+
+    invariant every key, spelling in spellings {
+      names.key(spelling) == key and campaign.order.page_weights.has(spelling)
+    }
+
+    first = spellings.get_or_insert(names.key(page), page)
+    if first != page { fail Problem.page_spelled_twice(first, page) }
   }
 }
 

@@ -92,6 +92,8 @@ test "each refusal tells the bureau what to mend" with scenarios {
     expect run_edited(`"P2":`, `"P9":`) == refusal("P9: it's reported on, but isn't in the order")
     expect run_edited("2027-03-10", "2027-03-02")
       == refusal("P3: it's reported as printed after as_of")
+    expect run_edited(`"sports"`, `"Front"`)
+      == refusal("'front' and 'Front' spell one page two ways")
 
     var campaign = samples.campaign()
     campaign.ran.clear()
