@@ -88,19 +88,9 @@ fn validate_slots_are_unbooked(campaign: Campaign) {
 fn validate_districts(campaign: Campaign) {
   claim succeeds == acceptance.spells_districts_one_way(campaign)
 
-  var spellings = Map<Text, Text>()
-  for _, edition in campaign.circulation {
-    invariant every name, done in campaign.circulation {
-      _rest.has(name) or spellings.get(names.key(done.district)) == done.district
-    }
-
-    invariant every key, spelling in spellings {
-      names.key(spelling) == key
-        and any _, done in campaign.circulation { done.district == spelling }
-    }
-
-    first = spellings.get_or_insert(names.key(edition.district), edition.district)
-    if first != edition.district { fail Problem.district_spelled_twice(first, edition.district) }
+  districts = campaign.circulation.values().map(edition => edition.district)
+  if two_spellings(districts) is some((first, second)) {
+    fail Problem.district_spelled_twice(first, second)
   }
 }
 
@@ -108,19 +98,31 @@ fn validate_districts(campaign: Campaign) {
 fn validate_page_weights(campaign: Campaign) {
   claim succeeds == acceptance.spells_pages_one_way(campaign)
 
-  var spellings = Map<Text, Text>()
-  for page, _ in campaign.order.page_weights {
-    invariant every done, _ in campaign.order.page_weights {
-      _rest.has(done) or spellings.get(names.key(done)) == done
-    }
-
-    invariant every key, spelling in spellings {
-      names.key(spelling) == key and campaign.order.page_weights.has(spelling)
-    }
-
-    first = spellings.get_or_insert(names.key(page), page)
-    if first != page { fail Problem.page_spelled_twice(first, page) }
+  if two_spellings(campaign.order.page_weights.keys()) is some((first, second)) {
+    fail Problem.page_spelled_twice(first, second)
   }
+}
+
+// Returns the first two of these that are one name, typed in different ways.
+fn two_spellings(typed: [Text]) -> (Text, Text)? {
+  claim (result is none) == every one in typed {
+    every other in typed {
+      if acceptance.look_alike(one, other) { one == other }
+    }
+  }
+
+  var spellings = Map<Text, Text>()
+  for at, name in typed {
+    invariant every done in typed[..at] { spellings.get(names.key(done)) == done }
+    invariant every key, spelling in spellings {
+      names.key(spelling) == key and typed.has(spelling)
+    }
+
+    first = spellings.get_or_insert(names.key(name), name)
+    if first != name { return (first, name) }
+  }
+
+  none
 }
 
 fn validate_reports(campaign: Campaign) {
