@@ -37,6 +37,13 @@ def placements(prefix, first_day, last_day):
 
 
 booked, slots = placements("P", 1, 15), placements("S", 14, 31)
+
+# Half of the districts have only the page's full width open, so that some ads have to be narrowed.
+wide_only = set(editions[:300])
+for slot in slots:
+    if slot["edition"] in wide_only:
+        slot["width_cm"] = 32.9
+
 campaign = {
     "as_of": "2027-10-15",
     "order": {
@@ -77,14 +84,20 @@ for item in settlement["assessments"]:
     assert 0 <= item["shortfall"] <= item["share"], item
     owed[circulation[item["edition"]]["district"]] += item["shortfall"]
 
-unused = {slot["id"] for slot in slots}
+unused = {slot["id"]: slot for slot in slots}
+narrowed = 0
 for item in settlement["replacements"]:
     placement = item["placement"]
     assert "2027-10-15" < placement["date"] <= "2027-10-27", item
-    unused.remove(placement["id"])
+    slot = unused.pop(placement["id"])
+    assert 10 <= placement["height_cm"] <= slot["height_cm"], item
+    if float(placement["width_cm"]) != slot["width_cm"]:
+        assert placement["width_cm"] == 8, item
+        narrowed += 1
     owed[circulation[placement["edition"]]["district"]] -= item["value"]
 
 assert len(unused) < count, "nothing was replaced"
+assert narrowed > 0, "nothing was narrowed"
 credit = {district: amount for district, amount in owed.items() if amount != 0}
 assert credit == settlement["credit_note"]["by_district"]
 
