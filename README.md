@@ -68,7 +68,7 @@ in rupees with up to two decimal places, and lengths are in centimetres with up 
 | Field | What it holds |
 |-|-|
 | `as_of` | The date of the last issue that has gone to press. |
-| `order` | The `package_price`, the booked `placements`, the relative worth of each page, the last days of the campaign and of the advertised `event`, and the `smallest_replacement` that the advertiser accepts. If the ad announces no event, give 9999-12-31. |
+| `order` | The `package_price`, the booked `placements`, the relative worth of each page (spelled one way), the last days of the campaign and of the advertised `event`, and the `smallest_replacement` that the advertiser accepts. If the ad announces no event, give 9999-12-31. |
 | `ran` | For each placement that was due by `as_of`, either how it was `printed` or that it was `missed`. |
 | `fault_table` | Rows that say what `percent` of a share is lost by a fault of `at_least` some degree: days for `late`, percent of the area lost for `small`, and percent of the page's weight lost for `wrong_page`. |
 | `circulation` | Each edition's district and copies. |
@@ -78,7 +78,7 @@ A length may be up to 200 cm, an edition's copies up to 100 million, and a page 
 
 To catch a slip in the year, a campaign is refused if its event is earlier than every placement's
 booked date, or if a report is dated more than 30 days before its booked date. Smaller slips aren't
-caught.
+caught, and nor are most slips in the year of another date.
 
 Space that repeats a booking or a slot under another id can't be told from real space, so it's used.
 
@@ -163,4 +163,4 @@ The rules that the proofs go by are written out in src/acceptance.stet, src/enti
 - Size. 50,000 placements and as many slots take about 0.3 s and 70 MB.
 
 The choice of slots is greedy, so another choice may leave much less credit.
-[NOTES.md](NOTES.md) has the questions that the spec left open.
+[NOTES.md](NOTES.md) has what the owner has decided, and what's still open.
