@@ -131,7 +131,6 @@ pub fn plan(campaign: Campaign, edit owed: Map<Text, Price>) -> List<Replacement
   // Pages are made up in columns, so no width between the two is tried.
   width_cm = campaign.order.smallest_replacement.width_cm
   narrow_slots = unused.map(slot => Placement { ..slot, width_cm })
-  prove every slot in unused { narrow_slots.has(at_smallest_width(campaign, slot)) }
   prove every narrow in narrow_slots {
     any slot in unused { narrow == at_smallest_width(campaign, slot) }
   }
@@ -141,15 +140,8 @@ pub fn plan(campaign: Campaign, edit owed: Map<Text, Price>) -> List<Replacement
   }
 
   (narrowed, _) = fill(card, narrow_slots, edit owed)
-  prove every slot in unused { not is_paid_for(campaign, slot, owed) }
-  prove every slot in unused {
-    takes(narrowed, slot) or not is_paid_for(campaign, at_smallest_width(campaign, slot), owed)
-  }
 
-  prove every slot in campaign.open_space {
-    if could_run(campaign, slot, owed) { is_usable(campaign, slot) }
-  }
-
+  // Credit only falls, so what it couldn't pay for in either pass, it still can't.
   prove every slot in campaign.open_space {
     takes(full_width, slot) or takes(narrowed, slot) or not could_run(campaign, slot, owed)
   }

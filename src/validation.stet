@@ -175,6 +175,7 @@ fn validate_placements(campaign: Campaign, placements: [Placement]) {
       any earlier in 0..at { names.key(placements[earlier].id) == key }
     }
 
+    // With the one above, this says that `seen` is exactly the keys of the earlier ids.
     invariant every earlier in 0..at { seen.has(names.key(placements[earlier].id)) }
 
     if not seen.add(names.key(placement.id)) { fail Problem.repeated_id(placement.id) }
