@@ -1,9 +1,10 @@
 # Notes
 
 ## Open questions about the spec
-- **Should a slip in the year be refused in other dates too?** It isn't. In the example, P2's booking
-  typed as 2026 makes it a year late and costs the paper ₹28,728.18 more, S1 typed as 2026 is passed
-  over, and the event typed as 2028 lets S4 run on the day after the real one.
+- **Should a corrected report be able to get a campaign refused?** It can. Say that Gaya's shares are
+  ₹50,000, its make-good worth ₹40,000 is reported as missed, and it's credited the whole ₹50,000. If
+  the make-good then turns out to have run, Gaya has been given ₹90,000. That's more than its shares,
+  so the whole order is refused, as the ticket says, and Gaya isn't shown as overpaid.
 
 ## Rules that must always hold
 1. The placements' shares add up to exactly what the advertiser paid, so faults are valued at the
@@ -13,12 +14,16 @@
 3. A replacement reaches the district that was missed.
 4. A replacement never runs after the advertised event or the campaign's end, or on a day that's
    already gone to press.
-5. Replacement value plus credit equals the shortfall in whole paise, in each district and in all.
-6. A replacement only uses space that's really open, and no slot is given twice.
-7. No slot that's in time is left unused if its district's credit would pay for an acceptable ad
-   there, worth at least a paisa, at the slot's width or at the smallest width.
+5. What was already given, plus new replacement value and credit, equals the shortfall plus what's
+   overpaid, in whole paise, in each district and in all. An overpaid district gets nothing new.
+6. A replacement only uses space that's really open, and no slot is given twice. It never has the id
+   of an earlier make-good.
+7. No slot that's in time and isn't taken is left unused if its district's new credit would pay for
+   an acceptable ad there, worth at least a paisa, at the slot's width or at the smallest width.
 8. A narrowed ad keeps every rule that a replacement has, apart from filling its slot's width.
 9. A campaign is refused exactly for the reasons that are listed below.
+10. A campaign that's settled again with its `carry_forward`, and nothing else changed, is accepted,
+    and gets no new replacement or credit.
 
 ## Other rules
 - The paise that are left over when the price is split go to the shares that lost most by rounding,
@@ -37,12 +42,24 @@
 - The credit note leaves out a district that's due no credit.
 - A campaign is refused if it has no placements, an unknown field, edition or page, an edition
   whose district is blank, a placement that's due but unreported or is booked after the campaign ends,
-  an event that's earlier than every placement, or a report that's for no placement or is dated after
-  `as_of` or more than 30 days before its booked date.
-- Names have to match exactly. Two ids among the placements and slots, two districts' names, or two
-  pages that the order weighs, are refused if they differ only in case, the kind or number of their
-  spaces, invisible characters, or how a letter is encoded. That includes the common ways of building
-  a Hindi vowel from its parts, as in अ + ा for आ.
+  an event that's earlier than every placement, or a report that's for no placement or make-good, or
+  is dated after `as_of` or more than 30 days before its booked date.
+- It's also refused for a make-good, or its report, that would be refused in a booking, a make-good
+  that's dated after the event, credit that's negative or is for a district that no edition has, or a
+  district that's been given more than its placements' shares together or has one make-good valued
+  above that. A make-good doesn't count as a placement in the refusals for having none, or for an
+  event before all of them.
+- Names have to match exactly. Two ids among the placements, make-goods and slots, two districts'
+  names, or two pages that the order weighs, are refused if they differ only in case, the kind or
+  number of their spaces, invisible characters, or how a letter is encoded. That includes the common
+  ways of building a Hindi vowel from its parts, as in अ + ा for आ.
+- The only id that may be repeated is a make-good's, by one slot with exactly its id, edition, date
+  and page. That slot is taken, whatever its size, and even if the make-good was missed.
+- A make-good is valued afresh from the figures of each run, so a corrected circulation changes what
+  it counts for. It may be smaller than the smallest replacement.
+- A district is listed among the balances if its shortfall, or what it's been given, is above zero.
+  They're in the order of the booking.
+- A credit of 0 in `given` counts as listing something, so the statement gains its three parts.
 
 ### Decided by the owner
 1. There's no rate card. The package price is split by area × copies × page weight, and the order
@@ -56,8 +73,10 @@
 7. A make-good may run on the day of the event, or on the campaign's last day.
 8. A make-good may share an issue with another ad of the same campaign. A bureau that doesn't want
    that leaves the slot out of the open space.
-9. For now, an order is settled afresh each time. A make-good that has run can't be reported, so a
-   later settlement pays for its fault again.
+9. An order is settled again with what it's been `given`. A make-good is valued as a replacement is,
+   is judged as a booking is, and counts towards its district for its value less what it lost. Only
+   the rest of a district's shortfall is replaced or credited. An excess is overpaid, and is never set
+   against another district.
 10. Slots are tried one at a time, and not chosen to leave the least credit. So more open space can
     mean more credit.
 11. A replacement may be narrower than its slot, at the width of the smallest replacement and no
@@ -70,3 +89,5 @@
 14. An event that's earlier than every placement's booked date is refused. A fault table with no row
     for a kind of fault isn't, and makes that kind free.
 15. Size is judged by area alone, so a 16 x 25 cm ad that's printed 8 x 50 cm isn't at fault.
+16. A slip in the year of any other date, such as a booking's or a slot's, isn't caught.
+17. Editions' names are taken as they're typed, so "Gaya" and "gaya" are two editions.
