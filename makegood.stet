@@ -5,6 +5,7 @@ pub module
 import json { Json }
 import time { Date }
 import ./src/acceptance
+import ./src/accounts
 import ./src/entitlement
 import ./src/faults
 import ./src/inputs
@@ -23,6 +24,7 @@ pub type Outcome = inputs.Outcome
 pub type Printed = inputs.Printed
 pub type FaultRule = inputs.FaultRule
 pub type FaultKind = inputs.FaultKind
+pub type Given = inputs.Given
 
 // Amounts and measures.
 pub type Rupees = inputs.Rupees
@@ -38,6 +40,7 @@ pub type Degree = inputs.Degree
 pub type Assessment = faults.Assessment
 pub type Status = faults.Status
 pub type Fault = faults.Fault
+pub type Balance = accounts.Balance
 pub type Replacement = schedule.Replacement
 pub type Problem = validation.Problem
 
@@ -51,9 +54,13 @@ pub data Settlement {
   package_price: Price,
   assessments: List<Assessment>,  // one for each booked placement, in the order of the booking
   shortfall: Rupees,
-  replacements: List<Replacement>,  // in order of date
+  districts: Map<Text, Balance>,  // each that has a shortfall or has been given anything
+  already_given: Rupees,
+  overpaid: Map<Text, Price>,  // by district, without zeros
+  overpaid_total: Rupees,
+  replacements: List<Replacement>,  // the new ones, in order of date
   replacement_value: Rupees,
-  credit_note: CreditNote,
+  credit_note: CreditNote,  // only the new credit
 }
 
 pub Settlement is Json
@@ -173,7 +180,12 @@ pub fn settle(campaign: Campaign) -> Settlement fails Problem uses nothing {
 
   validation.validate(campaign)
   assessments = assess_all(campaign)
-  var owed = pool_by_district(assessments)
+  var pooled = accounts.pool_by_district(assessments)
+  accounts.enter_given(edit pooled, campaign)
+  districts = accounts.balances(pooled)
+  overpaid = accounts.column(districts, balance => balance.overpaid)
+
+  var owed = accounts.column(districts, balance => balance.still_owed)
   replacements = schedule.plan(campaign, edit owed)
   owed.retain((_, amount) => amount > 0)
 
@@ -184,6 +196,10 @@ pub fn settle(campaign: Campaign) -> Settlement fails Problem uses nothing {
     package_price: campaign.order.package_price,
     shortfall: total(assessments, item => item.shortfall),
     assessments,
+    already_given: total(districts.values(), balance => balance.given),
+    districts,
+    overpaid_total: total(overpaid.values(), excess => excess),
+    overpaid,
     replacement_value: total(replacements, item => item.value),
     replacements,
     credit_note: CreditNote { total: total(owed.values(), credit => credit), by_district: owed },
@@ -227,19 +243,6 @@ fn assess_all(campaign: Campaign) -> List<Assessment> {
   }
 
   assessments
-}
-
-fn pool_by_district(assessments: [Assessment]) -> Map<Text, Price> {
-  proved require assessments.sum(item => item.shortfall.units) <= Int.max_value()
-
-  claim result.values().sum() == assessments.sum(item => item.shortfall)
-  claim every district: Text {
-    (result.get(district) else 0) == shortfall_in(assessments, district)
-  }
-
-  var owed = Map<Text, Price>()
-  for item in assessments { owed.get_or_insert(item.district, 0) += item.shortfall }
-  owed
 }
 
 // No amount is negative, so if the total fits, so does each step on the way to it.

@@ -53,6 +53,11 @@ pub type Degree = Int where it >= 0
 // A row of the fault table. A fault of at least this degree costs this percentage of the share.
 pub data FaultRule { fault: FaultKind, at_least: Degree, percent: Percent }
 
+// What earlier settlements of the order gave.
+pub data Given {
+  credit: Map<Text, Price>,  // by district
+}
+
 pub data Campaign {
   as_of: Date,  // the date of the last issue that has gone to press
   order: Order,
@@ -60,6 +65,7 @@ pub data Campaign {
   fault_table: List<FaultRule>,
   circulation: Map<Text, Edition>,  // by the edition's name
   open_space: List<Placement>,
+  given: Given = Given { credit: Map() },
 }
 
 pub Campaign is Json

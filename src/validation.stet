@@ -21,6 +21,8 @@ pub type Problem =
   | printed_in_future(id: Text)
   | printed_too_early(id: Text, printed: Date, booked: Date)
   | event_before_bookings(event: Date)
+  | unknown_district(district: Text)
+  | given_above_shares(district: Text)
 
 pub fn Problem.message(self) -> Text {
   match self {
@@ -41,6 +43,10 @@ pub fn Problem.message(self) -> Text {
         + "its booked date, {booked}"
     :event_before_bookings(event) =>
       "the event, {event}, is earlier than every placement (9999-12-31 stands for no event)"
+    :unknown_district(district) =>
+      "credit is listed for '{district}', which is no edition's district"
+    :given_above_shares(district) =>
+      "the district '{district}' has been given more than its placements' shares"
   }
 }
 
@@ -71,6 +77,15 @@ pub fn validate(campaign: Campaign) {
   validate_page_weights(campaign)
   validate_reports(campaign)
   validate_early_dates(campaign)
+  validate_credit(campaign)
+}
+
+// Credit under a misspelled name wouldn't be taken off, and its district would be paid twice.
+fn validate_credit(campaign: Campaign) {
+  districts = Set.of(campaign.circulation.values().map(edition => edition.district))
+  for district, _ in campaign.given.credit {
+    if not districts.has(district) { fail Problem.unknown_district(district) }
+  }
 }
 
 // A booking that's copied into the open space would be offered to the advertiser who paid for it.

@@ -1,6 +1,7 @@
 // This file imports the library by its name, so it sees only what another project would.
 import makegood { AdSize, Assessment, Campaign, CreditNote, Edition, Fault, FaultKind, FaultRule }
 import makegood { Order, Outcome, Placement, Printed, Problem, Replacement, Settlement, Status }
+import makegood { Balance }
 import time { Date }
 
 fn march(day: Int) -> Date {
@@ -51,6 +52,12 @@ test "a caller can build every part of a campaign, and name every part of its se
     package_price: 1000,
     assessments: [assessment],
     shortfall: 500,
+    districts: Map.of_pairs([
+      ("Gaya", Balance { shortfall: 500, given: 0, still_owed: 500, overpaid: 0 }),
+    ]),
+    already_given: 0,
+    overpaid: Map(),
+    overpaid_total: 0,
     replacements: [Replacement { placement: space("S1", 12, 3), district: "Gaya", value: 300 }],
     replacement_value: 300,
     credit_note: CreditNote { by_district: Map.of_pairs([("Gaya", 200)]), total: 200 },

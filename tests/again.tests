@@ -1,0 +1,104 @@
+// The owner's cases for settling an order again, each of which changes one small campaign.
+import makegood { AdSize, Balance, Campaign, Edition, FaultRule, Given, Length, Order, Outcome }
+import makegood { Placement, Price, Printed, Rupees }
+import time { Date }
+
+fn october(day: Int) -> Date { Date.of(2027, 10, day) else panic("October has no such day") }
+
+// The space is 16 cm wide, and each centimetre of its height is worth 2,000.
+fn space(id: Str, day: Int, height_cm: Length, edition: Str = "Gaya") -> Placement {
+  Placement { id, edition, date: october(day), page: "inside", width_cm: 16, height_cm }
+}
+
+fn printed(day: Int, height_cm: Length) -> Outcome {
+  :printed(Printed { date: october(day), page: "inside", width_cm: 16, height_cm })
+}
+
+fn gaya(amount: Price) -> Map<Text, Price> { Map.of_pairs([("Gaya", amount)]) }
+
+// P1 was missed, so Gaya's shortfall is 50,000. Nothing has been given.
+fn first() -> Campaign {
+  Campaign {
+    as_of: october(20),
+    order: Order {
+      id: "RO-1",
+      advertiser: "Ganga Mela",
+      package_price: 100_000,
+      page_weights: Map.of_pairs([("inside", 100)]),
+      campaign_ends: october(31),
+      event: october(27),
+      smallest_replacement: AdSize { width_cm: 8, height_cm: 10 },
+      placements: [space("P1", 15, 25), space("P2", 15, 25, "Ara")],
+    },
+    ran: Map.of_pairs([("P1", :missed), ("P2", printed(15, 25))]),
+    fault_table: [FaultRule { fault: :late, at_least: 1, percent: 20 }],
+    circulation: Map.of_pairs([
+      ("Gaya", Edition { district: "Gaya", copies: 80_000 }),
+      ("Ara", Edition { district: "Ara", copies: 80_000 }),
+    ]),
+    open_space: [space("S1", 22, 20)],
+  }
+}
+
+fn credited(amount: Price) -> Campaign {
+  Campaign { ..first(), given: Given { credit: gaya(amount) } }
+}
+
+// Returns what was already given, the new replacements and the new credit.
+fn settled(campaign: Campaign) -> (Rupees, List<Placement>, Rupees) {
+  settlement = makegood.settle(campaign)
+  ads = settlement.replacements.map(item => item.placement)
+  (settlement.already_given, ads, settlement.credit_note.total)
+}
+
+// Returns none if the campaign is settled.
+fn refusal(campaign: Campaign) -> Text? {
+  _ = makegood.settle(campaign) catch problem { return problem.message() }
+  none
+}
+
+test "credit that was given isn't given again" {
+  expect settled(first()) == (0, [space("S1", 22, 20)], 10_000)
+  expect settled(credited(10_000)) == (10_000, [space("S1", 22, 20)], 0)
+  expect settled(credited(19_999.99)) == (19_999.99, [space("S1", 22, 15)], 0.01)
+  expect settled(credited(50_000)) == (50_000, [], 0)
+}
+
+test "slots are tried by their nearness to what's still owed" {
+  var campaign = credited(10_000)
+  campaign.open_space = [space("S2", 24, 25), space("S3", 25, 20)]
+  expect settled(campaign) == (10_000, [space("S3", 25, 20)], 0)
+}
+
+test "one district's excess isn't set against another's shortfall" {
+  var campaign = credited(10_000)
+  campaign.ran = Map.of_pairs([("P1", printed(15, 25)), ("P2", :missed)])
+  settlement = makegood.settle(campaign)
+  expect settlement.districts == Map.of_pairs([
+    ("Gaya", Balance { shortfall: 0, given: 10_000, still_owed: 0, overpaid: 10_000 }),
+    ("Ara", Balance { shortfall: 50_000, given: 0, still_owed: 50_000, overpaid: 0 }),
+  ])
+  expect settlement.overpaid == gaya(10_000) and settlement.overpaid_total == 10_000
+  expect settled(campaign) == (10_000, [], 50_000)
+}
+
+test "credit is for a district that an edition has, letter for letter" {
+  var campaign = first()
+  campaign.given.credit["gaya"] = each(10_000, 0)
+  expect refusal(campaign) == "credit is listed for 'gaya', which is no edition's district"
+}
+
+test "a district can't have been credited more than its shares" {
+  expect refusal(credited(50_000.01))
+    == "the district 'Gaya' has been given more than its placements' shares"
+}
+
+test "a district with no placement can only have been given nothing" {
+  var campaign = first()
+  campaign.circulation["Patna City"] = Edition { district: "Patna", copies: 1 }
+  campaign.given.credit["Patna"] = 0
+  expect makegood.settle(campaign) == makegood.settle(first())
+
+  campaign.given.credit["Patna"] = 0.01
+  expect makegood.settle(campaign) fails :given_above_shares("Patna")
+}
