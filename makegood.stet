@@ -40,6 +40,7 @@ pub type Degree = inputs.Degree
 pub type Assessment = faults.Assessment
 pub type Status = faults.Status
 pub type Fault = faults.Fault
+pub type MakeGood = accounts.MakeGood
 pub type Balance = accounts.Balance
 pub type Replacement = schedule.Replacement
 pub type Problem = validation.Problem
@@ -54,6 +55,7 @@ pub data Settlement {
   package_price: Price,
   assessments: List<Assessment>,  // one for each booked placement, in the order of the booking
   shortfall: Rupees,
+  make_goods: List<MakeGood>,     // the earlier ones, in the order of the input
   districts: Map<Text, Balance>,  // each that has a shortfall or has been given anything
   already_given: Rupees,
   overpaid: Map<Text, Price>,  // by district, without zeros
@@ -181,7 +183,8 @@ pub fn settle(campaign: Campaign) -> Settlement fails Problem uses nothing {
   validation.validate(campaign)
   assessments = assess_all(campaign)
   var pooled = accounts.pool_by_district(assessments)
-  accounts.enter_given(edit pooled, campaign)
+  make_goods = accounts.assess_make_goods(campaign, pooled)
+  accounts.enter_given(edit pooled, campaign.given.credit, make_goods)
   districts = accounts.balances(pooled)
   overpaid = accounts.column(districts, balance => balance.overpaid)
 
@@ -196,6 +199,7 @@ pub fn settle(campaign: Campaign) -> Settlement fails Problem uses nothing {
     package_price: campaign.order.package_price,
     shortfall: total(assessments, item => item.shortfall),
     assessments,
+    make_goods,
     already_given: total(districts.values(), balance => balance.given),
     districts,
     overpaid_total: total(overpaid.values(), excess => excess),

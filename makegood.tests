@@ -97,3 +97,16 @@ test "with no event, the campaign's end limits replacements, and a late last ad 
   campaign.ran["P3"] = printed(26)
   expect settle(campaign).assessments[2].lost_percent == 20
 }
+
+test "the largest credit and make-goods are refused, and don't overflow" {
+  var campaign = largest_campaign()
+  campaign.order.placements = [largest_ad("P1", 1), largest_ad("P2", 2), largest_ad("P3", 3)]
+  campaign.given.credit["Patna"] = Rupees.units(Int.max_value())
+  expect settle(campaign).already_given.units == Int.max_value()
+
+  campaign.given.make_goods = [largest_ad("M1", 11)]
+  expect settle(campaign) fails :given_above_shares("Patna")
+
+  campaign.order.placements = ["P1", "P2", "P3"].map(id => space(id, "Patna Rural", 1))
+  expect settle(campaign) fails :make_good_above_shares("M1", "Patna")
+}

@@ -1,7 +1,22 @@
 // Sets what each district has already been given against its shortfall.
-import ./faults { Assessment }
-import ./inputs { Campaign, Price }
+import time { Date }
+import ./faults { Assessment, Fault, Status }
+import ./inputs { Campaign, Percent, Placement, Price }
+import ./pricing { RateCard }
 import ./validation { Problem }
+
+// A replacement that an earlier settlement gave, and what became of it.
+pub data MakeGood {
+  id: Text,
+  edition: Text,
+  district: Text,
+  date: Date,
+  status: Status,
+  faults: List<Fault>,
+  lost_percent: Percent,
+  value: Price,
+  counts_for: Price,  // its value, less what it lost
+}
 
 // Where a district stands before this settlement gives it anything.
 pub data Balance { shortfall: Price, given: Price, still_owed: Price, overpaid: Price }
@@ -23,9 +38,41 @@ pub fn pool_by_district(assessments: [Assessment]) -> Accounts {
   accounts
 }
 
+// Fails if a make-good is valued above its district's share, even if it counts for less.
+pub fn assess_make_goods(campaign: Campaign, accounts: Accounts) -> List<MakeGood> {
+  card = RateCard(campaign)
+  var make_goods = List<MakeGood>()
+  for ad in campaign.given.make_goods {
+    district = campaign.edition(ad.edition).district
+    share = accounts.get(district)?.share else 0
+    paise = card.paise(ad)
+    if paise > share.units { fail Problem.make_good_above_shares(ad.id, district) }
+    make_goods.push(assess(campaign, ad, Price.units(Int(paise))))
+  }
+
+  make_goods
+}
+
+// A make-good is judged as a booking is, with its value in place of a share.
+fn assess(campaign: Campaign, ad: Placement, value: Price) -> MakeGood {
+  judged = faults.assess(campaign, ad, value)
+  MakeGood {
+    id: ad.id,
+    edition: ad.edition,
+    district: judged.district,
+    date: ad.date,
+    status: judged.status,
+    faults: judged.faults,
+    lost_percent: judged.lost_percent,
+    value,
+    counts_for: value - judged.shortfall,
+  }
+}
+
 // Fails if a district has been given more than its share.
-pub fn enter_given(edit accounts: Accounts, campaign: Campaign) {
-  for district, credit in campaign.given.credit { enter(edit accounts, district, credit) }
+pub fn enter_given(edit accounts: Accounts, credit: Map<Text, Price>, make_goods: [MakeGood]) {
+  for district, amount in credit { enter(edit accounts, district, amount) }
+  for item in make_goods { enter(edit accounts, item.district, item.counts_for) }
 }
 
 fn enter(edit accounts: Accounts, district: Str, amount: Price) {

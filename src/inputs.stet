@@ -37,7 +37,7 @@ pub data Order {
 
 pub data Edition { district: Text, copies: Copies }
 
-// What became of a booked placement.
+// What became of a booked placement, or of a make-good.
 pub type Outcome = printed(Printed) | missed
 
 pub data Printed { date: Date, page: Text, width_cm: Length, height_cm: Length }
@@ -55,17 +55,18 @@ pub data FaultRule { fault: FaultKind, at_least: Degree, percent: Percent }
 
 // What earlier settlements of the order gave.
 pub data Given {
-  credit: Map<Text, Price>,  // by district
+  make_goods: List<Placement>,  // the replacements that were agreed
+  credit: Map<Text, Price>,     // by district
 }
 
 pub data Campaign {
   as_of: Date,  // the date of the last issue that has gone to press
   order: Order,
-  ran: Map<Text, Outcome>,  // by the placement's id
+  ran: Map<Text, Outcome>,  // by the id of a placement or a make-good
   fault_table: List<FaultRule>,
   circulation: Map<Text, Edition>,  // by the edition's name
   open_space: List<Placement>,
-  given: Given = Given { credit: Map() },
+  given: Given = Given { make_goods: [], credit: Map() },
 }
 
 pub Campaign is Json

@@ -21,6 +21,8 @@ pub type Problem =
   | printed_in_future(id: Text)
   | printed_too_early(id: Text, printed: Date, booked: Date)
   | event_before_bookings(event: Date)
+  | make_good_after_event(id: Text)
+  | make_good_above_shares(id: Text, district: Text)
   | unknown_district(district: Text)
   | given_above_shares(district: Text)
 
@@ -43,6 +45,9 @@ pub fn Problem.message(self) -> Text {
         + "its booked date, {booked}"
     :event_before_bookings(event) =>
       "the event, {event}, is earlier than every placement (9999-12-31 stands for no event)"
+    :make_good_after_event(id) => "{id}: it's a make-good that's dated after the event"
+    :make_good_above_shares(id, district) =>
+      "{id}: it's valued above the shares of all the placements in '{district}'"
     :unknown_district(district) =>
       "credit is listed for '{district}', which is no edition's district"
     :given_above_shares(district) =>
@@ -63,10 +68,7 @@ pub fn validate(campaign: Campaign) {
   validate_placements(campaign, campaign.order.placements)
   validate_placements(campaign, campaign.open_space)
   validate_slots_are_unbooked(campaign)
-  for booked in campaign.order.placements {
-    // One of the dates is wrong, and if it's the campaign's, replacements would be ruled out.
-    if booked.date > campaign.order.campaign_ends { fail Problem.booked_after_campaign(booked.id) }
-  }
+  validate_booked_in_time(campaign, campaign.order.placements)
 
   // Editions with no district would be pooled as one, and make good for each other.
   for name, edition in campaign.circulation {
@@ -76,8 +78,45 @@ pub fn validate(campaign: Campaign) {
   validate_districts(campaign)
   validate_page_weights(campaign)
   validate_reports(campaign)
-  validate_early_dates(campaign)
+  validate_reported(campaign, campaign.order.placements)
+  validate_early_reports(campaign, campaign.order.placements)
+  validate_event(campaign)
+  validate_make_goods(campaign)
   validate_credit(campaign)
+}
+
+fn validate_make_goods(campaign: Campaign) {
+  make_goods = campaign.given.make_goods
+  validate_placements(campaign, make_goods)
+  validate_make_good_ids(campaign)
+  validate_booked_in_time(campaign, make_goods)
+  for ad in make_goods {
+    if ad.date > campaign.order.event { fail Problem.make_good_after_event(ad.id) }
+  }
+
+  validate_reported(campaign, make_goods)
+  validate_early_reports(campaign, make_goods)
+}
+
+fn validate_make_good_ids(campaign: Campaign) {
+  // Keys are slow to work out, and a first settlement needs none of these.
+  if campaign.given.make_goods.is_empty() { return }
+
+  by_key = Map.of(campaign.given.make_goods, ad => (names.key(ad.id), ad))
+  for booked in campaign.order.placements {
+    if by_key.get(names.key(booked.id)) is some(ad) { fail Problem.repeated_id(ad.id) }
+  }
+
+  for slot in campaign.open_space {
+    if by_key.get(names.key(slot.id)) is some(ad) { fail Problem.repeated_id(ad.id) }
+  }
+}
+
+// One of the dates is wrong, and if it's the campaign's, replacements would be ruled out.
+fn validate_booked_in_time(campaign: Campaign, ads: [Placement]) {
+  for ad in ads {
+    if ad.date > campaign.order.campaign_ends { fail Problem.booked_after_campaign(ad.id) }
+  }
 }
 
 // Credit under a misspelled name wouldn't be taken off, and its district would be paid twice.
@@ -141,37 +180,38 @@ fn two_spellings(typed: [Text]) -> (Text, Text)? {
 }
 
 fn validate_reports(campaign: Campaign) {
-  claim succeeds
-    == (acceptance.reports_are_sound(campaign) and acceptance.reports_are_complete(campaign))
+  claim succeeds == acceptance.reports_are_sound(campaign)
 
-  booked_ids = Set.of(campaign.order.placements.map(placement => placement.id))
+  var booked_ids = Set.of(campaign.order.placements.map(placement => placement.id))
+  booked_ids.extend(campaign.given.make_goods.map(ad => ad.id))
   for id, outcome in campaign.ran {
     if not booked_ids.has(id) { fail Problem.unbooked(id) }
     :printed(printed) = outcome else continue
     if printed.date > campaign.as_of { fail Problem.printed_in_future(id) }
     validate_page(campaign, id, printed.page)
   }
+}
 
-  // Silence could mean that the ad ran, or that it didn't, and either guess could cheat someone.
-  for placement in campaign.order.placements {
-    if placement.date <= campaign.as_of and not campaign.ran.has(placement.id) {
-      fail Problem.unreported(placement.id)
+// Silence could mean that the ad ran, or that it didn't, and either guess could cheat someone.
+fn validate_reported(campaign: Campaign, ads: [Placement]) {
+  for ad in ads {
+    if ad.date <= campaign.as_of and not campaign.ran.has(ad.id) { fail Problem.unreported(ad.id) }
+  }
+}
+
+// Such a report is likely to have the wrong year, and would clear a late ad of its fault.
+fn validate_early_reports(campaign: Campaign, ads: [Placement]) {
+  for ad in ads {
+    some(:printed(printed)) = campaign.ran.get(ad.id) else continue
+    if time.days_between(printed.date, ad.date) > most_days_early {
+      fail Problem.printed_too_early(ad.id, printed.date, ad.date)
     }
   }
 }
 
-// These dates are likely to have the wrong year. Such a report would clear a late ad of its fault,
-// and such an event would turn every make-good into credit.
-fn validate_early_dates(campaign: Campaign) {
-  claim succeeds
-    == (acceptance.no_report_is_far_ahead(campaign) and acceptance.announces_the_event(campaign))
-
-  for booked in campaign.order.placements {
-    some(:printed(printed)) = campaign.ran.get(booked.id) else continue
-    if time.days_between(printed.date, booked.date) > most_days_early {
-      fail Problem.printed_too_early(booked.id, printed.date, booked.date)
-    }
-  }
+// Such an event is likely to have the wrong year, and would turn every make-good into credit.
+fn validate_event(campaign: Campaign) {
+  claim succeeds == acceptance.announces_the_event(campaign)
 
   event = campaign.order.event
   if campaign.order.placements.all(booked => event < booked.date) {

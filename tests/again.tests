@@ -1,6 +1,6 @@
 // The owner's cases for settling an order again, each of which changes one small campaign.
 import makegood { AdSize, Balance, Campaign, Edition, FaultRule, Given, Length, Order, Outcome }
-import makegood { Placement, Price, Printed, Rupees }
+import makegood { Fault, MakeGood, Placement, Price, Printed, Rupees }
 import time { Date }
 
 fn october(day: Int) -> Date { Date.of(2027, 10, day) else panic("October has no such day") }
@@ -41,7 +41,19 @@ fn first() -> Campaign {
 }
 
 fn credited(amount: Price) -> Campaign {
-  Campaign { ..first(), given: Given { credit: gaya(amount) } }
+  Campaign { ..first(), given: Given { make_goods: [], credit: gaya(amount) } }
+}
+
+// Gaya has been given S1, worth 40,000, and 10,000 of credit.
+fn again(take open_space: List<Placement> = []) -> Campaign {
+  given = Given { make_goods: [space("S1", 22, 20)], credit: gaya(10_000) }
+  Campaign { ..first(), open_space, given }
+}
+
+fn reported(as_of: Int, take outcome: Outcome, take campaign: Campaign = again()) -> Campaign {
+  campaign.as_of = october(as_of)
+  campaign.ran["S1"] = outcome
+  campaign
 }
 
 // Returns what was already given, the new replacements and the new credit.
@@ -101,4 +113,94 @@ test "a district with no placement can only have been given nothing" {
 
   campaign.given.credit["Patna"] = 0.01
   expect makegood.settle(campaign) fails :given_above_shares("Patna")
+}
+
+test "a make-good that's still to come counts in full" {
+  expect settled(again([space("S2", 24, 25)])) == (50_000, [], 0)
+}
+
+test "a late make-good counts for its value less what it lost" {
+  campaign = reported(23, printed(23, 20))
+  expect makegood.settle(campaign).make_goods == [
+    MakeGood {
+      id: "S1",
+      edition: "Gaya",
+      district: "Gaya",
+      date: october(22),
+      status: :printed,
+      faults: [Fault { kind: :late, degree: 1, percent: 20 }],
+      lost_percent: 20,
+      value: 40_000,
+      counts_for: 32_000,
+    },
+  ]
+  expect makegood.settle(campaign).assessments == makegood.settle(first()).assessments
+  expect settled(campaign) == (42_000, [], 8000)
+}
+
+test "a missed make-good is replaced by its like" {
+  campaign = reported(23, :missed, again([space("S2", 24, 25), space("S3", 25, 20)]))
+  expect makegood.settle(campaign).districts["Gaya"].still_owed == 40_000
+  expect settled(campaign) == (10_000, [space("S3", 25, 20)], 0)
+}
+
+test "a make-good that slipped past the event counts for nothing" {
+  expect settled(reported(28, printed(28, 20))) == (10_000, [], 40_000)
+}
+
+test "a corrected report leaves a district overpaid, and it gets nothing new" {
+  var campaign = again([space("S2", 24, 25)])
+  campaign.ran = Map.of_pairs([("P1", printed(16, 25)), ("P2", :missed)])
+  settlement = makegood.settle(campaign)
+  expect settlement.districts["Gaya"]
+    == Balance { shortfall: 10_000, given: 50_000, still_owed: 0, overpaid: 40_000 }
+  expect settlement.overpaid == gaya(40_000) and settlement.replacements.is_empty()
+  expect settlement.credit_note.by_district == Map.of_pairs([("Ara", 50_000)])
+}
+
+test "a make-good that's due has to be reported" {
+  expect refusal(Campaign { ..again(), as_of: october(22) })
+    == "S1: it was due by as_of, but nothing says whether it ran"
+}
+
+test "a make-good can't have a booking's id" {
+  var campaign = again()
+  campaign.given.make_goods[0].id = "p2"
+  expect refusal(campaign) == "the id 'p2' is used twice"
+}
+
+test "credit and make-goods together can't be more than a district's shares" {
+  var campaign = again()
+  campaign.given.credit["Gaya"] = 10_000.01
+  expect refusal(campaign) == "the district 'Gaya' has been given more than its placements' shares"
+}
+
+test "a make-good can be dated on the day of the event, and no later" {
+  var campaign = again()
+  campaign.given.make_goods[0].date = october(27)
+  expect settled(campaign) == (50_000, [], 0)
+
+  campaign.given.make_goods[0].date = october(28)
+  expect refusal(campaign) == "S1: it's a make-good that's dated after the event"
+}
+
+test "a make-good can't be valued above its district's shares, even if it was missed" {
+  var campaign = each(again(), reported(20, :missed))
+  campaign.given.make_goods[0].height_cm = 25.1
+  expect refusal(campaign) == "S1: it's valued above the shares of all the placements in 'Gaya'"
+
+  campaign.given.make_goods[0].height_cm = 25
+  campaign.given.credit.clear()
+  expect refusal(campaign) is none
+}
+
+test "a make-good doesn't stand in for a booking" {
+  var campaign = again()
+  campaign.given.make_goods[0].date = october(14)
+  campaign.ran["S1"] = :missed
+  campaign.order.event = october(14)
+  expect makegood.settle(campaign) fails :event_before_bookings(_)
+
+  campaign.order.placements.clear()
+  expect makegood.settle(campaign) fails :no_placements
 }

@@ -52,6 +52,7 @@ test "a caller can build every part of a campaign, and name every part of its se
     package_price: 1000,
     assessments: [assessment],
     shortfall: 500,
+    make_goods: [],
     districts: Map.of_pairs([
       ("Gaya", Balance { shortfall: 500, given: 0, still_owed: 500, overpaid: 0 }),
     ]),
