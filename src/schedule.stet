@@ -246,7 +246,7 @@ fn is_usable(campaign: Campaign, slot: Placement) -> Bool {
     and slot.height_cm >= order.smallest_replacement.height_cm
 }
 
-// The slots that are nearest in worth to their district's shortfall come first. So a district's
+// The slots that are nearest in worth to what their district is owed come first. So a district's
 // only missed ad is replaced by its like if there's one, and a large shortfall isn't frittered away
 // on small ads.
 fn candidates(card: RateCard, owed: Map<Text, Price>) -> List<Placement> {
@@ -264,7 +264,12 @@ fn candidates(card: RateCard, owed: Map<Text, Price>) -> List<Placement> {
     result.count(slot => slot.id == id) <= card.campaign.open_space.count(slot => slot.id == id)
   }
 
-  var slots = card.campaign.open_space.filter(slot => is_usable(card.campaign, slot))
+  // In a validated campaign, a slot with a make-good's id is that make-good's own space.
+  taken = Set.of(card.campaign.given.make_goods.map(ad => ad.id))
+  var slots = card.campaign.open_space.filter(slot => {
+    is_usable(card.campaign, slot) and not taken.has(slot.id)
+  })
+
   slots.sort_by(slot => (mismatch(card, owed, slot), slot.date, slot.id[..]))
   slots
 }
@@ -272,8 +277,8 @@ fn candidates(card: RateCard, owed: Map<Text, Price>) -> List<Placement> {
 fn mismatch(card: RateCard, owed: Map<Text, Price>, slot: Placement) -> i128 {
   proved require acceptance.is_known(card.campaign, slot)
 
-  shortfall = owed.get(card.campaign.edition(slot.edition).district) else 0
-  difference = card.paise(slot) - shortfall.units
+  amount = owed.get(card.campaign.edition(slot.edition).district) else 0
+  difference = card.paise(slot) - amount.units
   max(difference, -difference)
 }
 

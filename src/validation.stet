@@ -23,6 +23,7 @@ pub type Problem =
   | event_before_bookings(event: Date)
   | make_good_after_event(id: Text)
   | make_good_above_shares(id: Text, district: Text)
+  | slot_unlike_make_good(slot: Text, make_good: Text)
   | unknown_district(district: Text)
   | given_above_shares(district: Text)
 
@@ -48,6 +49,9 @@ pub fn Problem.message(self) -> Text {
     :make_good_after_event(id) => "{id}: it's a make-good that's dated after the event"
     :make_good_above_shares(id, district) =>
       "{id}: it's valued above the shares of all the placements in '{district}'"
+    :slot_unlike_make_good(slot, make_good) =>
+      "the open slot '{slot}' repeats the id of the make-good '{make_good}', but doesn't have "
+        + "exactly its id, edition, date and page"
     :unknown_district(district) =>
       "credit is listed for '{district}', which is no edition's district"
     :given_above_shares(district) =>
@@ -107,8 +111,15 @@ fn validate_make_good_ids(campaign: Campaign) {
     if by_key.get(names.key(booked.id)) is some(ad) { fail Problem.repeated_id(ad.id) }
   }
 
+  // A stale list may still have the slot that a make-good was cut from, at any size.
   for slot in campaign.open_space {
-    if by_key.get(names.key(slot.id)) is some(ad) { fail Problem.repeated_id(ad.id) }
+    ad = by_key.get(names.key(slot.id)) else continue
+    if slot.id != ad.id
+        or slot.edition != ad.edition
+        or slot.date != ad.date
+        or slot.page != ad.page {
+      fail Problem.slot_unlike_make_good(slot.id, ad.id)
+    }
   }
 }
 

@@ -44,10 +44,10 @@ fn credited(amount: Price) -> Campaign {
   Campaign { ..first(), given: Given { make_goods: [], credit: gaya(amount) } }
 }
 
-// Gaya has been given S1, worth 40,000, and 10,000 of credit.
-fn again(take open_space: List<Placement> = []) -> Campaign {
+// Gaya has been given S1, worth 40,000, and 10,000 of credit. S1 is still listed as open.
+fn again(other_slots: [Placement] = []) -> Campaign {
   given = Given { make_goods: [space("S1", 22, 20)], credit: gaya(10_000) }
-  Campaign { ..first(), open_space, given }
+  Campaign { ..first(), open_space: first().open_space + other_slots, given }
 }
 
 fn reported(as_of: Int, take outcome: Outcome, take campaign: Campaign = again()) -> Campaign {
@@ -176,7 +176,7 @@ test "credit and make-goods together can't be more than a district's shares" {
 }
 
 test "a make-good can be dated on the day of the event, and no later" {
-  var campaign = again()
+  var campaign = Campaign { ..again(), open_space: [] }
   campaign.given.make_goods[0].date = october(27)
   expect settled(campaign) == (50_000, [], 0)
 
@@ -185,7 +185,7 @@ test "a make-good can be dated on the day of the event, and no later" {
 }
 
 test "a make-good can't be valued above its district's shares, even if it was missed" {
-  var campaign = each(again(), reported(20, :missed))
+  var campaign = Campaign { ..each(again(), reported(20, :missed)), open_space: [] }
   campaign.given.make_goods[0].height_cm = 25.1
   expect refusal(campaign) == "S1: it's valued above the shares of all the placements in 'Gaya'"
 
@@ -195,7 +195,7 @@ test "a make-good can't be valued above its district's shares, even if it was mi
 }
 
 test "a make-good doesn't stand in for a booking" {
-  var campaign = again()
+  var campaign = Campaign { ..again(), open_space: [] }
   campaign.given.make_goods[0].date = october(14)
   campaign.ran["S1"] = :missed
   campaign.order.event = october(14)
@@ -203,4 +203,30 @@ test "a make-good doesn't stand in for a booking" {
 
   campaign.order.placements.clear()
   expect makegood.settle(campaign) fails :no_placements
+}
+
+test "no part of a taken slot is offered again, even if its make-good was missed" {
+  var campaign = reported(20, :missed)
+  campaign.open_space[0].height_cm = each(20, 10, 52)
+  expect settled(campaign) == (10_000, [], 40_000)
+}
+
+test "a slot that repeats a make-good's id in any other way is refused" {
+  taken = space("S1", 22, 20)
+  slot = each(
+    Placement { ..taken, date: october(23) },
+    Placement { ..taken, id: "s1" },
+    Placement { ..taken, edition: "Ara" },
+    Placement { ..taken, page: "sports" },
+  )
+
+  var campaign = Campaign { ..reported(20, :missed), open_space: [slot] }
+  campaign.order.page_weights["sports"] = 100
+  expect refusal(campaign)
+    == "the open slot '{slot.id}' repeats the id of the make-good 'S1', but doesn't have exactly "
+      + "its id, edition, date and page"
+}
+
+test "a taken slot can't be listed twice" {
+  expect refusal(again([space("S1", 22, 20)])) == "the id 'S1' is used twice"
 }
