@@ -63,6 +63,7 @@ pub data Settlement {
   replacements: List<Replacement>,  // the new ones, in order of date
   replacement_value: Rupees,
   credit_note: CreditNote,  // only the new credit
+  carry_forward: Given,     // the next run's `given`, if this settlement is accepted whole
 }
 
 pub Settlement is Json
@@ -205,6 +206,7 @@ pub fn settle(campaign: Campaign) -> Settlement fails Problem uses nothing {
     overpaid_total: total(overpaid.values(), excess => excess),
     overpaid,
     replacement_value: total(replacements, item => item.value),
+    carry_forward: carry_forward(campaign.given, replacements, owed),
     replacements,
     credit_note: CreditNote { total: total(owed.values(), credit => credit), by_district: owed },
   }
@@ -247,6 +249,13 @@ fn assess_all(campaign: Campaign) -> List<Assessment> {
   }
 
   assessments
+}
+
+fn carry_forward(given: Given, replacements: [Replacement], new_credit: Map<Text, Price>) -> Given {
+  var credit = copy given.credit
+  for district, amount in new_credit { credit.get_or_insert(district, 0) += amount }
+  credit.retain((_, amount) => amount > 0)
+  Given { make_goods: given.make_goods + replacements.map(item => item.placement), credit }
 }
 
 // No amount is negative, so if the total fits, so does each step on the way to it.

@@ -59,6 +59,8 @@ pub data Given {
   credit: Map<Text, Price>,     // by district
 }
 
+pub Given is Json
+
 pub data Campaign {
   as_of: Date,  // the date of the last issue that has gone to press
   order: Order,

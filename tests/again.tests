@@ -230,3 +230,28 @@ test "a slot that repeats a make-good's id in any other way is refused" {
 test "a taken slot can't be listed twice" {
   expect refusal(again([space("S1", 22, 20)])) == "the id 'S1' is used twice"
 }
+
+fn carried(campaign: Campaign) -> Given { makegood.settle(campaign).carry_forward }
+
+test "what a settlement gives is carried forward, and stays as it is if nothing is new" {
+  expect carried(first()) == again().given
+  expect carried(again([space("S2", 24, 25)])) == again().given
+}
+
+test "new credit is added to the old" {
+  expect carried(reported(23, printed(23, 20)))
+    == Given { make_goods: [space("S1", 22, 20)], credit: gaya(18_000) }
+}
+
+test "a missed make-good is carried forward too, ahead of the new ones" {
+  expect carried(reported(23, :missed, again([space("S2", 24, 25), space("S3", 25, 20)])))
+    == Given { make_goods: [space("S1", 22, 20), space("S3", 25, 20)], credit: gaya(10_000) }
+  expect carried(reported(20, :missed, again([space("S0", 21, 20)]))).make_goods
+    == [space("S1", 22, 20), space("S0", 21, 20)]
+}
+
+test "a credit of 0 isn't carried forward" {
+  var campaign = again()
+  campaign.given.credit["Ara"] = 0
+  expect carried(campaign) == again().given
+}

@@ -1,7 +1,7 @@
 // This file imports the library by its name, so it sees only what another project would.
 import makegood { AdSize, Assessment, Campaign, CreditNote, Edition, Fault, FaultKind, FaultRule }
 import makegood { Order, Outcome, Placement, Printed, Problem, Replacement, Settlement, Status }
-import makegood { Balance }
+import makegood { Balance, Given }
 import time { Date }
 
 fn march(day: Int) -> Date {
@@ -62,6 +62,10 @@ test "a caller can build every part of a campaign, and name every part of its se
     replacements: [Replacement { placement: space("S1", 12, 3), district: "Gaya", value: 300 }],
     replacement_value: 300,
     credit_note: CreditNote { by_district: Map.of_pairs([("Gaya", 200)]), total: 200 },
+    carry_forward: Given {
+      make_goods: [space("S1", 12, 3)],
+      credit: Map.of_pairs([("Gaya", 200)]),
+    },
   }
 }
 

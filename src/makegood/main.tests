@@ -4,6 +4,7 @@ import ../samples
 import ../worlds { World }
 
 const example: [u8] = embed "../../examples/diwali-sale.json"
+const second_example: [u8] = embed "../../examples/diwali-sale-again.json"
 const example_statement: [u8] = embed "../../examples/diwali-sale.txt"
 
 fn with_tool(scene: fn()) {
@@ -46,6 +47,31 @@ test "--json prints the whole settlement" with scenarios {
   })
 }
 
+test "--json has what's been given, and what to give the next run" with scenarios {
+  with_tool(() => {
+    first = json.parse(run_command("--json", input: example.utf8_lossy()).stdout)
+    expect first.at("already_given").json() == "0.00" and first.at("overpaid").json() == `{}`
+    expect first.at("carry_forward").decode<makegood.Given>()
+      == json.decode<Campaign>(second_example).given
+  })
+}
+
+test "the example is settled again, and has nothing new if its make-goods ran" {
+  var campaign = json.decode_strict<Campaign>(second_example)
+  missed = makegood.settle(campaign)
+  expect missed.already_given == 88_877.82 and missed.replacement_value == 49_059.56
+  expect missed.replacements.map(item => item.placement)
+    == [makegood.Placement { ..campaign.open_space[2], height_cm: 15.1 }]
+  expect missed.credit_note.by_district == Map.of_pairs([("Gaya", 316.99)])
+
+  campaign.as_of.day = 25
+  makegood.Placement { date, page, width_cm, height_cm, .. } = campaign.given.make_goods[1]
+  campaign.ran["S2"] = :printed(makegood.Printed { date, page, width_cm, height_cm })
+  ran = makegood.settle(campaign)
+  expect ran.already_given == 138_254.37
+  expect ran.replacements.is_empty() and ran.credit_note.total == 0
+}
+
 test "the command prints what the library returns" (world: World) with scenarios {
   input = json.encode(world.campaign())
   settlement = makegood.settle(world.campaign())
@@ -68,6 +94,8 @@ test "bad input exits with 1, and says where it's wrong" with scenarios {
     expect run_edited("60000.00", "-1") == refusal("order.package_price: can't be negative")
     expect run_edited("60000.00", "0.005")
       == refusal("order.package_price: must have at most 2 digits after the point")
+    expect run_edited(`"credit":{}`, `"credit":{"Gaya":-0.01}`)
+      == refusal("given.credit.Gaya: can't be negative")
     expect run_edited(`"copies":50000`, `"copies":0`)
       == refusal("circulation.Patna Rural.copies: must be 1 to 100000000")
     expect run_edited(`"sports"`, `"front"`) == refusal("order.page_weights.front: appears twice")
@@ -117,7 +145,7 @@ test "a number that's just past its limit is refused" with scenarios {
   })
 }
 
-// One object of each kind in the example, with its fields.
+// One object of each kind in the second example, with its fields.
 const objects: List<(Text, Text)> = [
   ("", "as_of order ran fault_table circulation open_space"),
   ("order", "id advertiser package_price page_weights campaign_ends event placements"),
@@ -128,10 +156,12 @@ const objects: List<(Text, Text)> = [
   ("ran/P3", "outcome"),
   ("fault_table/0", "fault at_least percent"),
   ("circulation/Gaya", "district copies"),
+  ("given", "make_goods credit"),
+  ("given/make_goods/0", "id edition date page width_cm height_cm"),
 ]
 
 fn example_tree() -> json.Tree {
-  json.Tree.read_json(example.utf8_lossy()) else panic("the example is JSON")
+  json.Tree.read_json(second_example.utf8_lossy()) else panic("the example is JSON")
 }
 
 fn path_to(object: Str, field: Str) -> List<Str> {
@@ -168,7 +198,7 @@ test "an unknown field is refused wherever it is" with scenarios {
 }
 
 test "damaged input is settled or refused, and never crashes" (position: u16, new_byte: u8?) {
-  var input = copy example
+  var input = copy each(example, second_example)
   at = Int(position) % input.size
   if new_byte is some(byte) { input[at] = byte } else { input.truncate(at) }
   campaign = json.decode_strict<Campaign>(input) catch _ { return }
