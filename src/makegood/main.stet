@@ -18,11 +18,12 @@ fn output_for(options: Options) -> Text {
   input = io.reader_or_stdin(options.file?.path()).read_all()
 
   // Strict, since a misspelled field would otherwise be dropped, and change the money.
-  settlement = makegood.settle(json.decode_strict<Campaign>(input))
+  campaign = json.decode_strict<Campaign>(input)
+  settlement = makegood.settle(campaign)
   if options.json {
     json.pretty(json.encode(settlement)) + "\n"
   } else {
-    statement.text(settlement)
+    statement.text(settlement, campaign.given)
   }
 }
 

@@ -6,6 +6,7 @@ import ../worlds { World }
 const example: [u8] = embed "../../examples/diwali-sale.json"
 const second_example: [u8] = embed "../../examples/diwali-sale-again.json"
 const example_statement: [u8] = embed "../../examples/diwali-sale.txt"
+const second_statement: [u8] = embed "../../examples/diwali-sale-again.txt"
 
 fn with_tool(scene: fn()) {
   scenarios.run(main, autostart: false, files: [("in.json", sample_json())], scene)
@@ -30,10 +31,12 @@ test "a file and standard input give the same answer" with scenarios {
   })
 }
 
-test "the example's statement" with scenarios {
+test "the examples' statements" with scenarios {
   with_tool(() => {
     expect run_command("", input: example.utf8_lossy())
       == CommandResult { stdout: example_statement.utf8_lossy() }
+    expect run_command("", input: second_example.utf8_lossy())
+      == CommandResult { stdout: second_statement.utf8_lossy() }
   })
 }
 
@@ -76,7 +79,8 @@ test "the command prints what the library returns" (world: World) with scenarios
   input = json.encode(world.campaign())
   settlement = makegood.settle(world.campaign())
   with_tool(() => {
-    expect run_command("", input: input) == CommandResult { stdout: statement.text(settlement) }
+    expect run_command("", input: input)
+      == CommandResult { stdout: statement.text(settlement, world.campaign().given) }
     printed = run_command("--json", input: input).stdout
     expect json.decode_strict<makegood.Settlement>(printed) == settlement
   })
@@ -203,5 +207,5 @@ test "damaged input is settled or refused, and never crashes" (position: u16, ne
   if new_byte is some(byte) { input[at] = byte } else { input.truncate(at) }
   campaign = json.decode_strict<Campaign>(input) catch _ { return }
   settlement = makegood.settle(campaign) catch _ { return }
-  expect statement.text(settlement).contains("Credit note")
+  expect statement.text(settlement, campaign.given).contains("Credit note")
 }

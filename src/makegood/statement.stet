@@ -1,17 +1,26 @@
 // Writes a Settlement for people to read.
-import makegood { Assessment, CreditNote, Fault, Replacement, Rupees, Settlement }
+import makegood { Assessment, Balance, CreditNote, Fault, Given, MakeGood, Replacement, Rupees }
+import makegood { Settlement, Status }
 import printf
 import unicode { format_table }
 
-pub fn text(settlement: Settlement) -> Text {
+// `given` is the settled campaign's. If it lists nothing, the parts about it are left out.
+pub fn text(settlement: Settlement, given: Given) -> Text {
+  shows_given = not given.make_goods.is_empty() or not given.credit.is_empty()
   title = "Order {settlement.order} for {settlement.advertiser}, as of {settlement.as_of}"
-  sections = [
+  var sections: List<Text> = [
     printf.replace_control_chars(title) + "\n",
     "Placements\n" + placements(settlement.assessments),
-    "Replacement schedule\n" + replacements(settlement.replacements),
-    "Credit note\n" + credits(settlement.credit_note),
-    totals(settlement),
   ]
+
+  if shows_given {
+    sections.push("Earlier make-goods\n" + make_goods(settlement.make_goods))
+    sections.push("Districts\n" + districts(settlement.districts))
+  }
+
+  sections.push("Replacement schedule\n" + replacements(settlement.replacements))
+  sections.push("Credit note\n" + credits(settlement.credit_note))
+  sections.push(totals(settlement, shows_given))
   sections.join("\n")
 }
 
@@ -24,20 +33,58 @@ fn placements(assessments: [Assessment]) -> Text {
       rupees(item.share),
       "{item.lost_percent}%",
       rupees(item.shortfall),
-      what_ran(item),
+      what_ran(item.status, item.faults),
     ])
   }
 
   format_table(rows, [:left, :left, :right, :right, :right])
 }
 
-fn what_ran(assessment: Assessment) -> Text {
-  match assessment.status {
+fn make_goods(items: [MakeGood]) -> Text {
+  if items.is_empty() { return "None\n" }
+
+  var rows: List<List<Text>> = [
+    ["Id", "Edition", "Date", "Value", "Lost", "Counts for", "What ran"],
+  ]
+  for item in items {
+    rows.push([
+      item.id,
+      item.edition,
+      "{item.date}",
+      rupees(item.value),
+      "{item.lost_percent}%",
+      rupees(item.counts_for),
+      what_ran(item.status, item.faults),
+    ])
+  }
+
+  format_table(rows, [:left, :left, :left, :right, :right, :right])
+}
+
+fn districts(balances: Map<Text, Balance>) -> Text {
+  if balances.is_empty() { return "None\n" }
+
+  var rows: List<List<Text>> = [["District", "Shortfall", "Given", "Still owed", "Overpaid"]]
+  for district, item in balances {
+    rows.push([
+      district,
+      rupees(item.shortfall),
+      rupees(item.given),
+      rupees(item.still_owed),
+      rupees(item.overpaid),
+    ])
+  }
+
+  format_table(rows, [:left, :right, :right, :right, :right])
+}
+
+fn what_ran(status: Status, faults: [Fault]) -> Text {
+  match status {
     :pending => "not due yet"
     :missed => "never ran"
     :after_event => "ran after the event"
-    :printed if assessment.faults.is_empty() => "no fault"
-    :printed => assessment.faults.map(fault => "{describe(fault)} ({fault.percent}%)").join(", ")
+    :printed if faults.is_empty() => "no fault"
+    :printed => faults.map(fault => "{describe(fault)} ({fault.percent}%)").join(", ")
   }
 }
 
@@ -71,13 +118,19 @@ fn credits(note: CreditNote) -> Text {
   format_table(rows, [:left, :right])
 }
 
-fn totals(settlement: Settlement) -> Text {
-  rows: List<List<Text>> = [
+fn totals(settlement: Settlement, shows_given: Bool) -> Text {
+  var rows: List<List<Text>> = [
     ["Package price", rupees(settlement.package_price)],
     ["Shortfall", rupees(settlement.shortfall)],
-    ["Replacement value", rupees(settlement.replacement_value)],
-    ["Credit", rupees(settlement.credit_note.total)],
   ]
+
+  if shows_given {
+    rows.push(["Already given", rupees(settlement.already_given)])
+  }
+
+  rows.push(["Replacement value", rupees(settlement.replacement_value)])
+  rows.push(["Credit", rupees(settlement.credit_note.total)])
+  if shows_given { rows.push(["Overpaid", rupees(settlement.overpaid_total)]) }
   format_table(rows, [:left, :right])
 }
 

@@ -1,4 +1,4 @@
-import makegood { Edition, Price, Status }
+import makegood { Campaign, Edition, Price }
 import ../samples { march, printed, space }
 import ../worlds { World }
 
@@ -8,10 +8,22 @@ expect rupees(1000) == "₹1,000.00"
 expect rupees(100_000) == "₹1,00,000.00"
 expect rupees(123_456_789.05) == "₹12,34,56,789.05"
 
+fn statement_of(campaign: Campaign) -> Text { text(makegood.settle(campaign), campaign.given) }
+
 test "a campaign without faults says so" {
-  statement = text(makegood.settle(samples.campaign()))
+  statement = statement_of(samples.campaign())
   expect statement.count("no fault") == 3
   expect statement.contains("Replacement schedule\nNone\n\nCredit note\nNone\n")
+}
+
+test "what's been given is shown if anything is listed, even a credit of 0" {
+  var campaign = samples.campaign()
+  expect not statement_of(campaign).contains("given")
+
+  campaign.given.credit["Gaya"] = 0
+  expect statement_of(campaign).contains("Earlier make-goods\nNone\n\nDistricts\nNone\n")
+  expect statement_of(campaign).lines().last_items(4).map(cells).map(row => row[0])
+    == ["Already given", "Replacement value", "Credit", "Overpaid"]
 }
 
 test "a tiny loss of size, and an ad after the event, are put in words" {
@@ -19,18 +31,18 @@ test "a tiny loss of size, and an ad after the event, are put in words" {
   campaign.order.event = march(5)
   campaign.ran["P1"] = printed(6, "front")
   campaign.ran["P2"] = printed(2, height_cm: 19.9)
-  expect makegood.settle(campaign).assessments.map(item => what_ran(item))
+  expect makegood.settle(campaign).assessments.map(item => what_ran(item.status, item.faults))
     == ["ran after the event", "under 1% small (0%)", "no fault"]
 }
 
 test "a name can't add a line to the statement" {
   var campaign = samples.campaign()
-  lines = text(makegood.settle(campaign)).lines().size
+  lines = statement_of(campaign).lines().size
   campaign.order.advertiser = "A\nCredit ₹9"
   campaign.order.placements[2].id = "B\nCredit ₹9"
   campaign.ran["B\nCredit ₹9"] = printed(3)
   _ = campaign.ran.swap_remove("P3")
-  expect text(makegood.settle(campaign)).lines().size == lines
+  expect statement_of(campaign).lines().size == lines
 }
 
 test "no name, wherever it's printed, can add a line or reach the terminal" (generated: Text) {
@@ -43,9 +55,14 @@ test "no name, wherever it's printed, can add a line or reach the terminal" (gen
   campaign.ran = Map.of_pairs([(name, :missed)])
   campaign.open_space = [space("S{name}", name, 11, name, height_cm: 5)]
 
-  statement = text(makegood.settle(campaign))
+  statement = statement_of(campaign)
   expect statement.split_text("\n\n").map(section => section.lines().size) == [1, 3, 3, 3, 4]
   expect statement.chars.all(char => char == '\n' or not char.is_unsafe_to_print())
+
+  campaign.given = makegood.settle(campaign).carry_forward
+  second = statement_of(campaign)
+  expect second.split_text("\n\n").map(section => section.lines().size) == [1, 3, 3, 3, 2, 2, 6]
+  expect second.chars.all(char => char == '\n' or not char.is_unsafe_to_print())
 }
 
 // The rest of this file reads a statement as the advertiser would, with none of the code that
@@ -139,7 +156,7 @@ fn outcome_in(cell: Str) -> (Status, List<Fault>) {
 test "a statement's rows and totals are the settlement's" (world: World) {
   campaign = world.campaign()
   settlement = makegood.settle(campaign)
-  reading = read_statement(text(settlement))
+  reading = read_statement(text(settlement, campaign.given))
   expect reading.title == "Order RO-1 for Ganga Mela, as of {campaign.as_of}"
 
   expect reading.placements.size == settlement.assessments.size
@@ -179,7 +196,7 @@ test "a statement's rows and totals are the settlement's" (world: World) {
 }
 
 test "an advertiser who adds up the printed columns gets the printed totals" (world: World) {
-  reading = read_statement(text(makegood.settle(world.campaign())))
+  reading = read_statement(statement_of(world.campaign()))
   [price, shortfall, replaced, credit] =
     reading.totals.map(row => amount_in(row[1])) else panic("there are four totals")
   expect reading.placements.sum(row => amount_in(row[2])) == price
