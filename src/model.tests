@@ -1,65 +1,22 @@
 // Compares `settle` with a slow and plain model, on generated campaigns. The model works on the
-// generated numbers, and calls nothing in the library.
+// generated numbers, and calls nothing in the library. The half that values ads is in worlds.tests.
 import makegood
-import ./inputs { FaultKind, Placement }
-import ./worlds { Ad, Booking, Paper, Row, Space, World, placement, slot_id }
+import ./histories { History }
+import ./inputs { Placement, Price }
+import ./worlds { Space, World, placement, slot_id }
 
-fn weight(paper: Paper, ad: Space) -> Int { ad.width * ad.height * paper.copies * ad.page.weight }
-
-fn World.whole(self) -> Int {
-  @bookings().sum(booking => weight(booking.paper, booking.ad.space))
-}
-
-fn World.worth(self, paper: Paper, ad: Space) -> Int { @price * weight(paper, ad) / @whole() }
-
-// Rounds each share down, and hands the spare paise to those that lost the most.
-fn World.shares(self) -> List<Int> {
-  var shares = @bookings().map(booking => @worth(booking.paper, booking.ad.space))
-  var lost = @bookings().map(booking => @price * weight(booking.paper, booking.ad.space) % @whole())
-  while shares.sum() < @price {
-    at = lost.find(lost.max() else panic("there's a booking")) else panic("it's in the list")
-    shares[at] += 1
-    lost[at] = -1
-  }
-
-  shares
-}
-
-fn reaches(row: Row, due: Ad, got: Ad) -> Bool {
-  (due_area, got_area) = (due.space.width * due.space.height, got.space.width * got.space.height)
-  match row.kind {
-    :late => got.day > due.day and got.day >= due.day + row.at_least
-    :small => got_area < due_area and got_area * 100 <= due_area * (100 - row.at_least)
-    :wrong_page => got.space.page != due.space.page
-      and got.space.page.weight * 100 <= due.space.page.weight * (100 - row.at_least)
-  }
-}
-
-fn World.shortfall(self, booking: Booking, share: Int) -> Int {
-  if booking.report is :silent { return 0 }
-  :printed(got) = booking.report else return share
-  if booking.ad.day <= @event_day() and got.day > @event_day() { return share }
-
-  var percent = 0
-  for kind in FaultKind.all {
-    reached = @rows.filter(row => row.kind == kind and reaches(row, booking.ad, got))
-    percent += reached.map(row => row.percent).max() else 0
-  }
-
-  min((share * percent + 50) / 100, share)
-}
-
-// Returns one district's replacements, each with its value in paise.
-fn World.replacements(self, district: Str, shortfall: Int) -> List<(Placement, Int)> {
+// Returns one district's replacements, each with its value in paise. A taken slot isn't among a
+// World's own.
+fn World.replacements(self, district: Str, owed: Int) -> List<(Placement, Int)> {
   var queue = List<(Int, Int, Int)>()
   for at, slot in @slots {
     if slot.paper.district != district or slot.space.width < @least_width { continue }
     day = @slot_day(slot)
     if day <= @as_of or day > @event_day() or day > @last_day() { continue }
-    queue.push(((@worth(slot.paper, slot.space) - shortfall).abs(), day, at))
+    queue.push(((@worth(slot.paper, slot.space) - owed).abs(), day, at))
   }
 
-  var chosen = List<(Placement, Int)>(), left = shortfall
+  var chosen = List<(Placement, Int)>(), left = owed
   for is_narrowed in [false, true] {
     for (_, day, at) in queue.sorted() {
       if chosen.any(item => item.0.id == slot_id(at)) { continue }
@@ -79,28 +36,71 @@ fn World.replacements(self, district: Str, shortfall: Int) -> List<(Placement, I
   chosen
 }
 
-test "a settlement matches the model" (world: World) {
-  settlement = makegood.settle(world.campaign())
+fn in_paise(amounts: Map<Text, Price>) -> Map<Text, Int> {
+  Map.of_pairs(amounts.map((district, amount) => (district, amount.units)))
+}
+
+fn without_zeros(amounts: Map<Text, Int>) -> Map<Text, Int> {
+  amounts.filter((_, paise) => paise != 0)
+}
+
+fn expect_the_model(history: History) {
+  world = history.world
+  settlement = makegood.settle(history.campaign())
   shares = world.shares()
   expect settlement.assessments.map(item => item.share.units) == shares
 
-  var owed = Map.of_pairs([("Patna", 0), ("Gaya", 0)])
+  var shortfalls = Map.of_pairs([("Patna", 0), ("Gaya", 0)])
   for at, booking in world.bookings() {
     shortfall = world.shortfall(booking, shares[at])
     expect settlement.assessments[at].shortfall.units == shortfall
-    owed[booking.paper.district] += shortfall
+    shortfalls[booking.paper.district] += shortfall
   }
 
-  var schedule = List<(Placement, Int)>()
-  for district, shortfall in owed {
-    chosen = world.replacements(district, shortfall)
+  make_goods = history.make_goods()
+  expect settlement.make_goods.map(item => (item.id, item.value.units, item.counts_for.units))
+    == make_goods.map(item => (item.id, item.value, item.counts_for))
+
+  var schedule = List<(Placement, Int)>(), overpaid = Map<Text, Int>()
+  var all_credit = history.credit()
+  for district, shortfall in shortfalls {
+    given = history.given_to(district)
+    owed = if given < shortfall { shortfall - given } else { 0 }
+    overpaid[district] = given + owed - shortfall
+    if settlement.districts.get(district) is some(item) {
+      expect [item.shortfall, item.given, item.still_owed, item.overpaid].map(sum => sum.units)
+        == [shortfall, given, owed, overpaid[district]]
+    }
+
+    expect settlement.districts.has(district) == (shortfall + given > 0)
+
+    chosen = world.replacements(district, owed)
     credit = settlement.credit_note.by_district.get(district) else 0
-    expect credit.units == shortfall - chosen.sum(item => item.1)
+    expect credit.units == owed - chosen.sum(item => item.1)
     schedule.append(chosen)
+    all_credit.get_or_insert(district, 0) += credit.units
   }
 
-  expect settlement.replacements.map(item => (item.placement, item.value.units))
-    == schedule.sorted_by(item => (item.0.date, item.0.id[..]))
+  schedule.sort_by(item => (item.0.date, item.0.id[..]))
+  expect settlement.replacements.map(item => (item.placement, item.value.units)) == schedule
+  expect settlement.already_given.units == history.given_to("Patna") + history.given_to("Gaya")
+  expect in_paise(settlement.overpaid) == without_zeros(overpaid)
+  expect settlement.overpaid_total.units == overpaid.values().sum()
+  expect in_paise(settlement.carry_forward.credit) == without_zeros(all_credit)
+  expect settlement.carry_forward.make_goods
+    == make_goods.map(item => item.placement()) + schedule.map(item => item.0)
+}
+
+test "a settlement matches the model" (world: World) { expect_the_model(History { world }) }
+
+test "so does a later one" (history: History) { expect_the_model(history) }
+
+test "a campaign that's given its carry_forward gets nothing new" (history: History) {
+  var campaign = history.campaign()
+  campaign.given = makegood.settle(campaign).carry_forward
+  again = makegood.settle(campaign)
+  expect again.replacements.is_empty() and again.credit_note.by_district.is_empty()
+  expect again.carry_forward == campaign.given
 }
 
 test "the order of the open space and of the fault table doesn't matter" (world: World) {

@@ -66,7 +66,7 @@ pub fn World.bookings(self) -> List<Booking> {
 
 // Nothing is printed after as_of, and a due ad with nothing to report ran as booked. One that isn't
 // due may have any report, or none.
-fn World.valid_report(self, booking: Booking) -> Report {
+pub fn World.valid_report(self, booking: Booking) -> Report {
   match booking.report {
     :printed(ad) if ad.day > @as_of => :printed(Ad { ..ad, day: @as_of })
     :silent if booking.ad.day <= @as_of => :printed(booking.ad)
@@ -111,11 +111,7 @@ pub fn World.campaign(self) -> Campaign {
   for at, booking in @bookings() {
     id = "P{at}"
     campaign.order.placements.push(placement(id, booking.paper, booking.ad.day, booking.ad.space))
-    match booking.report {
-      :printed(ad) => campaign.ran[id] = :printed(printed(ad.day, ad.space))
-      :missed => campaign.ran[id] = :missed
-      :silent => {}
-    }
+    add_report(edit campaign, id, booking.report)
   }
 
   for at, slot in @slots {
@@ -125,6 +121,14 @@ pub fn World.campaign(self) -> Campaign {
   campaign
 }
 
+pub fn add_report(edit campaign: Campaign, id: Str, report: Report) {
+  match report {
+    :printed(ad) => campaign.ran[id] = :printed(printed(ad.day, ad.space))
+    :missed => campaign.ran[id] = :missed
+    :silent => {}
+  }
+}
+
 pub fn printed(day: Int, space: Space) -> Printed {
   Printed {
     date: date(day),
@@ -132,4 +136,61 @@ pub fn printed(day: Int, space: Space) -> Printed {
     width_cm: Cm.units(space.width),
     height_cm: Cm.units(space.height),
   }
+}
+
+// The rest of this file is the half of the model that values ads. It calls nothing in the library.
+
+fn weight(paper: Paper, ad: Space) -> Int { ad.width * ad.height * paper.copies * ad.page.weight }
+
+fn World.whole(self) -> Int {
+  @bookings().sum(booking => weight(booking.paper, booking.ad.space))
+}
+
+pub fn World.worth(self, paper: Paper, ad: Space) -> Int { @price * weight(paper, ad) / @whole() }
+
+// Rounds each share down, and hands the spare paise to those that lost the most.
+pub fn World.shares(self) -> List<Int> {
+  var shares = @bookings().map(booking => @worth(booking.paper, booking.ad.space))
+  var lost = @bookings().map(booking => @price * weight(booking.paper, booking.ad.space) % @whole())
+  while shares.sum() < @price {
+    at = lost.find(lost.max() else panic("there's a booking")) else panic("it's in the list")
+    shares[at] += 1
+    lost[at] = -1
+  }
+
+  shares
+}
+
+fn reaches(row: Row, due: Ad, got: Ad) -> Bool {
+  (due_area, got_area) = (due.space.width * due.space.height, got.space.width * got.space.height)
+  match row.kind {
+    :late => got.day > due.day and got.day >= due.day + row.at_least
+    :small => got_area < due_area and got_area * 100 <= due_area * (100 - row.at_least)
+    :wrong_page => got.space.page != due.space.page
+      and got.space.page.weight * 100 <= due.space.page.weight * (100 - row.at_least)
+  }
+}
+
+pub fn World.shortfall(self, booking: Booking, share: Int) -> Int {
+  if booking.report is :silent { return 0 }
+  :printed(got) = booking.report else return share
+  if booking.ad.day <= @event_day() and got.day > @event_day() { return share }
+
+  var percent = 0
+  for kind in FaultKind.all {
+    reached = @rows.filter(row => row.kind == kind and reaches(row, booking.ad, got))
+    percent += reached.map(row => row.percent).max() else 0
+  }
+
+  min((share * percent + 50) / 100, share)
+}
+
+pub fn World.share_of(self, district: Str) -> Int {
+  shares = @shares()
+  var total = 0
+  for at, booking in @bookings() {
+    if booking.paper.district == district { total += shares[at] }
+  }
+
+  total
 }
