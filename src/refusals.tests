@@ -2,7 +2,8 @@
 // test shows that the same campaigns are settled when they aren't spoiled.
 import makegood
 import time { Date }
-import ./inputs { Campaign, Edition, Placement, Printed }
+import ./histories { History }
+import ./inputs { Campaign, Edition, Placement, Printed, Rupees }
 import ./validation { Problem }
 import ./worlds { Page, Paper, Space, World, date }
 
@@ -134,6 +135,130 @@ test "a campaign with a flaw is refused for it" (
 ) {
   var campaign = world.campaign()
   problem = spoil(edit campaign, world, flaw, position, slack)
+  expect problem_with(campaign) == problem
+}
+
+type GivenFlaw =
+  | repeated_id(Spelling)
+  | id_of_a_booking(Spelling)
+  | unknown_edition
+  | unknown_page
+  | after_campaign
+  | after_event
+  | unreported
+  | printed_in_future
+  | printed_on_unknown_page
+  | printed_too_early
+  | slot_unlike_make_good(Difference)
+  | valued_above_shares
+  | unknown_district
+  | given_above_shares(Paper)
+
+type Difference = id | edition | date | page
+
+// Adds a make-good X that was missed, and then spoils it or the credit. Returns the problem that
+// the campaign now has.
+fn spoil_given(
+  edit campaign: Campaign,
+  history: History,
+  flaw: GivenFlaw,
+  position: u8,
+  slack: Slack,
+) -> Problem {
+  world = history.world
+  (day, paper) = (world.first_day(), world.first.paper)
+  at = position % (campaign.given.make_goods.size + 1)
+  extra = worlds.placement("X", paper, day, any_space)
+  campaign.given.make_goods.insert(at, extra)
+  campaign.ran["X"] = :missed
+  edit ad = campaign.given.make_goods[at]
+  match flaw {
+    :repeated_id(spelling) => {
+      campaign.given.make_goods.push(Placement { ..extra, id: spelling.of("X") })
+      :repeated_id(spelling.of("X"))
+    }
+    :id_of_a_booking(spelling) => {
+      ad.id = spelling.of("P0")
+      _ = campaign.ran.swap_remove("X")
+      :repeated_id(spelling.of("P0"))
+    }
+    :unknown_edition => {
+      ad.edition = "gaya"
+      :unknown_edition("X", "gaya")
+    }
+    :unknown_page => {
+      ad.page = "Front"
+      :unknown_page("X", "Front")
+    }
+    :after_campaign => {
+      ad.date = date(world.last_day() + 1 + slack)
+      campaign.order.event = date(world.last_day() + 9)
+      :booked_after_campaign("X")
+    }
+    :after_event => {
+      ad.date = date(world.event_day() + 1 + slack)
+      campaign.order.campaign_ends = date(world.event_day() + world.last_day() + 9)
+      :make_good_after_event("X")
+    }
+    :unreported => {
+      ad.date = date(min(world.as_of - slack, min(world.event_day(), world.last_day())))
+      _ = campaign.ran.swap_remove("X")
+      :unreported("X")
+    }
+    :printed_in_future => {
+      campaign.ran["X"] = :printed(worlds.printed(world.as_of + 1 + slack, any_space))
+      :printed_in_future("X")
+    }
+    :printed_on_unknown_page => {
+      campaign.ran["X"] = :printed(Printed { ..worlds.printed(1, any_space), page: "back" })
+      :unknown_page("X", "back")
+    }
+    :printed_too_early => {
+      campaign.ran["X"] = :printed(worlds.printed(day - 31 - slack, any_space))
+      :printed_too_early("X", date(day - 31 - slack), date(day))
+    }
+    :slot_unlike_make_good(difference) => {
+      slot = match difference {
+        :id => Placement { ..extra, id: "x" }
+        :edition => Placement {
+          ..extra,
+          edition: if paper == :city { "Patna Rural" } else { "Patna City" },
+        }
+        :date => Placement { ..extra, date: date(day + 1 + slack) }
+        :page => Placement { ..extra, page: "sports" }
+      }
+
+      add(edit campaign, :slots, position, slot)
+      :slot_unlike_make_good(slot.id, "X")
+    }
+    :valued_above_shares => {
+      // At this price and size, it's worth more than the whole package.
+      (ad.width_cm, ad.height_cm) = (200, 200)
+      campaign.order.package_price += 1
+      campaign.given.make_goods.swap(0, at)
+      :make_good_above_shares("X", paper.district)
+    }
+    :unknown_district => {
+      campaign.given.credit["gaya"] = Rupees.units(slack)
+      :unknown_district("gaya")
+    }
+    :given_above_shares(credited) => {
+      campaign = history.campaign()
+      room = world.share_of(credited.district) - history.given_to(credited.district)
+      campaign.given.credit.get_or_insert(credited.district, 0) += Rupees.units(room + 1 + slack)
+      :given_above_shares(credited.district)
+    }
+  }
+}
+
+test "a flaw in what's been given is refused for it" (
+  history: History,
+  flaw: GivenFlaw,
+  position: u8,
+  slack: Slack,
+) {
+  var campaign = history.campaign()
+  problem = spoil_given(edit campaign, history, flaw, position, slack)
   expect problem_with(campaign) == problem
 }
 

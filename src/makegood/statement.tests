@@ -1,4 +1,5 @@
 import makegood { Campaign, Edition, Price }
+import ../histories { History }
 import ../samples { march, printed, space }
 import ../worlds { World }
 
@@ -91,6 +92,8 @@ type Row = List<Text>
 data Reading {
   title: Text,
   placements: List<Row>,
+  make_goods: List<Row>,
+  districts: List<Row>,
   schedule: List<Row>,
   credits: List<Row>,
   totals: List<Row>,
@@ -111,13 +114,25 @@ fn rows_under(section: Str, heading: Str, columns: Str) -> List<Row> {
   lines[2..].map(cells)
 }
 
-fn read_statement(statement: Str) -> Reading {
-  [title, booked, schedule, credit_note, last] =
-    statement.split_text("\n\n").list() else panic("a statement has five parts")
+fn read_statement(statement: Str, has_given: Bool) -> Reading {
+  var parts = statement.split_text("\n\n").list()
+  var make_goods = List<Row>(), districts = List<Row>()
+  if has_given {
+    make_goods = rows_under(
+      parts.remove(2),
+      "Earlier make-goods",
+      "Id|Edition|Date|Value|Lost|Counts for|What ran",
+    )
+    districts =
+      rows_under(parts.remove(2), "Districts", "District|Shortfall|Given|Still owed|Overpaid")
+  }
 
+  [title, booked, schedule, credit_note, last] = parts else panic("five parts are always there")
   Reading {
     title,
     placements: rows_under(booked, "Placements", "Id|Edition|Share|Lost|Shortfall|What ran"),
+    make_goods,
+    districts,
     schedule: rows_under(
       schedule,
       "Replacement schedule",
@@ -153,10 +168,14 @@ fn outcome_in(cell: Str) -> (Status, List<Fault>) {
   }
 }
 
-test "a statement's rows and totals are the settlement's" (world: World) {
-  campaign = world.campaign()
-  settlement = makegood.settle(campaign)
-  reading = read_statement(text(settlement, campaign.given))
+fn as_printed(listed: [Fault]) -> List<Fault> {
+  listed.map(fault => if fault.kind == :wrong_page { Fault { ..fault, degree: 0 } } else { fault })
+}
+
+// Reads the parts that every statement has, and returns the rest for the caller to compare.
+fn expect_the_rows(campaign: Campaign, settlement: Settlement) -> Reading {
+  has_given = campaign.given != Given { make_goods: [], credit: Map() }
+  reading = read_statement(text(settlement, campaign.given), has_given)
   expect reading.title == "Order RO-1 for Ganga Mela, as of {campaign.as_of}"
 
   expect reading.placements.size == settlement.assessments.size
@@ -165,13 +184,7 @@ test "a statement's rows and totals are the settlement's" (world: World) {
       reading.placements[at] else panic("a placement has six cells")
     expect (id, edition, lost) == (item.placement, item.edition, "{item.lost_percent}%")
     expect amount_in(share) == item.share and amount_in(shortfall) == item.shortfall
-    listed = item.faults.map(fault => if fault.kind == :wrong_page {
-      Fault { ..fault, degree: 0 }
-    } else {
-      fault
-    })
-
-    expect outcome_in(outcome) == (item.status, listed)
+    expect outcome_in(outcome) == (item.status, as_printed(item.faults))
   }
 
   expect reading.schedule.size == settlement.replacements.size
@@ -186,7 +199,13 @@ test "a statement's rows and totals are the settlement's" (world: World) {
 
   expect reading.credits.map(row => (row[0], amount_in(row[1])))
     == settlement.credit_note.by_district.map((district, credit) => (district, Rupees(credit)))
+  reading
+}
 
+test "a statement's rows and totals are the settlement's" (world: World) {
+  campaign = world.campaign()
+  settlement = makegood.settle(campaign)
+  reading = expect_the_rows(campaign, settlement)
   expect reading.totals.map(row => (row[0], amount_in(row[1]))) == [
     ("Package price", campaign.order.package_price),
     ("Shortfall", settlement.shortfall),
@@ -196,7 +215,7 @@ test "a statement's rows and totals are the settlement's" (world: World) {
 }
 
 test "an advertiser who adds up the printed columns gets the printed totals" (world: World) {
-  reading = read_statement(statement_of(world.campaign()))
+  reading = read_statement(statement_of(world.campaign()), has_given: false)
   [price, shortfall, replaced, credit] =
     reading.totals.map(row => amount_in(row[1])) else panic("there are four totals")
   expect reading.placements.sum(row => amount_in(row[2])) == price
@@ -204,4 +223,53 @@ test "an advertiser who adds up the printed columns gets the printed totals" (wo
   expect reading.schedule.sum(row => amount_in(row[6])) == replaced
   expect reading.credits.sum(row => amount_in(row[1])) == credit
   expect replaced + credit == shortfall
+}
+
+// Gaya is listed, so that the statement has the parts about what's been given.
+fn with_credit_listed(history: History) -> Campaign {
+  var campaign = history.campaign()
+  if campaign.given.make_goods.is_empty() { _ = campaign.given.credit.get_or_insert("Gaya", 0) }
+  campaign
+}
+
+test "a later statement's rows and totals are the settlement's" (history: History) {
+  campaign = with_credit_listed(history)
+  settlement = makegood.settle(campaign)
+  reading = expect_the_rows(campaign, settlement)
+
+  expect reading.make_goods.size == campaign.given.make_goods.size
+  for at, item in settlement.make_goods {
+    [id, edition, date, value, lost, counts_for, outcome] =
+      reading.make_goods[at] else panic("a make-good has seven cells")
+    ad = campaign.given.make_goods[at]
+    expect (id, edition, date, lost) == (ad.id, ad.edition, "{ad.date}", "{item.lost_percent}%")
+    expect amount_in(value) == item.value and amount_in(counts_for) == item.counts_for
+    expect outcome_in(outcome) == (item.status, as_printed(item.faults))
+  }
+
+  expect reading.districts.map(row => row[0]) == settlement.districts.keys()
+  for row in reading.districts {
+    item = settlement.districts[row[0]]
+    expect row[1..].map(amount_in) == [item.shortfall, item.given, item.still_owed, item.overpaid]
+  }
+
+  expect reading.totals.map(row => (row[0], amount_in(row[1]))) == [
+    ("Package price", campaign.order.package_price),
+    ("Shortfall", settlement.shortfall),
+    ("Already given", settlement.already_given),
+    ("Replacement value", settlement.replacement_value),
+    ("Credit", settlement.credit_note.total),
+    ("Overpaid", settlement.overpaid_total),
+  ]
+}
+
+test "a later statement's columns add up too" (history: History) {
+  reading = read_statement(statement_of(with_credit_listed(history)), has_given: true)
+  [_, shortfall, given, replaced, credit, overpaid] =
+    reading.totals.map(row => amount_in(row[1])) else panic("there are six totals")
+  expect reading.districts.sum(row => amount_in(row[1])) == shortfall
+  expect reading.districts.sum(row => amount_in(row[2])) == given
+  expect reading.districts.sum(row => amount_in(row[3])) == replaced + credit
+  expect reading.districts.sum(row => amount_in(row[4])) == overpaid
+  expect given + replaced + credit == shortfall + overpaid
 }
