@@ -1,6 +1,7 @@
 #!/usr/bin/env python3
 # Runs the built program on a campaign far larger than a real one, and checks the rules on what it
-# prints. An argument sets the number of placements and of slots.
+# prints. Then it settles that campaign again. An argument sets the number of placements and of
+# slots.
 import json
 import os
 import random
@@ -72,43 +73,96 @@ campaign = {
 
 def run(*options):
     command = [os.environ["PROGRAM"], *options]
-    given = json.dumps(campaign).encode()
+    given = json.dumps(campaign, default=float).encode()
     return subprocess.run(command, input=given, stdout=subprocess.PIPE, check=True).stdout
 
 
-settlement = json.loads(run("--json"), parse_float=Decimal)
-assert sum(item["share"] for item in settlement["assessments"]) == 9_876_543_210
+def district_of(item):
+    return circulation[item["edition"]]["district"]
 
-owed = Counter()
-for item in settlement["assessments"]:
-    assert 0 <= item["shortfall"] <= item["share"], item
-    owed[circulation[item["edition"]]["district"]] += item["shortfall"]
 
-unused = {slot["id"]: slot for slot in slots}
-narrowed = 0
-for item in settlement["replacements"]:
-    placement = item["placement"]
-    assert "2027-10-15" < placement["date"] <= "2027-10-27", item
-    slot = unused.pop(placement["id"])
-    assert 10 <= placement["height_cm"] <= slot["height_cm"], item
-    if float(placement["width_cm"]) != slot["width_cm"]:
-        assert placement["width_cm"] == 8, item
-        narrowed += 1
-    owed[circulation[placement["edition"]]["district"]] -= item["value"]
+def settle():
+    settlement = json.loads(run("--json"), parse_float=Decimal)
+    assert sum(item["share"] for item in settlement["assessments"]) == 9_876_543_210
 
-assert len(unused) < count, "nothing was replaced"
-assert narrowed > 0, "nothing was narrowed"
-credit = {district: amount for district, amount in owed.items() if amount != 0}
-assert credit == settlement["credit_note"]["by_district"]
+    owed = Counter()
+    for item in settlement["assessments"]:
+        assert 0 <= item["shortfall"] <= item["share"], item
+        owed[district_of(item)] += item["shortfall"]
 
-statement = run().decode()
-assert statement.count("\n") > count + len(settlement["replacements"])
+    given = campaign.get("given", {"make_goods": [], "credit": {}})
+    assert [item["id"] for item in settlement["make_goods"]] == [
+        item["id"] for item in given["make_goods"]
+    ]
+    owed.subtract(given["credit"])
+    for item in settlement["make_goods"]:
+        owed[district_of(item)] -= item["counts_for"]
+
+    assert settlement["overpaid"] == -owed
+    owed = +owed
+
+    unused = {slot["id"]: slot for slot in slots}
+    for item in given["make_goods"]:
+        del unused[item["id"]]
+
+    for item in settlement["replacements"]:
+        placement = item["placement"]
+        assert campaign["as_of"] < placement["date"] <= "2027-10-27", item
+        slot = unused.pop(placement["id"])
+        assert 10 <= placement["height_cm"] <= slot["height_cm"], item
+        assert float(placement["width_cm"]) in [slot["width_cm"], 8], item
+        owed[district_of(placement)] -= item["value"]
+
+    credit = {district: amount for district, amount in owed.items() if amount != 0}
+    assert credit == settlement["credit_note"]["by_district"]
+    check_statement(settlement, "given" in campaign)
+    return settlement
+
 
 # Every amount in the statement is the settlement's, in the same order.
-amounts = [item[key] for item in settlement["assessments"] for key in ["share", "shortfall"]]
-amounts += [item["value"] for item in settlement["replacements"]]
-amounts += settlement["credit_note"]["by_district"].values()
-amounts += [settlement[key] for key in ["package_price", "shortfall", "replacement_value"]]
-amounts.append(settlement["credit_note"]["total"])
-printed = re.findall(r"₹([\d,.]+)", statement)
-assert [Decimal(amount.replace(",", "")) for amount in printed] == amounts
+def check_statement(settlement, has_given):
+    statement = run().decode()
+    assert statement.count("\n") > count + len(settlement["replacements"])
+
+    amounts = [item[key] for item in settlement["assessments"] for key in ["share", "shortfall"]]
+    if has_given:
+        amounts += [item[key] for item in settlement["make_goods"] for key in ["value", "counts_for"]]
+        for item in settlement["districts"].values():
+            amounts += [item[key] for key in ["shortfall", "given", "still_owed", "overpaid"]]
+    amounts += [item["value"] for item in settlement["replacements"]]
+    amounts += settlement["credit_note"]["by_district"].values()
+    amounts += [settlement["package_price"], settlement["shortfall"]]
+    amounts += [settlement["already_given"]] if has_given else []
+    amounts += [settlement["replacement_value"], settlement["credit_note"]["total"]]
+    amounts += [settlement["overpaid_total"]] if has_given else []
+    printed = re.findall(r"₹([\d,.]+)", statement)
+    assert [Decimal(amount.replace(",", "")) for amount in printed] == amounts
+
+
+first = settle()
+widths = {slot["id"]: slot["width_cm"] for slot in slots}
+ads = [item["placement"] for item in first["replacements"]]
+assert ads, "nothing was replaced"
+assert any(float(item["width_cm"]) != widths[item["id"]] for item in ads), "nothing was narrowed"
+
+campaign["given"] = first["carry_forward"]
+second = settle()
+assert second["already_given"] == first["shortfall"]
+assert second["replacements"] == [] and second["credit_note"]["total"] == 0
+assert second["carry_forward"] == first["carry_forward"]
+
+# Five days on, some make-goods have gone wrong, and some districts' reports have been corrected.
+campaign["as_of"] = "2027-10-20"
+for n, item in enumerate(ads):
+    if item["date"] <= campaign["as_of"]:
+        outcome = {"outcome": "printed", **ad(16, 20)} if n % 3 else {"outcome": "missed"}
+        campaign["ran"][item["id"]] = outcome
+
+corrected = set(editions[:30])
+for item in booked:
+    if item["edition"] in corrected:
+        as_booked = {key: item[key] for key in ["date", "page", "width_cm", "height_cm"]}
+        campaign["ran"][item["id"]] = {"outcome": "printed", **as_booked}
+
+third = settle()
+assert third["replacements"] and third["overpaid"]
