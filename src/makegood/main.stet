@@ -2,7 +2,7 @@
 import cli
 import io
 import json
-import makegood { Campaign, Problem }
+import makegood { Campaign, Given, Problem, Settlement }
 import system
 import ./statement
 
@@ -14,16 +14,18 @@ data Options {
 
 Options is cli.Cli { file as "FILE" }
 
+// Only `given` is kept, so that the rest of a large campaign is freed before the output is built.
+fn settle(campaign: Campaign) -> (Settlement, Given) { (makegood.settle(campaign), campaign.given) }
+
 fn output_for(options: Options) -> Text {
   input = io.reader_or_stdin(options.file?.path()).read_all()
 
   // Strict, since a misspelled field would otherwise be dropped, and change the money.
-  campaign = json.decode_strict<Campaign>(input)
-  settlement = makegood.settle(campaign)
+  (settlement, given) = settle(json.decode_strict<Campaign>(input))
   if options.json {
     json.pretty(json.encode(settlement)) + "\n"
   } else {
-    statement.text(settlement, campaign.given)
+    statement.text(settlement, given)
   }
 }
 
