@@ -5,7 +5,7 @@ pub module
 import json { Json }
 import time { Date }
 import ./src/acceptance
-import ./src/accounts
+import ./src/accounts { amount_for, is_pooled, shortfall_in }
 import ./src/entitlement
 import ./src/faults
 import ./src/inputs
@@ -94,20 +94,80 @@ pub fn settle(campaign: Campaign) -> Settlement fails Problem uses nothing {
   // The paper never pays back more than it was paid.
   claim if succeeds { 0 <= result.shortfall <= campaign.order.package_price }
 
-  // Replacement value plus credit equals the shortfall, in all and in each district.
+  // What was already given, plus new replacement value and credit, equals the shortfall plus what's
+  // overpaid, in all and in each district.
   claim if succeeds {
     result.shortfall == result.assessments.sum(item => item.shortfall)
+      and result.already_given
+        == campaign.given.credit.values().sum() + result.make_goods.sum(item => item.counts_for)
+      and result.overpaid_total == result.overpaid.values().sum()
       and result.replacement_value == result.replacements.sum(item => item.value)
       and result.credit_note.total == result.credit_note.by_district.values().sum()
-      and result.replacement_value + result.credit_note.total == result.shortfall
+      and result.already_given + result.replacement_value + result.credit_note.total
+        == result.shortfall + result.overpaid_total
   }
 
   claim if succeeds {
     every district: Text {
-      schedule.value_in(result.replacements, district)
-          + (result.credit_note.by_district.get(district) else 0)
-        == shortfall_in(result.assessments, district)
+      entitlement.given_to(campaign, district) + newly_given(result, district).units
+        == shortfall_in(result.assessments, district).units
+          + amount_for(result.overpaid, district).units
     }
+  }
+
+  // An overpaid district gets nothing new, so its excess can't be another's loss.
+  claim if succeeds {
+    every district, excess in result.overpaid { excess > 0 and newly_given(result, district) == 0 }
+  }
+
+  // However often an order is settled, no district gets more than its placements cost.
+  claim if succeeds {
+    every district: Text {
+      entitlement.given_to(campaign, district) + newly_given(result, district).units
+        <= accounts.share_in(result.assessments, district).units
+    }
+  }
+
+  // Each earlier make-good is listed, and so is each district's balance.
+  claim if succeeds {
+    result.make_goods.size == campaign.given.make_goods.size
+      and every at, ad in campaign.given.make_goods {
+        accounts.describes(campaign, ad, result.make_goods[at])
+      }
+  }
+
+  claim if succeeds { is_pooled(campaign, result.assessments) }
+  claim if succeeds {
+    every district: Text {
+      accounts.lists(
+        result.districts,
+        district,
+        entitlement.shortfall_of(campaign, district),
+        entitlement.given_to(campaign, district),
+      )
+    }
+  }
+
+  // A make-good that was wasted counts for nothing, and one that's blameless counts in full.
+  claim if succeeds {
+    every at, ad in campaign.given.make_goods {
+      if entitlement.was_wasted(campaign, ad) { result.make_goods[at].counts_for == 0 }
+    }
+  }
+
+  claim if succeeds {
+    every at, ad in campaign.given.make_goods {
+      if entitlement.is_blameless(campaign, ad) {
+        result.make_goods[at].counts_for == result.make_goods[at].value
+      }
+    }
+  }
+
+  // All that's been given, old and new, is carried forward.
+  claim if succeeds {
+    carries(
+      result.carry_forward, campaign.given, result.replacements, result.credit_note.by_district,
+    )
   }
 
   // Each booked placement is assessed once, in its own district and at its fair share.
@@ -165,11 +225,19 @@ pub fn settle(campaign: Campaign) -> Settlement fails Problem uses nothing {
     }
   }
 
-  // No slot is left unused if its district's credit would pay for an ad there, at the slot's width
-  // or at the smallest.
+  // Nor an earlier make-good, or any part of its slot.
+  claim if succeeds {
+    every item in result.replacements {
+      every ad in campaign.given.make_goods { not acceptance.look_alike(item.placement.id, ad.id) }
+    }
+  }
+
+  // No slot that isn't taken is left unused if its district's credit would pay for an ad there, at
+  // the slot's width or at the smallest.
   claim if succeeds {
     every slot in campaign.open_space {
       schedule.takes(result.replacements, slot)
+        or acceptance.is_taken(campaign, slot)
         or not schedule.could_run(campaign, slot, result.credit_note.by_district)
     }
   }
@@ -183,15 +251,40 @@ pub fn settle(campaign: Campaign) -> Settlement fails Problem uses nothing {
 
   validation.validate(campaign)
   assessments = assess_all(campaign)
-  var pooled = accounts.pool_by_district(assessments)
-  make_goods = accounts.assess_make_goods(campaign, pooled)
-  accounts.enter_given(edit pooled, campaign.given.credit, make_goods)
-  districts = accounts.balances(pooled)
+  (make_goods, districts) = accounts.reckon(campaign, assessments)
   overpaid = accounts.column(districts, balance => balance.overpaid)
+  (replacements, credit) = compensate(campaign, districts)
 
-  var owed = accounts.column(districts, balance => balance.still_owed)
-  replacements = schedule.plan(campaign, edit owed)
-  owed.retain((_, amount) => amount > 0)
+  prove every district: Text {
+    amount_for(overpaid, district).units == max(
+      entitlement.given_to(campaign, district) - entitlement.shortfall_of(campaign, district),
+      0,
+    )
+  }
+
+  prove every district: Text {
+    owed_to(districts, district).units == max(
+      entitlement.shortfall_of(campaign, district) - entitlement.given_to(campaign, district),
+      0,
+    )
+  }
+
+  prove every district: Text {
+    0
+      <= amount_for(campaign.given.credit, district).units
+      <= entitlement.given_to(campaign, district)
+  }
+
+  prove every district: Text {
+    shortfall_in(assessments, district)
+      <= accounts.share_in(assessments, district)
+      <= campaign.order.package_price
+  }
+
+  prove every district: Text { schedule.value_in(replacements, district) >= 0 }
+  prove assessments.sum(item => item.shortfall) <= campaign.order.package_price
+  prove overpaid.values().sum() == districts.values().sum(item => item.overpaid)
+  prove replacements.sum(item => item.value) + credit.values().sum() <= campaign.order.package_price
 
   Settlement {
     order: campaign.order.id,
@@ -206,14 +299,32 @@ pub fn settle(campaign: Campaign) -> Settlement fails Problem uses nothing {
     overpaid_total: total(overpaid.values(), excess => excess),
     overpaid,
     replacement_value: total(replacements, item => item.value),
-    carry_forward: carry_forward(campaign.given, replacements, owed),
+    carry_forward: carry_forward(campaign.given, replacements, credit),
     replacements,
-    credit_note: CreditNote { total: total(owed.values(), credit => credit), by_district: owed },
+    credit_note: CreditNote {
+      total: total(credit.values(), amount => amount),
+      by_district: credit,
+    },
   }
 }
 
-spec fn shortfall_in(assessments: [Assessment], district: Str) -> Rupees {
-  assessments.sum(item => if item.district == district { item.shortfall } else { 0 })
+spec fn newly_given(settlement: Settlement, district: Str) -> Rupees {
+  schedule.value_in(settlement.replacements, district)
+    + amount_for(settlement.credit_note.by_district, district)
+}
+
+spec fn carries(
+  next: Given,
+  given: Given,
+  replacements: [Replacement],
+  new_credit: Map<Text, Price>,
+) -> Bool {
+  next.make_goods == given.make_goods + replacements.map(item => item.placement)
+    and (every _, amount in next.credit { amount > 0 })
+    and every district: Text {
+      amount_for(next.credit, district)
+        == amount_for(given.credit, district) + amount_for(new_credit, district)
+    }
 }
 
 spec fn covers_the_order(campaign: Campaign, assessments: [Assessment]) -> Bool {
@@ -236,9 +347,19 @@ spec fn follows_what_ran(campaign: Campaign, assessments: [Assessment]) -> Bool 
 
 fn assess_all(campaign: Campaign) -> List<Assessment> {
   proved require acceptance.can_be_priced(campaign) and acceptance.reports_are_sound(campaign)
+  proved require acceptance.spells_pages_one_way(campaign)
 
   claim follows_what_ran(campaign, result)
   claim covers_the_order(campaign, result)
+  claim is_pooled(campaign, result)
+  claim every at, booked in campaign.order.placements {
+    if entitlement.was_wasted(campaign, booked) { result[at].shortfall == result[at].share }
+  }
+
+  claim every at, booked in campaign.order.placements {
+    if entitlement.is_blameless(campaign, booked) { result[at].shortfall == 0 }
+  }
+
   claim result.sum(item => item.share) == campaign.order.package_price
   claim every item in result { item.shortfall <= item.share }
 
@@ -248,12 +369,98 @@ fn assess_all(campaign: Campaign) -> List<Assessment> {
     assessments.push(faults.assess(campaign, booked, shares[at]))
   }
 
+  prove every at, item in assessments { item.share.units == pricing.share_at(campaign, at) }
+  prove every at, item in assessments {
+    item.shortfall.units == entitlement.shortfall_at(campaign, at)
+  }
+
+  prove every at, booked in campaign.order.placements {
+    assessments[at].district == entitlement.district_of(campaign, booked)
+  }
+
+  prove is_pooled(campaign, assessments) by { accounts.pools_by_position(campaign, assessments) }
+  prove every at, booked in campaign.order.placements {
+    if entitlement.is_blameless(campaign, booked) { assessments[at].shortfall == 0 }
+  } by {
+    entitlement.blameless_loses_nothing(campaign, booked)
+  }
+
   assessments
 }
 
+spec fn owed_to(districts: Map<Text, Balance>, district: Str) -> Rupees {
+  districts.get(district)?.still_owed else 0
+}
+
+// Returns the replacements for what's still owed, and each district's credit for the rest.
+fn compensate(
+  campaign: Campaign,
+  districts: Map<Text, Balance>,
+) -> (List<Replacement>, Map<Text, Price>) {
+  proved require acceptance.can_be_priced(campaign) and acceptance.offers_no_booking(campaign)
+  proved require acceptance.only_taken_slots_repeat_ids(campaign)
+
+  claim result.0.sum(item => item.value) + result.1.values().sum()
+    == districts.values().sum(item => item.still_owed)
+  claim every district: Text {
+    schedule.value_in(result.0, district) + amount_for(result.1, district)
+      == owed_to(districts, district)
+  }
+
+  claim every item in result.0 {
+    schedule.is_sound(campaign, item) and owed_to(districts, item.district) > 0
+  }
+
+  claim schedule.is_in_date_order(result.0)
+  claim every _, credit in result.1 { credit > 0 }
+  claim every id: Text {
+    result.0.count(item => item.placement.id == id)
+      <= campaign.open_space.count(slot => slot.id == id)
+  }
+
+  claim every item in result.0 {
+    every booked in campaign.order.placements {
+      not acceptance.look_alike(item.placement.id, booked.id)
+    }
+  }
+
+  claim every item in result.0 {
+    every ad in campaign.given.make_goods { not acceptance.look_alike(item.placement.id, ad.id) }
+  }
+
+  claim every slot in campaign.open_space {
+    schedule.takes(result.0, slot)
+      or acceptance.is_taken(campaign, slot)
+      or not schedule.could_run(campaign, slot, result.1)
+  }
+
+  claim every item in result.0 { schedule.is_as_large_as_it_can_be(campaign, item, result.1) }
+
+  var owed = accounts.column(districts, balance => balance.still_owed)
+  replacements = schedule.plan(campaign, edit owed)
+  owed.retain((_, amount) => amount > 0)
+  (replacements, owed)
+}
+
 fn carry_forward(given: Given, replacements: [Replacement], new_credit: Map<Text, Price>) -> Given {
+  proved require every district: Text {
+    amount_for(given.credit, district).units + amount_for(new_credit, district).units
+      <= Int.max_value()
+  }
+
+  claim carries(result, given, replacements, new_credit)
+
   var credit = copy given.credit
-  for district, amount in new_credit { credit.get_or_insert(district, 0) += amount }
+  for district, amount in new_credit {
+    invariant every name: Text {
+      amount_for(credit, name)
+        == amount_for(given.credit, name)
+          + if _rest.has(name) { 0 } else { amount_for(new_credit, name) }
+    }
+
+    credit.get_or_insert(district, 0) += amount
+  }
+
   credit.retain((_, amount) => amount > 0)
   Given { make_goods: given.make_goods + replacements.map(item => item.placement), credit }
 }

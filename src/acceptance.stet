@@ -1,21 +1,80 @@
 // Which campaigns are settled, as NOTES.md lists it. Only claims use this.
 import time
+import ./entitlement
 import ./inputs { Campaign, Placement }
 import ./names
+import ./pricing
 
 pub spec fn is_acceptable(campaign: Campaign) -> Bool {
+  is_well_formed(campaign)
+    and values_are_within_shares(campaign)
+    and given_is_within_shares(campaign)
+}
+
+// What can be told before anything is valued.
+pub spec fn is_well_formed(campaign: Campaign) -> Bool {
   can_be_priced(campaign)
     and ids_differ(campaign.order.placements)
     and ids_differ(campaign.open_space)
     and offers_no_booking(campaign)
-    and is_booked_in_time(campaign)
+    and is_booked_in_time(campaign, campaign.order.placements)
     and announces_the_event(campaign)
     and names_every_district(campaign)
     and spells_districts_one_way(campaign)
     and spells_pages_one_way(campaign)
     and reports_are_sound(campaign)
-    and reports_are_complete(campaign)
-    and no_report_is_far_ahead(campaign)
+    and reports_are_complete(campaign, campaign.order.placements)
+    and no_report_is_far_ahead(campaign, campaign.order.placements)
+    and make_goods_are_sound(campaign)
+    and credits_known_districts(campaign)
+}
+
+// Each make-good would pass as a booking, and is due by the event.
+pub spec fn make_goods_are_sound(campaign: Campaign) -> Bool {
+  make_goods = campaign.given.make_goods
+  names_are_known(campaign, make_goods)
+    and ids_differ(make_goods)
+    and only_taken_slots_repeat_ids(campaign)
+    and is_booked_in_time(campaign, make_goods)
+    and reports_are_complete(campaign, make_goods)
+    and no_report_is_far_ahead(campaign, make_goods)
+    and every ad in make_goods { ad.date <= campaign.order.event }
+}
+
+pub spec fn only_taken_slots_repeat_ids(campaign: Campaign) -> Bool {
+  every ad in campaign.given.make_goods {
+    (every booked in campaign.order.placements { not look_alike(booked.id, ad.id) })
+      and every slot in campaign.open_space {
+        if look_alike(slot.id, ad.id) { is_same_space(slot, ad) }
+      }
+  }
+}
+
+pub spec fn is_same_space(slot: Placement, ad: Placement) -> Bool {
+  slot.id == ad.id and slot.edition == ad.edition and slot.date == ad.date and slot.page == ad.page
+}
+
+pub spec fn is_taken(campaign: Campaign, slot: Placement) -> Bool {
+  any ad in campaign.given.make_goods { is_same_space(slot, ad) }
+}
+
+pub spec fn credits_known_districts(campaign: Campaign) -> Bool {
+  every district, _ in campaign.given.credit {
+    any _, edition in campaign.circulation { edition.district == district }
+  }
+}
+
+pub spec fn values_are_within_shares(campaign: Campaign) -> Bool {
+  every ad in campaign.given.make_goods {
+    pricing.paise_at_package_rate(campaign, ad)
+      <= entitlement.share_of(campaign, entitlement.district_of(campaign, ad))
+  }
+}
+
+pub spec fn given_is_within_shares(campaign: Campaign) -> Bool {
+  every district: Text {
+    entitlement.given_to(campaign, district) <= entitlement.share_of(campaign, district)
+  }
 }
 
 // There's a package to take the rate from, and every booking and slot has its figures.
@@ -45,8 +104,8 @@ pub spec fn offers_no_booking(campaign: Campaign) -> Bool {
   }
 }
 
-pub spec fn is_booked_in_time(campaign: Campaign) -> Bool {
-  every booked in campaign.order.placements { booked.date <= campaign.order.campaign_ends }
+pub spec fn is_booked_in_time(campaign: Campaign, ads: [Placement]) -> Bool {
+  every booked in ads { booked.date <= campaign.order.campaign_ends }
 }
 
 pub spec fn announces_the_event(campaign: Campaign) -> Bool {
@@ -73,24 +132,23 @@ pub spec fn spells_pages_one_way(campaign: Campaign) -> Bool {
   }
 }
 
-// Each report is about a booked placement, and a printed ad was on a known page by as_of.
+// Each report is about a booking or a make-good, and a printed ad was on a known page by as_of.
 pub spec fn reports_are_sound(campaign: Campaign) -> Bool {
   every id, outcome in campaign.ran {
-    campaign.order.placements.any(booked => booked.id == id)
+    (campaign.order.placements.any(booked => booked.id == id)
+        or campaign.given.make_goods.any(ad => ad.id == id))
       and if outcome is :printed(ad) {
         ad.date <= campaign.as_of and campaign.order.page_weights.has(ad.page)
       }
   }
 }
 
-pub spec fn reports_are_complete(campaign: Campaign) -> Bool {
-  every booked in campaign.order.placements {
-    booked.date > campaign.as_of or campaign.ran.has(booked.id)
-  }
+pub spec fn reports_are_complete(campaign: Campaign, ads: [Placement]) -> Bool {
+  every booked in ads { booked.date > campaign.as_of or campaign.ran.has(booked.id) }
 }
 
-pub spec fn no_report_is_far_ahead(campaign: Campaign) -> Bool {
-  every booked in campaign.order.placements {
+pub spec fn no_report_is_far_ahead(campaign: Campaign, ads: [Placement]) -> Bool {
+  every booked in ads {
     if campaign.ran.get(booked.id) is some(:printed(ad)) {
       time.days_between(ad.date, booked.date) <= 30
     }

@@ -1,9 +1,11 @@
-// What the advertiser is entitled to for one placement, worked out from the campaign alone. Only
-// claims use this. It calls nothing in faults.stet, so that one slip can't change both.
+// What the advertiser is entitled to for each placement and district, worked out from the campaign
+// alone. Only claims use this. It calls nothing in faults.stet or accounts.stet, so that one slip
+// can't change both.
 import time
 import ./acceptance
 import ./faults { Assessment, Fault, Status }
 import ./inputs { Campaign, FaultKind, FaultRule, Placement, Printed }
+import ./pricing
 
 // Whether the assessment tells what became of the placement, and gives what's due for that. The
 // shortfall is the nearest paisa, and half a paisa goes to the advertiser.
@@ -105,6 +107,55 @@ spec fn weight(campaign: Campaign, page: Str) -> Int {
   campaign.order.page_weights.get(page) else 0
 }
 
+// What's lost of an ad that's worth this many paise. The amounts below are in paise too.
+pub spec fn loss(campaign: Campaign, ad: Placement, paise: Int) -> Int {
+  (paise * lost_percent(campaign, ad) + 50) / 100
+}
+
+pub spec fn district_of(campaign: Campaign, ad: Placement) -> Text {
+  campaign.circulation.get(ad.edition)?.district else ""
+}
+
+pub spec fn is_booked_in(campaign: Campaign, at: Int, district: Str) -> Bool {
+  campaign.order.placements.get(at) is some(booked) and district_of(campaign, booked) == district
+}
+
+pub spec fn shortfall_at(campaign: Campaign, at: Int) -> Int {
+  booked = campaign.order.placements.get(at) else return 0
+  loss(campaign, booked, pricing.share_at(campaign, at))
+}
+
+pub spec fn share_of(campaign: Campaign, district: Str) -> Int {
+  range_list(0, campaign.order.placements.size).sum(at => if is_booked_in(campaign, at, district) {
+    pricing.share_at(campaign, at)
+  } else {
+    0
+  })
+}
+
+pub spec fn shortfall_of(campaign: Campaign, district: Str) -> Int {
+  range_list(0, campaign.order.placements.size)
+    .sum(at => if is_booked_in(campaign, at, district) { shortfall_at(campaign, at) } else { 0 })
+}
+
+pub spec fn counts_for(campaign: Campaign, make_good: Placement) -> Int {
+  value = pricing.paise_at_package_rate(campaign, make_good)
+  value - loss(campaign, make_good, value)
+}
+
+pub spec fn counted_in(campaign: Campaign, make_goods: [Placement], district: Str) -> Int {
+  make_goods.sum(ad => if district_of(campaign, ad) == district {
+    counts_for(campaign, ad)
+  } else {
+    0
+  })
+}
+
+pub spec fn given_to(campaign: Campaign, district: Str) -> Int {
+  (campaign.given.credit.get(district) else 0).units
+    + counted_in(campaign, campaign.given.make_goods, district)
+}
+
 // The rest of this file doesn't restate the rules. It rules out what would hurt either side.
 
 // The advertiser never pays for an ad that nobody saw, or that was due by the event and came after.
@@ -128,6 +179,13 @@ pub spec fn is_blameless(campaign: Campaign, booked: Placement) -> Bool {
       and (acceptance.look_alike(ad.page, booked.page)
         or weight(campaign, ad.page) > weight(campaign, booked.page))
   }
+}
+
+pub proof fn blameless_loses_nothing(campaign: Campaign, booked: Placement) {
+  require acceptance.is_known(campaign, booked) and acceptance.reports_are_sound(campaign)
+  require acceptance.spells_pages_one_way(campaign)
+
+  claim if is_blameless(campaign, booked) { lost_percent(campaign, booked) == 0 }
 }
 
 // The paper never saves by printing an ad later, smaller or on a lesser page, whatever the table.

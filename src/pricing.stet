@@ -52,6 +52,17 @@ pub spec fn is_fair_share(campaign: Campaign, booked: Placement, share: Rupees) 
   exact - whole < share.units * whole < exact + whole
 }
 
+// The share of the booking at this position, in paise. Stet's own split hands out the spare paise.
+pub spec fn share_at(campaign: Campaign, at: Int) -> Int {
+  price: Rupees = campaign.order.package_price
+  split = price.split_by_weights(weights_of(campaign)) else return 0
+  split.get(at)?.units else 0
+}
+
+spec fn weights_of(campaign: Campaign) -> [Int] {
+  campaign.order.placements.map(placement => exact_weight(campaign, placement))
+}
+
 // Returns each booked placement's share of the package price, in the order of the booking.
 pub fn shares(campaign: Campaign) -> List<Rupees> {
   require not campaign.order.placements.is_empty()
@@ -60,11 +71,13 @@ pub fn shares(campaign: Campaign) -> List<Rupees> {
   claim result.size == campaign.order.placements.size
   claim result.sum() == campaign.order.package_price
   claim every share in result { share >= 0 }
+  claim every at, share in result { share.units == share_at(campaign, at) }
   claim every at, booked in campaign.order.placements {
     is_fair_share(campaign, booked, result[at])
   }
 
   weights = campaign.order.placements.map(placement => weight(campaign, placement))
+  prove weights == weights_of(campaign)
   prove weights.sum() == package_weight(campaign)
   price: Rupees = campaign.order.package_price
   price.split_by_weights(weights) else panic("every weight is positive")

@@ -95,6 +95,10 @@ pub spec fn takes(replacements: [Replacement], slot: Placement) -> Bool {
   any item in replacements { item.placement.id == slot.id }
 }
 
+pub spec fn has_a_make_goods_id(campaign: Campaign, slot: Placement) -> Bool {
+  any ad in campaign.given.make_goods { ad.id == slot.id }
+}
+
 pub spec fn is_in_date_order(replacements: [Replacement]) -> Bool {
   every at in 1..replacements.size {
     replacements[at - 1].placement.date <= replacements[at].placement.date
@@ -119,8 +123,11 @@ pub fn plan(campaign: Campaign, edit owed: Map<Text, Price>) -> List<Replacement
       <= campaign.open_space.count(slot => slot.id == id)
   }
 
+  claim every item in result { not has_a_make_goods_id(campaign, item.placement) }
   claim every slot in campaign.open_space {
-    takes(result, slot) or not could_run(campaign, slot, owed)
+    takes(result, slot)
+      or has_a_make_goods_id(campaign, slot)
+      or not could_run(campaign, slot, owed)
   }
 
   claim every item in result { is_as_large_as_it_can_be(campaign, item, owed) }
@@ -136,14 +143,17 @@ pub fn plan(campaign: Campaign, edit owed: Map<Text, Price>) -> List<Replacement
   }
 
   prove every slot in campaign.open_space {
-    if is_usable(campaign, slot) { takes(full_width, slot) or unused.has(slot) }
+    if is_offered(campaign, slot) { takes(full_width, slot) or unused.has(slot) }
   }
 
   (narrowed, _) = fill(card, narrow_slots, edit owed)
 
   // Credit only falls, so what it couldn't pay for in either pass, it still can't.
   prove every slot in campaign.open_space {
-    takes(full_width, slot) or takes(narrowed, slot) or not could_run(campaign, slot, owed)
+    takes(full_width, slot)
+      or takes(narrowed, slot)
+      or has_a_make_goods_id(campaign, slot)
+      or not could_run(campaign, slot, owed)
   }
 
   prove every item in full_width { is_as_large_as_it_can_be(campaign, item, owed) }
@@ -174,6 +184,7 @@ fn fill(
     is_sound(card.campaign, item) and spends(item, old owed, owed)
   }
 
+  claim every item in result.0 { not has_a_make_goods_id(card.campaign, item.placement) }
   claim every item in result.0 { fills_one_of(card.campaign, item, spaces, owed) }
   claim every space in spaces { takes(result.0, space) or result.1.has(space) }
   claim every space in result.1 {
@@ -195,6 +206,7 @@ fn fill(
 
     invariant every name: Text { paise_for(owed, name) <= paise_for(old owed, name) }
     invariant every item in replacements { is_sound(card.campaign, item) }
+    invariant every item in replacements { not has_a_make_goods_id(card.campaign, item.placement) }
     invariant every item in replacements { spends(item, old owed, owed) }
     invariant every item in replacements { fills_one_of(card.campaign, item, spaces, owed) }
     invariant every done in spaces[..at] { takes(replacements, done) or unused.has(done) }
@@ -221,7 +233,11 @@ fn fill(
 }
 
 spec fn is_open(campaign: Campaign, space: Placement) -> Bool {
-  is_usable(campaign, space) and any slot in campaign.open_space { is_within(space, slot) }
+  is_offered(campaign, space) and any slot in campaign.open_space { is_within(space, slot) }
+}
+
+spec fn is_offered(campaign: Campaign, slot: Placement) -> Bool {
+  is_usable(campaign, slot) and not has_a_make_goods_id(campaign, slot)
 }
 
 // Whether the replacement's value has been taken off what its district was owed.
@@ -253,11 +269,11 @@ fn candidates(card: RateCard, owed: Map<Text, Price>) -> List<Placement> {
   proved require acceptance.can_be_priced(card.campaign)
 
   claim every slot in card.campaign.open_space {
-    if is_usable(card.campaign, slot) { result.has(slot) }
+    if is_offered(card.campaign, slot) { result.has(slot) }
   }
 
   claim every slot in result {
-    is_usable(card.campaign, slot) and card.campaign.open_space.has(slot)
+    is_offered(card.campaign, slot) and card.campaign.open_space.has(slot)
   }
 
   claim every id: Text {

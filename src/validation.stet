@@ -65,7 +65,7 @@ spec fn has_unique_ids(placements: [Placement]) -> Bool {
 
 // Fails with the first Problem that it finds.
 pub fn validate(campaign: Campaign) {
-  claim succeeds == acceptance.is_acceptable(campaign)
+  claim succeeds == acceptance.is_well_formed(campaign)
   claim if succeeds { has_unique_ids(campaign.open_space) }
 
   if campaign.order.placements.is_empty() { fail Problem.no_placements }
@@ -90,6 +90,8 @@ pub fn validate(campaign: Campaign) {
 }
 
 fn validate_make_goods(campaign: Campaign) {
+  claim succeeds == acceptance.make_goods_are_sound(campaign)
+
   make_goods = campaign.given.make_goods
   validate_placements(campaign, make_goods)
   validate_make_good_ids(campaign)
@@ -103,10 +105,19 @@ fn validate_make_goods(campaign: Campaign) {
 }
 
 fn validate_make_good_ids(campaign: Campaign) {
+  proved require acceptance.ids_differ(campaign.given.make_goods)
+
+  claim succeeds == acceptance.only_taken_slots_repeat_ids(campaign)
+
   // Keys are slow to work out, and a first settlement needs none of these.
   if campaign.given.make_goods.is_empty() { return }
 
   by_key = Map.of(campaign.given.make_goods, ad => (names.key(ad.id), ad))
+  prove every ad in campaign.given.make_goods { by_key.get(names.key(ad.id)) == ad }
+  prove every key, ad in by_key {
+    names.key(ad.id) == key and campaign.given.make_goods.has(ad)
+  }
+
   for booked in campaign.order.placements {
     if by_key.get(names.key(booked.id)) is some(ad) { fail Problem.repeated_id(ad.id) }
   }
@@ -125,6 +136,8 @@ fn validate_make_good_ids(campaign: Campaign) {
 
 // One of the dates is wrong, and if it's the campaign's, replacements would be ruled out.
 fn validate_booked_in_time(campaign: Campaign, ads: [Placement]) {
+  claim succeeds == acceptance.is_booked_in_time(campaign, ads)
+
   for ad in ads {
     if ad.date > campaign.order.campaign_ends { fail Problem.booked_after_campaign(ad.id) }
   }
@@ -132,6 +145,8 @@ fn validate_booked_in_time(campaign: Campaign, ads: [Placement]) {
 
 // Credit under a misspelled name wouldn't be taken off, and its district would be paid twice.
 fn validate_credit(campaign: Campaign) {
+  claim succeeds == acceptance.credits_known_districts(campaign)
+
   districts = Set.of(campaign.circulation.values().map(edition => edition.district))
   for district, _ in campaign.given.credit {
     if not districts.has(district) { fail Problem.unknown_district(district) }
@@ -205,6 +220,8 @@ fn validate_reports(campaign: Campaign) {
 
 // Silence could mean that the ad ran, or that it didn't, and either guess could cheat someone.
 fn validate_reported(campaign: Campaign, ads: [Placement]) {
+  claim succeeds == acceptance.reports_are_complete(campaign, ads)
+
   for ad in ads {
     if ad.date <= campaign.as_of and not campaign.ran.has(ad.id) { fail Problem.unreported(ad.id) }
   }
@@ -212,6 +229,8 @@ fn validate_reported(campaign: Campaign, ads: [Placement]) {
 
 // Such a report is likely to have the wrong year, and would clear a late ad of its fault.
 fn validate_early_reports(campaign: Campaign, ads: [Placement]) {
+  claim succeeds == acceptance.no_report_is_far_ahead(campaign, ads)
+
   for ad in ads {
     some(:printed(printed)) = campaign.ran.get(ad.id) else continue
     if time.days_between(printed.date, ad.date) > most_days_early {
