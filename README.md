@@ -3,7 +3,7 @@
 An advertiser prepays one package across a daily's district editions, and some of them print the ad
 late, small, on the wrong page or not at all. This library values each shortfall at the package's
 discounted price, picks free replacement ads from the open space, and writes a credit note for the
-rest. A small command drives it.
+rest. It can settle an order again as reports come in, without paying twice. A small command drives it.
 
 ## The command
 
@@ -44,6 +44,66 @@ Credit               ₹36,843.91
 It exits with 1 if the campaign is refused, 2 for a wrong option or a file that can't be read, and 3
 if the output can't be written.
 
+## Settling again
+
+A settlement only knows what it's told of an earlier one. So once one is accepted, copy the
+`carry_forward` in its JSON into the campaign as `given`, or the same fault is paid for twice. If only
+part of it was agreed, take the rest out of `given`. Then move `as_of` on, and report each make-good
+that's due in `ran`, under its id.
+
+[examples/diwali-sale-again.json](examples/diwali-sale-again.json) does that three days later, when S1
+has run and S2 was missed:
+
+```json
+"as_of": "2027-10-23",
+"ran": {
+  …
+  "S1": { "outcome": "printed", "date": "2027-10-22", "page": "inside", "width_cm": 16, "height_cm": 13.8 },
+  "S2": { "outcome": "missed" }
+},
+"given": {
+  "make_goods": [
+    { "id": "S1", "edition": "Patna City", "date": "2027-10-22", "page": "inside", "width_cm": 16, "height_cm": 13.8 },
+    { "id": "S2", "edition": "Gaya", "date": "2027-10-23", "page": "page 3", "width_cm": 16, "height_cm": 25 }
+  ],
+  "credit": { "Patna": 35.92, "Gaya": 0.01, "Purnia": 36807.98 }
+}
+```
+
+`tmp/makegood examples/diwali-sale-again.json` prints the same placements, and then this. The schedule
+and the credit note hold only what's new.
+
+```
+Earlier make-goods
+Id  Edition     Date             Value  Lost  Counts for  What ran
+S1  Patna City  2027-10-22  ₹52,033.91    0%  ₹52,033.91  no fault
+S2  Gaya        2027-10-23  ₹49,376.55  100%       ₹0.00  never ran
+
+Districts
+District   Shortfall       Given  Still owed  Overpaid
+Patna     ₹52,069.83  ₹52,069.83       ₹0.00     ₹0.00
+Gaya      ₹49,376.56       ₹0.01  ₹49,376.55     ₹0.00
+Purnia    ₹36,807.98  ₹36,807.98       ₹0.00     ₹0.00
+
+Replacement schedule
+Date        Slot  District  Edition  Page              Size       Value
+2027-10-24  S3    Gaya      Gaya     inside  32.9 x 15.1 cm  ₹49,059.56
+
+Credit note
+District   Credit
+Gaya      ₹316.99
+
+Package price      ₹4,50,000.00
+Shortfall          ₹1,38,254.37
+Already given        ₹88,877.82
+Replacement value    ₹49,059.56
+Credit                  ₹316.99
+Overpaid                  ₹0.00
+```
+
+The settlement and its JSON have these facts even if nothing was given, as `make_goods`, `districts`,
+`already_given`, `overpaid` (by district) and `overpaid_total`.
+
 ## The library
 
 `makegood.settle` takes a `Campaign` and returns a `Settlement`, or fails with a `Problem`, whose
@@ -62,17 +122,19 @@ pub fn credit_due(campaign_json: Str) -> Rupees {
 
 ## The input
 
-[examples/diwali-sale.json](examples/diwali-sale.json) shows every field. All are required. Money is
-in rupees with up to two decimal places, and lengths are in centimetres with up to one.
+[examples/diwali-sale-again.json](examples/diwali-sale-again.json) shows every field. All but `given`
+are required. Money is in rupees with up to two decimal places, and lengths are in centimetres with up
+to one.
 
 | Field | What it holds |
 |-|-|
 | `as_of` | The date of the last issue that has gone to press. |
 | `order` | The `package_price`, the booked `placements`, the relative worth of each page (spelled one way), the last days of the campaign and of the advertised `event`, and the `smallest_replacement` that the advertiser accepts. If the ad announces no event, give 9999-12-31. |
-| `ran` | For each placement that was due by `as_of`, either how it was `printed` or that it was `missed`. |
+| `ran` | For each placement or make-good that was due by `as_of`, either how it was `printed` or that it was `missed`. |
 | `fault_table` | Rows that say what `percent` of a share is lost by a fault of `at_least` some degree: days for `late`, percent of the area lost for `small`, and percent of the page's weight lost for `wrong_page`. |
 | `circulation` | Each edition's district and copies. |
-| `open_space` | The slots that are free for replacements. No slot may have the id of a placement. |
+| `open_space` | The slots that are free for replacements. No slot may have the id of a placement. One with exactly a make-good's id, edition, date and page is taken, and is passed over. |
+| `given` | What earlier settlements gave: the agreed `make_goods`, each with a placement's fields, and the `credit` by district. It needs both, though either may be empty. |
 
 A length may be up to 200 cm, an edition's copies up to 100 million, and a page weight up to 10,000.
 
@@ -80,7 +142,7 @@ To catch a slip in the year, a campaign is refused if its event is earlier than 
 booked date, or if a report is dated more than 30 days before its booked date. Smaller slips aren't
 caught, and nor are most slips in the year of another date.
 
-Space that repeats a booking or a slot under another id can't be told from real space, so it's used.
+Space that repeats a booking, a make-good or a slot under another id can't be told from real space, so it's used.
 
 ## How it settles
 
@@ -88,15 +150,15 @@ Space that repeats a booking or a slot under another id can't be told from real 
 2. Each fault costs the highest percentage among the table's rows that it reaches. A placement's
    faults add up, to at most its whole share. An ad that never ran, or that slipped past the event,
    loses its whole share.
-3. The shortfalls are pooled by district, and open slots are valued at the package's rate.
-4. A district's slots are tried in turn, starting with the nearest in worth to its shortfall. One that
-   costs more than is still owed is cut down in height, or passed over if the ad would be too small.
-5. The slots that are still unused are tried again in the same order, at the width of the smallest
+3. The shortfalls are pooled by district. Open slots and earlier make-goods are valued at the package's
+   rate.
+4. A make-good is judged as in step 2, and counts for its value less what it lost. That and the
+   district's earlier credit come off its shortfall. Any excess is overpaid, and is only reported.
+5. A district's slots are tried in turn, starting with the nearest in worth to what it's still owed. One
+   that costs more than is left is cut down in height, or passed over if the ad would be too small.
+6. The slots that are still unused are tried again in the same order, at the width of the smallest
    replacement. No other width is tried, since pages are made up in columns.
-6. What's left is credited.
-
-A settlement knows nothing of an earlier one. If you settle an order again after a make-good has run
-or credit has been paid, take those off by hand, or the same fault is paid for twice.
+7. What's left is credited.
 
 ## What's proved
 
@@ -119,20 +181,34 @@ These are about `settle`, for every `Campaign`.
   loses, whatever the fault table says.
 - No placement's shortfall exceeds its share, so the total never exceeds the package price.
 
-**Replacements and credit**
+**What's already been given**
 
-- Replacement value plus credit equals the shortfall to the paisa, in each district and in all.
+- Each make-good is listed in the input's order, valued as a replacement is and judged as a booking
+  is. One that never ran, or that slipped past the event, counts for nothing. One that's still to come
+  and has no report counts in full.
+- A district is listed exactly if it has a shortfall or has been given more than zero, with those two
+  amounts and what's still owed or overpaid.
+- What was already given, plus new replacement value and credit, equals the shortfall plus what's
+  overpaid, to the paisa, in each district and in all. An overpaid district gets nothing new.
+- What a district has been given and what it now gets never come to more than its placements' shares.
+- `carry_forward` has the earlier make-goods and then the new, and each district's old and new credit
+  summed, without zeros.
+- A campaign that's settled again with its `carry_forward`, and nothing else changed, is accepted, and
+  gets no new replacement or credit ([proved.stet](proved.stet)).
+
+**New replacements and credit**
+
 - Each replacement is in an edition of a district that has a shortfall.
 - Each runs after `as_of`, and no later than the event or the campaign's last day. They're listed in
   order of date.
 - Each lies within an open slot and is at least the smallest size, and no slot is given twice.
-- None has the id of a booked placement.
+- None has the id of a booked placement or of an earlier make-good.
 - Each has its slot's full width or the smallest width. It's only narrowed if its value and its
   district's credit together wouldn't pay for an acceptable ad across the slot.
 - Each is valued at the package's rate, rounded down to the paisa.
-- No slot is left unused if it's in time and large enough, and its district's credit would pay for
-  an ad of any acceptable height there, at its width or at the smallest, provided that ad is worth at
-  least a paisa.
+- No slot is left unused if it's in time, large enough and not taken, and its district's credit would
+  pay for an ad of any acceptable height there, at its width or at the smallest, provided that ad is
+  worth at least a paisa.
 - A replacement is only shorter than its slot if the credit wouldn't pay for another millimetre.
 - The credit note lists only districts that are due something.
 
@@ -143,7 +219,8 @@ These are about `settle`, for every `Campaign`.
 - They take Stet's libraries on trust. That includes counting the days between two dates.
 - They don't say which names are blank, or are one name typed in two ways. That's only tested.
 - They take the bureaus' figures as true. Two slots with different ids count as different space, and
-  editions are in one district only if they give it the same name.
+  editions are in one district only if they give it the same name. `given` is taken as true too, so
+  whatever is left out of it is paid for again.
 
 The rules that the proofs go by are written out in src/acceptance.stet, src/entitlement.stet and the
 `spec fn`s beside the code.
@@ -152,7 +229,7 @@ The rules that the proofs go by are written out in src/acceptance.stet, src/enti
 
 - Which shares get the spare paise, and the order in which slots are tried and narrowed. Whole
   settlements are compared with a plain model, on generated campaigns that include placements not yet
-  due and reports ahead of their day.
+  due, reports ahead of their day, and earlier make-goods and credit.
 - Which problem a refusal names, and its words. Generated campaigns are spoiled in each way.
 - Which names count as one (src/names.stet). Generated names are typed in two ways.
 - Reading JSON. A missing or unknown field is refused, and a number's range is checked at run time, as
@@ -160,7 +237,8 @@ The rules that the proofs go by are written out in src/acceptance.stet, src/enti
 - The statement. On generated campaigns it's read back, every row and total is compared with the
   settlement, and its columns are added up. No name can add a line to it.
 - Printing the JSON, and the command's exit codes.
-- Size. 50,000 placements and as many slots take about 0.3 s and 70 MB.
+- Size. 50,000 placements and as many slots take about 0.3 s and 70 MB, or 90 MB when they're settled
+  again.
 
 The choice of slots is greedy, so another choice may leave much less credit.
 [NOTES.md](NOTES.md) has what the owner has decided, and what's still open.
