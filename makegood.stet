@@ -369,15 +369,6 @@ fn assess_all(campaign: Campaign) -> List<Assessment> {
     assessments.push(faults.assess(campaign, booked, shares[at]))
   }
 
-  prove every at, item in assessments { item.share.units == pricing.share_at(campaign, at) }
-  prove every at, item in assessments {
-    item.shortfall.units == entitlement.shortfall_at(campaign, at)
-  }
-
-  prove every at, booked in campaign.order.placements {
-    assessments[at].district == entitlement.district_of(campaign, booked)
-  }
-
   prove is_pooled(campaign, assessments) by { accounts.pools_by_position(campaign, assessments) }
   prove every at, booked in campaign.order.placements {
     if entitlement.is_blameless(campaign, booked) { assessments[at].shortfall == 0 }

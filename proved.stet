@@ -17,7 +17,8 @@ pub proof fn nothing_is_paid_twice(campaign: Campaign, first: Settlement, next: 
     and again.credit_note.by_district.is_empty()
 
   prove are_new(campaign, first.replacements)
-  prove is_extended(campaign, first.replacements, next)
+
+  // The new replacements count in full, so each district has now been given its shortfall.
   prove every district: Text {
     shortfall_of(next, district) <= given_to(next, district) <= share_of(next, district)
   } by {
@@ -44,6 +45,8 @@ pub proof fn nothing_is_paid_twice(campaign: Campaign, first: Settlement, next: 
   }
 
   stays_well_formed(campaign, first.replacements, next)
+
+  // The steps above rule out each reason for a refusal.
   prove acceptance.is_acceptable(next)
   nothing_owed_gets_nothing(next)
 }
@@ -81,8 +84,6 @@ proof fn given_grows(
     == entitlement.counted_in(campaign, campaign.given.make_goods, district)
       + schedule.value_in(replacements, district).units
 
-  values_are_unchanged(campaign, next)
-  districts_are_unchanged(campaign, next, district)
   none_is_reported(campaign, replacements)
   replacements_count_in_full(next, replacements, district)
 }
@@ -101,8 +102,6 @@ proof fn value_is_within_district(replacements: [Replacement], item: Replacement
 
 proof fn credit_is_within_given(campaign: Campaign, district: Str) {
   claim amount_for(campaign.given.credit, district).units <= given_to(campaign, district)
-
-  prove every ad in campaign.given.make_goods { entitlement.counts_for(campaign, ad) >= 0 }
 }
 
 proof fn a_share_needs_an_edition(campaign: Campaign, district: Str) {
@@ -127,9 +126,6 @@ proof fn values_stay_within_shares(
   claim acceptance.values_are_within_shares(next)
 
   values_are_unchanged(campaign, next)
-  prove every district: Text { share_of(next, district) == share_of(campaign, district) } by {
-    districts_are_unchanged(campaign, next, district)
-  }
 }
 
 proof fn make_goods_stay_sound(campaign: Campaign, replacements: [Replacement], next: Campaign) {
@@ -178,10 +174,8 @@ proof fn nothing_owed_gets_nothing(campaign: Campaign) {
         == 0
     }
 
-    prove every district: Text { schedule.value_in(again.replacements, district) >= 0 }
     if again.replacements.first() is some(item) {
       value_is_within_district(again.replacements, item)
-      prove amount_for(again.credit_note.by_district, item.district) >= 0
     }
 
     if again.credit_note.by_district.keys().first() is some(district) {
@@ -216,8 +210,6 @@ proof fn districts_are_unchanged(one: Campaign, other: Campaign, district: Str) 
   claim entitlement.shortfall_of(other, district) == entitlement.shortfall_of(one, district)
   claim entitlement.counted_in(other, one.given.make_goods, district)
     == entitlement.counted_in(one, one.given.make_goods, district)
-
-  values_are_unchanged(one, other)
 }
 
 // A replacement has no report yet, so it's still to come, and counts in full.

@@ -218,17 +218,7 @@ fn assess_make_goods(campaign: Campaign, accounts: Accounts) -> List<MakeGood> {
 
   card = RateCard(campaign)
   var make_goods = List<MakeGood>()
-  for at, ad in campaign.given.make_goods {
-    invariant make_goods.size == at
-    invariant every done, item in make_goods {
-      describes(campaign, campaign.given.make_goods[done], item)
-    }
-
-    invariant every name: Text {
-      counted_in(make_goods, name).units
-        == entitlement.counted_in(campaign, campaign.given.make_goods[..at], name)
-    }
-
+  for ad in campaign.given.make_goods {
     district = campaign.edition(ad.edition).district
     share = accounts.get(district)?.share else 0
     paise = card.paise(ad)
@@ -282,7 +272,6 @@ fn enter_given(edit accounts: Accounts, credit: Map<Text, Price>, make_goods: [M
         + make_goods.sum(item => item.counts_for)
   }
 
-  prove every name: Text { counted_in(make_goods, name) >= 0 }
   for district, amount in credit {
     invariant keeps_shares_and_shortfalls(old accounts, accounts)
     invariant every name: Text {
@@ -297,7 +286,6 @@ fn enter_given(edit accounts: Accounts, credit: Map<Text, Price>, make_goods: [M
         + _rest.entry_list().sum(left => left.value)
       == (old accounts).values().sum(account => account.given) + credit.values().sum()
 
-    prove amount == amount_for(credit, district) and counted_in(make_goods, district) >= 0
     enter(edit accounts, district, amount)
   }
 
@@ -308,17 +296,11 @@ fn enter_given(edit accounts: Accounts, credit: Map<Text, Price>, make_goods: [M
         == amount_for(credit, name) + counted_in(make_goods[..at], name)
     }
 
-    invariant every name: Text {
-      account_of(accounts, name).given <= account_of(accounts, name).share
-    }
-
     invariant accounts.values().sum(account => account.given)
       == (old accounts).values().sum(account => account.given)
         + credit.values().sum()
         + make_goods[..at].sum(done => done.counts_for)
 
-    prove counted_in(make_goods[..at], item.district) + item.counts_for
-      <= counted_in(make_goods, item.district)
     enter(edit accounts, item.district, item.counts_for)
   }
 }

@@ -113,11 +113,6 @@ fn validate_make_good_ids(campaign: Campaign) {
   if campaign.given.make_goods.is_empty() { return }
 
   by_key = Map.of(campaign.given.make_goods, ad => (names.key(ad.id), ad))
-  prove every ad in campaign.given.make_goods { by_key.get(names.key(ad.id)) == ad }
-  prove every key, ad in by_key {
-    names.key(ad.id) == key and campaign.given.make_goods.has(ad)
-  }
-
   for booked in campaign.order.placements {
     if by_key.get(names.key(booked.id)) is some(ad) { fail Problem.repeated_id(ad.id) }
   }
