@@ -237,8 +237,7 @@ The rules that the proofs go by are written out in src/acceptance.stet, src/enti
 - The statement. On generated campaigns it's read back, every row and total is compared with the
   settlement, and its columns are added up. No name can add a line to it.
 - Printing the JSON, and the command's exit codes.
-- Size. 50,000 placements and as many slots take about 0.3 s and 70 MB, or 90 MB when they're settled
-  again.
+- Size. 50,000 placements and as many slots take about 0.3 s and 70 MB, the first time or a later one.
 
 The choice of slots is greedy, so another choice may leave much less credit.
 [NOTES.md](NOTES.md) has what the owner has decided, and what's still open.
