@@ -1,16 +1,16 @@
 # Notes
 
 ## Open questions about the spec
-- **Should a corrected report be able to get a campaign refused?** It can. Say that Gaya's shares are
-  ₹50,000, its make-good worth ₹40,000 is reported as missed, and it's credited the whole ₹50,000. If
-  the make-good then turns out to have run, Gaya has been given ₹90,000. That's more than its shares,
-  so the whole order is refused, as the ticket says, and Gaya isn't shown as overpaid.
+- **Should the minimum be paid in full for an ad whose share is less?** It isn't. The ticket promises
+  at least the minimum, but the spec says that compensation never exceeds a placement's share, so the
+  top-up stops there. With a minimum of ₹12,000, a spoiled ad whose share is ₹10,000 is owed ₹10,000.
+  In the same way a make-good loses at most its value, and never counts for less than nothing.
 
 ## Rules that must always hold
 1. The placements' shares add up to exactly what the advertiser paid, so faults are valued at the
    discounted price, and so are replacements.
 2. Compensation for a placement never exceeds its share of the package price, however many faults
-   it has.
+   it has, and whatever the minimum.
 3. A replacement reaches the district that was missed.
 4. A replacement never runs after the advertised event or the campaign's end, or on a day that's
    already gone to press.
@@ -24,11 +24,18 @@
 9. A campaign is refused exactly for the reasons that are listed below.
 10. A campaign that's settled again with its `carry_forward`, and nothing else changed, is accepted,
     and gets no new replacement or credit.
+11. An ad that loses 0% is owed nothing, whatever the minimum.
+12. A shortfall is what the ad's faults cost plus its top-up, in whole paise, and no top-up is
+    negative. An ad that loses more than 0% is owed at least the minimum, or its whole share if that's
+    less.
+13. With no minimum, or a minimum of 0, nothing is topped up.
 
 ## Other rules
 - The paise that are left over when the price is split go to the shares that lost most by rounding,
   and on a tie to the one that's listed first.
-- A shortfall is rounded to the nearest paisa, and half a paisa goes to the advertiser.
+- What an ad's faults cost is rounded to the nearest paisa, and half a paisa goes to the advertiser.
+  An ad that loses more than 0% is topped up even if that rounds to nothing.
+- The minimum is that of each run, so it also applies to faults that were settled before it was set.
 - A replacement's value is rounded down, so replacing a missed ad by its like can leave 1 paisa of
   credit. Space that's worth less than a paisa isn't offered.
 - A fault that reaches no row of the table is listed, and costs nothing.
@@ -40,15 +47,17 @@
 - A slot carries at most one replacement, whose height is cut by millimetres.
 - Of two slots that are equally near in worth, the earlier is tried first, and then the lower id.
 - The credit note leaves out a district that's due no credit.
-- A campaign is refused if it has no placements, an unknown field, edition or page, an edition
-  whose district is blank, a placement that's due but unreported or is booked after the campaign ends,
-  an event that's earlier than every placement, or a report that's for no placement or make-good, or
-  is dated after `as_of` or more than 30 days before its booked date.
+- A campaign is refused if it has no placements, a negative minimum, an unknown field, edition or
+  page, an edition whose district is blank, a placement that's due but unreported or is booked after
+  the campaign ends, an event that's earlier than every placement, or a report that's for no placement
+  or make-good, or is dated after `as_of` or more than 30 days before its booked date.
 - It's also refused for a make-good, or its report, that would be refused in a booking, a make-good
   that's dated after the event, credit that's negative or is for a district that no edition has, or a
   district that's been given more than its placements' shares together or has one make-good valued
   above that. A make-good doesn't count as a placement in the refusals for having none, or for an
   event before all of them.
+- The excess that a refusal gives is all that the district has been given, less its placements'
+  shares, and not less its shortfall. If several districts have too much, it names one of them.
 - Names have to match exactly. Two ids among the placements, make-goods and slots, two districts'
   names, or two pages that the order weighs, are refused if they differ only in case, the kind or
   number of their spaces, invisible characters, or how a letter is encoded. That includes the common
@@ -91,3 +100,8 @@
 15. Size is judged by area alone, so a 16 x 25 cm ad that's printed 8 x 50 cm isn't at fault.
 16. A slip in the year of any other date, such as a booking's or a slot's, isn't caught.
 17. Editions' names are taken as they're typed, so "Gaya" and "gaya" are two editions.
+18. An order may promise a minimum for each spoiled ad. An ad is topped up once, however many faults it
+    has, and before its district's shortfalls are pooled. So is what a spoiled make-good loses.
+19. A campaign stays refused when a correction leaves a district with more than its shares, since
+    someone has to take the excess back. The refusal gives the excess, and what's taken back comes out
+    of `given`.
