@@ -18,6 +18,7 @@ pub data MakeGood {
   lost_percent: Percent,
   value: Price,
   counts_for: Price,  // its value, less what it lost
+  top_up: Price,      // the part of that loss that was added for the order's minimum
 }
 
 // Where a district stands before this settlement gives it anything.
@@ -247,6 +248,7 @@ fn assess(campaign: Campaign, ad: Placement, value: Price) -> MakeGood {
     lost_percent: judged.lost_percent,
     value,
     counts_for: value - judged.shortfall,
+    top_up: judged.top_up,
   }
 }
 

@@ -21,6 +21,7 @@ pub data Assessment {
   lost_percent: Percent,
   share: Price,
   shortfall: Price,  // the compensation that's due for this placement
+  top_up: Price,     // the part of the shortfall that was added for the order's minimum
 }
 
 pub fn assess(campaign: Campaign, booked: Placement, share: Price) -> Assessment {
@@ -42,6 +43,11 @@ pub fn assess(campaign: Campaign, booked: Placement, share: Price) -> Assessment
     :pending | :printed => min(faults.sum(fault => fault.percent), 100)
   }
 
+  // No ad is compensated beyond its share, even if the minimum is more.
+  least = if lost_percent > 0 { min(campaign.order.minimum_compensation, share) } else { 0 }
+  cost = percent_of(share, lost_percent)
+  shortfall = max(cost, least)
+
   Assessment {
     placement: booked.id,
     edition: booked.edition,
@@ -50,7 +56,8 @@ pub fn assess(campaign: Campaign, booked: Placement, share: Price) -> Assessment
     faults,
     lost_percent,
     share,
-    shortfall: percent_of(share, lost_percent),
+    shortfall,
+    top_up: shortfall - cost,
   }
 }
 

@@ -43,6 +43,7 @@ test "a caller can build every part of a campaign, and name every part of its se
     lost_percent: 50,
     share: 1000,
     shortfall: 500,
+    top_up: 0,
   }
 
   expect makegood.settle(late_campaign()) == Settlement {

@@ -86,6 +86,34 @@ test "the command prints what the library returns" (world: World) with scenarios
   })
 }
 
+// Runs the command on the sample, with this as its minimum. P3 ran a day late, which costs 2,000.
+fn run_with_minimum(options: Str, minimum: Str?) -> CommandResult {
+  var campaign = samples.campaign()
+  campaign.ran["P3"] = samples.printed(4)
+  field = minimum.map(amount => `,"minimum_compensation":` + amount) else ""
+  expect json.encode(campaign).contains(`,"minimum_compensation":0.00`)
+  run_command(options, input: json.encode(campaign).replace(`,"minimum_compensation":0.00`, field))
+}
+
+test "the minimum may be left out, and --json has each top-up" with scenarios {
+  with_tool(() => {
+    for (minimum, top_up) in [(some("2500.5"), "500.50"), (some("0"), "0.00"), (none, "0.00")] {
+      printed = json.parse(run_with_minimum("--json", minimum).stdout)
+      expect printed.at("assessments").items().map(item => item.at("top_up").json())
+        == ["0.00", "0.00", top_up]
+    }
+  })
+}
+
+test "a minimum that's negative, or isn't whole paise, is refused" with scenarios {
+  with_tool(() => {
+    expect run_with_minimum("", each("-1", "-0.01"))
+      == refusal("order.minimum_compensation: can't be negative")
+    expect run_with_minimum("", "0.005")
+      == refusal("order.minimum_compensation: must have at most 2 digits after the point")
+  })
+}
+
 test "a missing file exits with 2" with scenarios {
   with_tool(() => {
     expect run_command("x")
