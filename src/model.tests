@@ -3,7 +3,7 @@
 import makegood
 import ./histories { History }
 import ./inputs { Placement, Price }
-import ./worlds { Space, World, placement, slot_id }
+import ./worlds { Hundredths, Row, Space, World, placement, slot_id }
 
 // Returns one district's replacements, each with its value in paise. A taken slot isn't among a
 // World's own.
@@ -54,12 +54,15 @@ fn expect_the_model(history: History) {
   for at, booking in world.bookings() {
     shortfall = world.shortfall(booking, shares[at])
     expect settlement.assessments[at].shortfall.units == shortfall
+    expect settlement.assessments[at].top_up.units == world.top_up(booking, shares[at])
     shortfalls[booking.paper.district] += shortfall
   }
 
   make_goods = history.make_goods()
   expect settlement.make_goods.map(item => (item.id, item.value.units, item.counts_for.units))
     == make_goods.map(item => (item.id, item.value, item.counts_for))
+  expect settlement.make_goods.map(item => item.top_up.units)
+    == make_goods.map(item => world.top_up(item.booking, item.value))
 
   var schedule = List<(Placement, Int)>(), overpaid = Map<Text, Int>()
   var all_credit = history.credit()
@@ -95,12 +98,39 @@ test "a settlement matches the model" (world: World) { expect_the_model(History 
 
 test "so does a later one" (history: History) { expect_the_model(history) }
 
+// A make-good is seldom topped up by chance, so here each small or late one has a light fault.
+test "so does one whose minimum is below a make-good's value" (
+  history: History,
+  percent: Hundredths,
+) {
+  var light = history
+  light.world.rows = [
+    Row { kind: :late, at_least: 0, percent: 1 },
+    Row { kind: :small, at_least: 0, percent: 2 },
+  ]
+
+  for item in light.make_goods().first_items(3) {
+    world = World { ..light.world, minimum: :paise(item.value * percent / 100) }
+    expect_the_model(History { ..light, world })
+  }
+}
+
 test "a campaign that's given its carry_forward gets nothing new" (history: History) {
   var campaign = history.campaign()
   campaign.given = makegood.settle(campaign).carry_forward
   again = makegood.settle(campaign)
   expect again.replacements.is_empty() and again.credit_note.by_district.is_empty()
   expect again.carry_forward == campaign.given
+}
+
+test "a minimum only adds its top-ups, and leaves shares and faults alone" (world: World) {
+  plain = makegood.settle(World { ..world, minimum: :left_out }.campaign())
+  expect plain.assessments
+    == makegood.settle(world.campaign()).assessments.map(item => makegood.Assessment {
+      ..item,
+      shortfall: item.shortfall - item.top_up,
+      top_up: 0,
+    })
 }
 
 test "the order of the open space and of the fault table doesn't matter" (world: World) {

@@ -23,6 +23,10 @@ pub type DaysAhead = Int where -2 <= it <= 8
 pub type Millimetres = Int where 1 <= it <= 12
 pub type Paise = Int where 0 <= it <= 100_000_000
 pub type Hundredths = Int where 0 <= it <= 100
+pub type Thousandths = Int where 0 <= it <= 1000
+
+// A minimum in thousandths of the price is often near a share, or near what a fault costs.
+pub type Minimum = left_out | paise(Paise) | of_price(Thousandths)
 
 pub data Space { page: Page, width: Millimetres, height: Millimetres }
 pub data Ad { day: Day, space: Space }
@@ -44,6 +48,15 @@ pub data World {
   ends: DaysAhead,
   least_width: Millimetres,
   least_height: Millimetres,
+  minimum: Minimum,
+}
+
+pub fn World.minimum_paise(self) -> Int {
+  match @minimum {
+    :left_out => 0
+    :paise(paise) => paise
+    :of_price(thousandths) => @price * thousandths / 1000
+  }
 }
 
 pub fn World.slot_day(self, slot: Slot) -> Int { @as_of + slot.days_ahead }
@@ -96,6 +109,7 @@ pub fn World.campaign(self) -> Campaign {
   var campaign = samples.campaign()
   campaign.as_of = date(@as_of)
   campaign.order.package_price = Rupees.units(@price)
+  campaign.order.minimum_compensation = Rupees.units(@minimum_paise())
   for page in Page.all { campaign.order.page_weights[page.name] = page.weight }
   campaign.order.event = date(@event_day())
   campaign.order.campaign_ends = date(@last_day())
@@ -171,10 +185,11 @@ fn reaches(row: Row, due: Ad, got: Ad) -> Bool {
   }
 }
 
-pub fn World.shortfall(self, booking: Booking, share: Int) -> Int {
+// This may be above 100.
+fn World.percent(self, booking: Booking) -> Int {
   if booking.report is :silent { return 0 }
-  :printed(got) = booking.report else return share
-  if booking.ad.day <= @event_day() and got.day > @event_day() { return share }
+  :printed(got) = booking.report else return 100
+  if booking.ad.day <= @event_day() and got.day > @event_day() { return 100 }
 
   var percent = 0
   for kind in FaultKind.all {
@@ -182,7 +197,22 @@ pub fn World.shortfall(self, booking: Booking, share: Int) -> Int {
     percent += reached.map(row => row.percent).max() else 0
   }
 
-  min((share * percent + 50) / 100, share)
+  percent
+}
+
+fn World.cost(self, booking: Booking, share: Int) -> Int {
+  min((share * @percent(booking) + 50) / 100, share)
+}
+
+// Adds what's missing from the minimum, or else all that's left of the share.
+pub fn World.top_up(self, booking: Booking, share: Int) -> Int {
+  cost = @cost(booking, share)
+  if @percent(booking) == 0 or cost >= @minimum_paise() { return 0 }
+  min(@minimum_paise() - cost, share - cost)
+}
+
+pub fn World.shortfall(self, booking: Booking, share: Int) -> Int {
+  @cost(booking, share) + @top_up(booking, share)
 }
 
 pub fn World.share_of(self, district: Str) -> Int {
