@@ -105,6 +105,14 @@ test "the minimum may be left out, and --json has each top-up" with scenarios {
   })
 }
 
+test "the statement says how much an ad was topped up by" with scenarios {
+  with_tool(() => {
+    expect run_with_minimum("", "9000").stdout
+      .contains("₹9,000.00  1 day late (20%), topped up by ₹7,000.00\n")
+    expect run_with_minimum("", each("0", "2000")) == run_with_minimum("", none)
+  })
+}
+
 test "a minimum that's negative, or isn't whole paise, is refused" with scenarios {
   with_tool(() => {
     expect run_with_minimum("", each("-1", "-0.01"))

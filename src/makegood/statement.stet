@@ -33,7 +33,7 @@ fn placements(assessments: [Assessment]) -> Text {
       rupees(item.share),
       "{item.lost_percent}%",
       rupees(item.shortfall),
-      what_ran(item.status, item.faults),
+      what_ran(item.status, item.faults, item.top_up),
     ])
   }
 
@@ -54,7 +54,7 @@ fn make_goods(items: [MakeGood]) -> Text {
       rupees(item.value),
       "{item.lost_percent}%",
       rupees(item.counts_for),
-      what_ran(item.status, item.faults),
+      what_ran(item.status, item.faults, item.top_up),
     ])
   }
 
@@ -78,14 +78,16 @@ fn districts(balances: Map<Text, Balance>) -> Text {
   format_table(rows, [:left, :right, :right, :right, :right])
 }
 
-fn what_ran(status: Status, faults: [Fault]) -> Text {
-  match status {
+fn what_ran(status: Status, faults: [Fault], top_up: Rupees) -> Text {
+  outcome: Text = match status {
     :pending => "not due yet"
     :missed => "never ran"
     :after_event => "ran after the event"
     :printed if faults.is_empty() => "no fault"
     :printed => faults.map(fault => "{describe(fault)} ({fault.percent}%)").join(", ")
   }
+
+  if top_up > 0 { "{outcome}, topped up by {rupees(top_up)}" } else { outcome }
 }
 
 fn describe(fault: Fault) -> Text {

@@ -32,8 +32,25 @@ test "a tiny loss of size, and an ad after the event, are put in words" {
   campaign.order.event = march(5)
   campaign.ran["P1"] = printed(6, "front")
   campaign.ran["P2"] = printed(2, height_cm: 19.9)
-  expect makegood.settle(campaign).assessments.map(item => what_ran(item.status, item.faults))
+  expect makegood.settle(campaign).assessments
+      .map(item => what_ran(item.status, item.faults, item.top_up))
     == ["ran after the event", "under 1% small (0%)", "no fault"]
+}
+
+test "a top-up ends the row of a placement, and of a make-good" {
+  var campaign = samples.campaign()
+  campaign.order.minimum_compensation = 12_000
+  campaign.fault_table[0].percent = 10
+  campaign.ran["P1"] = printed(2, "front")
+  campaign.ran["P2"] = :missed
+  campaign.given.make_goods = [space("M1", "Patna City", 8)]
+  campaign.ran["M1"] = printed(9, height_cm: 9)
+
+  reading = read_statement(statement_of(campaign), has_given: true)
+  expect reading.placements.map(row => row[5])
+    == ["1 day late (10%), topped up by ₹8,000.00", "never ran", "no fault"]
+  expect reading.make_goods.map(row => row[6])
+    == ["1 day late (10%), 10% small (25%), topped up by ₹5,000.00"]
 }
 
 test "a name can't add a line to the statement" {
@@ -168,6 +185,15 @@ fn outcome_in(cell: Str) -> (Status, List<Fault>) {
   }
 }
 
+// A top-up comes last, and one of 0 isn't printed.
+fn what_ran_in(cell: Str) -> (Status, List<Fault>, Rupees) {
+  (outcome, added) = cell.cut_text(", topped up by ")
+  (status, faults) = outcome_in(outcome)
+  top_up = added.map(amount_in)
+  expect top_up != 0
+  (status, faults, top_up else 0)
+}
+
 fn as_printed(listed: [Fault]) -> List<Fault> {
   listed.map(fault => if fault.kind == :wrong_page { Fault { ..fault, degree: 0 } } else { fault })
 }
@@ -184,7 +210,7 @@ fn expect_the_rows(campaign: Campaign, settlement: Settlement) -> Reading {
       reading.placements[at] else panic("a placement has six cells")
     expect (id, edition, lost) == (item.placement, item.edition, "{item.lost_percent}%")
     expect amount_in(share) == item.share and amount_in(shortfall) == item.shortfall
-    expect outcome_in(outcome) == (item.status, as_printed(item.faults))
+    expect what_ran_in(outcome) == (item.status, as_printed(item.faults), item.top_up)
   }
 
   expect reading.schedule.size == settlement.replacements.size
@@ -244,7 +270,7 @@ test "a later statement's rows and totals are the settlement's" (history: Histor
     ad = campaign.given.make_goods[at]
     expect (id, edition, date, lost) == (ad.id, ad.edition, "{ad.date}", "{item.lost_percent}%")
     expect amount_in(value) == item.value and amount_in(counts_for) == item.counts_for
-    expect outcome_in(outcome) == (item.status, as_printed(item.faults))
+    expect what_ran_in(outcome) == (item.status, as_printed(item.faults), item.top_up)
   }
 
   expect reading.districts.map(row => row[0]) == settlement.districts.keys()
