@@ -44,6 +44,7 @@ pub type MakeGood = accounts.MakeGood
 pub type Balance = accounts.Balance
 pub type Replacement = schedule.Replacement
 pub type Problem = validation.Problem
+pub type ExcessPaise = validation.ExcessPaise
 
 // A district that's due no credit is left out.
 pub data CreditNote { by_district: Map<Text, Price>, total: Rupees }

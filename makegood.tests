@@ -105,7 +105,15 @@ test "the largest credit and make-goods are refused, and don't overflow" {
   expect settle(campaign).already_given.units == Int.max_value()
 
   campaign.given.make_goods = [largest_ad("M1", 11)]
-  expect settle(campaign) fails :given_above_shares("Patna")
+  third = i128(Int.max_value() / 3)
+  expect settle(campaign) fails :given_above_shares("Patna", third)
+
+  // This excess is more than any amount of money.
+  campaign.given.make_goods = ["M1", "M2", "M3", "M4"].map(id => largest_ad(id, 11))
+  expect settle(campaign) fails :given_above_shares("Patna", 4 * third)
+  expect Problem.given_above_shares("Patna", 4 * third)
+    .message()
+    .ends_with("an excess of ₹1,22,97,82,93,82,47,30,344.08")
 
   campaign.order.placements = ["P1", "P2", "P3"].map(id => space(id, "Patna Rural", 1))
   expect settle(campaign) fails :make_good_above_shares("M1", "Patna")

@@ -288,7 +288,9 @@ fn enter_given(edit accounts: Accounts, credit: Map<Text, Price>, make_goods: [M
         + _rest.entry_list().sum(left => left.value)
       == (old accounts).values().sum(account => account.given) + credit.values().sum()
 
-    enter(edit accounts, district, amount)
+    if not enter(edit accounts, district, amount) {
+      fail too_much(accounts, credit, make_goods, district)
+    }
   }
 
   for at, item in make_goods {
@@ -303,8 +305,26 @@ fn enter_given(edit accounts: Accounts, credit: Map<Text, Price>, make_goods: [M
         + credit.values().sum()
         + make_goods[..at].sum(done => done.counts_for)
 
-    enter(edit accounts, item.district, item.counts_for)
+    if not enter(edit accounts, item.district, item.counts_for) {
+      fail too_much(accounts, credit, make_goods, item.district)
+    }
   }
+}
+
+// The excess covers all that the district has been given, even what's yet to be entered.
+fn too_much(
+  accounts: Accounts,
+  credit: Map<Text, Price>,
+  make_goods: [MakeGood],
+  district: Str,
+) -> Problem {
+  var given = i128((credit.get(district) else 0).units)
+  for item in make_goods {
+    if item.district == district { given += item.counts_for.units }
+  }
+
+  share = accounts.get(district)?.share else 0
+  Problem.given_above_shares(district, given - share.units)
 }
 
 spec fn keeps_shares_and_shortfalls(before: Accounts, after: Accounts) -> Bool {
@@ -317,26 +337,28 @@ spec fn keeps_shares_and_shortfalls(before: Accounts, after: Accounts) -> Bool {
     }
 }
 
-fn enter(edit accounts: Accounts, district: Str, amount: Price) {
+// Returns false if the amount would take the district above its share.
+fn enter(edit accounts: Accounts, district: Str, amount: Price) -> Bool {
   spec before = account_of(old accounts, district)
 
-  claim succeeds == (before.given + amount <= before.share)
+  claim result == (before.given + amount <= before.share)
   claim keeps_shares_and_shortfalls(old accounts, accounts)
-  claim if succeeds {
+  claim if result {
     every name: Text {
       account_of(accounts, name).given
         == account_of(old accounts, name).given + if name == district { amount } else { 0 }
     }
   }
 
-  claim if succeeds {
+  claim if result {
     accounts.values().sum(account => account.given)
       == (old accounts).values().sum(account => account.given) + amount
   }
 
   edit account = accounts.get_or_insert(district, Account {})
-  if amount > account.share - account.given { fail Problem.given_above_shares(district) }
+  if amount > account.share - account.given { return false }
   account.given += amount
+  true
 }
 
 // Leaves out a district that has no shortfall and has been given nothing.

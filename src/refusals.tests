@@ -246,7 +246,7 @@ fn spoil_given(
       campaign = history.campaign()
       room = world.share_of(credited.district) - history.given_to(credited.district)
       campaign.given.credit.get_or_insert(credited.district, 0) += Rupees.units(room + 1 + slack)
-      :given_above_shares(credited.district)
+      :given_above_shares(credited.district, 1 + slack)
     }
   }
 }

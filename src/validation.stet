@@ -2,9 +2,14 @@
 import time { Date }
 import ./acceptance
 import ./inputs { Campaign, Placement }
+import ./money
 import ./names
 
 const most_days_early = 30
+
+// What a district has been given beyond its shares, in paise. Several make-goods can add up to more
+// than Rupees holds.
+pub type ExcessPaise = i128 where it > 0
 
 pub type Problem =
   | no_placements
@@ -25,7 +30,7 @@ pub type Problem =
   | make_good_above_shares(id: Text, district: Text)
   | slot_unlike_make_good(slot: Text, make_good: Text)
   | unknown_district(district: Text)
-  | given_above_shares(district: Text)
+  | given_above_shares(district: Text, excess_paise: ExcessPaise)
 
 pub fn Problem.message(self) -> Text {
   match self {
@@ -54,8 +59,9 @@ pub fn Problem.message(self) -> Text {
         + "exactly its id, edition, date and page"
     :unknown_district(district) =>
       "credit is listed for '{district}', which is no edition's district"
-    :given_above_shares(district) =>
-      "the district '{district}' has been given more than its placements' shares"
+    :given_above_shares(district, excess_paise) =>
+      "the district '{district}' has been given more than its placements' shares, an excess of "
+        + money.rupees_of(excess_paise)
   }
 }
 

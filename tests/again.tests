@@ -102,7 +102,7 @@ test "credit is for a district that an edition has, letter for letter" {
 
 test "a district can't have been credited more than its shares" {
   expect refusal(credited(50_000.01))
-    == "the district 'Gaya' has been given more than its placements' shares"
+    == "the district 'Gaya' has been given more than its placements' shares, an excess of ₹0.01"
 }
 
 test "a district with no placement can only have been given nothing" {
@@ -112,7 +112,7 @@ test "a district with no placement can only have been given nothing" {
   expect makegood.settle(campaign) == makegood.settle(first())
 
   campaign.given.credit["Patna"] = 0.01
-  expect makegood.settle(campaign) fails :given_above_shares("Patna")
+  expect makegood.settle(campaign) fails :given_above_shares("Patna", 1)
 }
 
 test "a make-good that's still to come counts in full" {
@@ -173,7 +173,8 @@ test "a make-good can't have a booking's id" {
 test "credit and make-goods together can't be more than a district's shares" {
   var campaign = again()
   campaign.given.credit["Gaya"] = 10_000.01
-  expect refusal(campaign) == "the district 'Gaya' has been given more than its placements' shares"
+  expect refusal(campaign)
+    == "the district 'Gaya' has been given more than its placements' shares, an excess of ₹0.01"
 }
 
 test "a make-good can be dated on the day of the event, and no later" {

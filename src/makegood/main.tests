@@ -163,6 +163,10 @@ test "each refusal tells the bureau what to mend" with scenarios {
     expect run_edited(`"sports"`, `"Front"`)
       == refusal("'front' and 'Front' spell one page two ways")
 
+    expect run_edited(`"credit":{}`, `"credit":{"Gaya":110000.5}`) == refusal(
+      "the district 'Gaya' has been given more than its placements' shares, an excess of ₹1,00,000.50"
+    )
+
     var campaign = samples.campaign()
     campaign.ran.clear()
     expect run_command("", input: json.encode(campaign))

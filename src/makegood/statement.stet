@@ -3,6 +3,7 @@ import makegood { Assessment, Balance, CreditNote, Fault, Given, MakeGood, Repla
 import makegood { Settlement, Status }
 import printf
 import unicode { format_table }
+import ../money { rupees }
 
 // `given` is the settled campaign's. If it lists nothing, the parts about it are left out.
 pub fn text(settlement: Settlement, given: Given) -> Text {
@@ -134,18 +135,4 @@ fn totals(settlement: Settlement, shows_given: Bool) -> Text {
   rows.push(["Credit", rupees(settlement.credit_note.total)])
   if shows_given { rows.push(["Overpaid", rupees(settlement.overpaid_total)]) }
   format_table(rows, [:left, :right])
-}
-
-// Groups the digits in thousands, lakhs and crores, as in ₹12,34,567.89.
-fn rupees(amount: Rupees) -> Text {
-  require amount >= 0
-
-  var digits = amount.text()
-  var comma_at = digits.size - "000.00".size
-  while comma_at > 0 {
-    digits.insert(comma_at, ",")
-    comma_at -= 2
-  }
-
-  "₹{digits}"
 }
