@@ -74,6 +74,11 @@ pub fn settle(campaign: Campaign) -> Settlement fails Problem uses nothing {
   // A campaign is refused only for one of the listed reasons, and always for those.
   claim succeeds == acceptance.is_acceptable(campaign)
 
+  // If a well-formed campaign is refused because a district has too much, the excess is exact.
+  claim if acceptance.is_well_formed(campaign) and fails :given_above_shares(district, excess) {
+    excess == entitlement.given_to(campaign, district) - entitlement.share_of(campaign, district)
+  }
+
   // No campaign can make it crash or hang.
   claim never panics
   claim terminates
@@ -197,6 +202,31 @@ pub fn settle(campaign: Campaign) -> Settlement fails Problem uses nothing {
     }
   }
 
+  // An ad that loses 0% is owed nothing, and any other gets the minimum, as far as its share goes.
+  claim if succeeds {
+    every item in result.assessments {
+      honors_minimum(campaign.order, item.lost_percent, item.share, item.shortfall, item.top_up)
+    }
+  }
+
+  claim if succeeds {
+    every item in result.make_goods {
+      honors_minimum(
+        campaign.order,
+        item.lost_percent,
+        item.value,
+        item.value - item.counts_for,
+        item.top_up,
+      )
+    }
+  }
+
+  // Without a minimum, nothing is topped up.
+  claim if succeeds and campaign.order.minimum_compensation == 0 {
+    (every item in result.assessments { item.top_up == 0 })
+      and every item in result.make_goods { item.top_up == 0 }
+  }
+
   // A replacement is in time and in open space, and reaches a district that was missed.
   claim if succeeds {
     every item in result.replacements {
@@ -312,6 +342,23 @@ pub fn settle(campaign: Campaign) -> Settlement fails Problem uses nothing {
 spec fn newly_given(settlement: Settlement, district: Str) -> Rupees {
   schedule.value_in(settlement.replacements, district)
     + amount_for(settlement.credit_note.by_district, district)
+}
+
+// The advertiser gets what was promised, and the paper never tops up beyond that or the ad's worth.
+spec fn honors_minimum(
+  order: Order,
+  lost_percent: Int,
+  worth: Rupees,
+  loss: Rupees,
+  top_up: Rupees,
+) -> Bool {
+  0 <= top_up <= loss <= worth
+    and (top_up == 0 or loss <= order.minimum_compensation)
+    and if lost_percent == 0 {
+      loss == 0
+    } else {
+      loss >= order.minimum_compensation or loss == worth
+    }
 }
 
 spec fn carries(

@@ -61,6 +61,7 @@ pub spec fn describes(campaign: Campaign, ad: Placement, item: MakeGood) -> Bool
     and entitlement.lists_the_faults(campaign, ad, item.faults)
     and item.lost_percent == entitlement.lost_percent(campaign, ad)
     and item.counts_for.units == entitlement.counts_for(campaign, ad)
+    and item.top_up.units == entitlement.top_up(campaign, ad, item.value.units)
 }
 
 // Whether the district is listed with these amounts in paise, or they're both 0 and it's left out.
@@ -113,6 +114,10 @@ pub fn reckon(
   claim succeeds
     == (acceptance.values_are_within_shares(campaign)
       and acceptance.given_is_within_shares(campaign))
+  claim if fails :given_above_shares(district, excess) {
+    excess == entitlement.given_to(campaign, district) - entitlement.share_of(campaign, district)
+  }
+
   claim if succeeds {
     result.0.size == campaign.given.make_goods.size
       and every at, ad in campaign.given.make_goods { describes(campaign, ad, result.0[at]) }
@@ -205,6 +210,7 @@ fn assess_make_goods(campaign: Campaign, accounts: Accounts) -> List<MakeGood> {
   }
 
   claim succeeds == acceptance.values_are_within_shares(campaign)
+  claim never fails :given_above_shares(_, _)
   claim if succeeds {
     result.size == campaign.given.make_goods.size
       and every at, ad in campaign.given.make_goods { describes(campaign, ad, result[at]) }
@@ -258,6 +264,10 @@ fn enter_given(edit accounts: Accounts, credit: Map<Text, Price>, make_goods: [M
 
   claim succeeds == every name: Text {
     amount_for(credit, name) + counted_in(make_goods, name) <= account_of(old accounts, name).share
+  }
+
+  claim if fails :given_above_shares(name, excess) {
+    excess == excess_in(old accounts, credit, make_goods, name)
   }
 
   claim keeps_shares_and_shortfalls(old accounts, accounts)
@@ -318,6 +328,12 @@ fn too_much(
   make_goods: [MakeGood],
   district: Str,
 ) -> Problem {
+  proved require excess_in(accounts, credit, make_goods, district) > 0
+
+  claim result is :given_above_shares(name, excess)
+    and name == district
+    and excess == excess_in(accounts, credit, make_goods, district)
+
   var given = i128((credit.get(district) else 0).units)
   for item in make_goods {
     if item.district == district { given += item.counts_for.units }
@@ -325,6 +341,17 @@ fn too_much(
 
   share = accounts.get(district)?.share else 0
   Problem.given_above_shares(district, given - share.units)
+}
+
+spec fn excess_in(
+  accounts: Accounts,
+  credit: Map<Text, Price>,
+  make_goods: [MakeGood],
+  district: Str,
+) -> Int {
+  amount_for(credit, district).units
+    + counted_in(make_goods, district).units
+    - account_of(accounts, district).share.units
 }
 
 spec fn keeps_shares_and_shortfalls(before: Accounts, after: Accounts) -> Bool {

@@ -7,12 +7,15 @@ import ./faults { Assessment, Fault, Status }
 import ./inputs { Campaign, FaultKind, FaultRule, Placement, Printed }
 import ./pricing
 
-// Whether the assessment tells what became of the placement, and gives what's due for that. The
-// shortfall is the nearest paisa, and half a paisa goes to the advertiser.
+// Whether the assessment tells what became of the placement, and gives what's due for that. Before
+// its top-up, the shortfall is the nearest paisa, and half a paisa goes to the advertiser.
 pub spec fn is_met(campaign: Campaign, booked: Placement, item: Assessment) -> Bool {
   item.status == status(campaign, booked)
     and item.lost_percent == lost_percent(campaign, booked)
-    and -50 < item.shortfall.units * 100 - item.share.units * item.lost_percent <= 50
+    and -50
+      < (item.shortfall - item.top_up).units * 100 - item.share.units * item.lost_percent
+      <= 50
+    and item.top_up.units == top_up(campaign, booked, item.share.units)
     and lists_the_faults(campaign, booked, item.faults)
 }
 
@@ -109,7 +112,20 @@ spec fn weight(campaign: Campaign, page: Str) -> Int {
 
 // What's lost of an ad that's worth this many paise. The amounts below are in paise too.
 pub spec fn loss(campaign: Campaign, ad: Placement, paise: Int) -> Int {
+  loss_by_faults(campaign, ad, paise) + top_up(campaign, ad, paise)
+}
+
+pub spec fn loss_by_faults(campaign: Campaign, ad: Placement, paise: Int) -> Int {
   (paise * lost_percent(campaign, ad) + 50) / 100
+}
+
+// What a spoiled ad's loss lacks of the minimum, or of the ad's whole worth if that's less.
+pub spec fn top_up(campaign: Campaign, ad: Placement, paise: Int) -> Int {
+  if lost_percent(campaign, ad) == 0 { return 0 }
+  max(
+    min(campaign.order.minimum_compensation.units, paise) - loss_by_faults(campaign, ad, paise),
+    0,
+  )
 }
 
 pub spec fn district_of(campaign: Campaign, ad: Placement) -> Text {
