@@ -119,14 +119,19 @@ def settle():
     return settlement
 
 
+# A row ends with its top-up, if it has one.
+def amounts_in(rows, keys):
+    return [item[key] for item in rows for key in keys + (["top_up"] if item["top_up"] else [])]
+
+
 # Every amount in the statement is the settlement's, in the same order.
 def check_statement(settlement, has_given):
     statement = run().decode()
     assert statement.count("\n") > count + len(settlement["replacements"])
 
-    amounts = [item[key] for item in settlement["assessments"] for key in ["share", "shortfall"]]
+    amounts = amounts_in(settlement["assessments"], ["share", "shortfall"])
     if has_given:
-        amounts += [item[key] for item in settlement["make_goods"] for key in ["value", "counts_for"]]
+        amounts += amounts_in(settlement["make_goods"], ["value", "counts_for"])
         for item in settlement["districts"].values():
             amounts += [item[key] for key in ["shortfall", "given", "still_owed", "overpaid"]]
     amounts += [item["value"] for item in settlement["replacements"]]
@@ -166,3 +171,20 @@ for item in booked:
 
 third = settle()
 assert third["replacements"] and third["overpaid"]
+
+# The order gains a minimum, which is more than some ads are worth.
+minimum = 9_876_543_210 // count // 4
+campaign["order"]["minimum_compensation"] = minimum
+fourth = settle()
+for kind, worth, loss in [
+    ("assessments", "share", lambda item: item["shortfall"]),
+    ("make_goods", "value", lambda item: item["value"] - item["counts_for"]),
+]:
+    for before, item in zip(third[kind], fourth[kind], strict=True):
+        least = min(minimum, item[worth]) if item["lost_percent"] else 0
+        assert before["top_up"] == 0, before
+        assert loss(item) == loss(before) + item["top_up"] == max(loss(before), least), item
+
+    topped_up = [item for item in fourth[kind] if item["top_up"]]
+    assert any(loss(item) == minimum for item in topped_up), "nothing reached the minimum"
+    assert any(loss(item) < minimum for item in topped_up), "nothing stopped at its worth"
