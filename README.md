@@ -44,6 +44,25 @@ Credit               ₹36,843.91
 It exits with 1 if the campaign is refused, 2 for a wrong option or a file that can't be read, and 3
 if the output can't be written.
 
+## A minimum for each spoiled ad
+
+A light fault may be worth too little to buy a replacement. If the order promises a minimum for each
+spoiled ad, put it in `order`. With `"minimum_compensation": 20000`, P2's row above becomes:
+
+```
+P2  Patna Rural    ₹57,456.36   25%  ₹20,000.00  20% small (25%), topped up by ₹5,635.91
+```
+
+- An ad that loses more than 0% is topped up to the minimum, once, however many faults it has. One
+  that loses 0% is owed nothing.
+- **A top-up stops at the ad's share,** so a spoiled ad whose share is below the minimum gets its share.
+- A top-up is replaced or credited with the rest of the shortfall, so don't credit it by hand. If you
+  already have, list that credit in `given`.
+- What a spoiled make-good loses is topped up in the same way, as far as its value.
+
+In the settlement and its JSON, each placement and earlier make-good has `top_up`, the rupees that were
+added, or 0.
+
 ## Settling again
 
 A settlement only knows what it's told of an earlier one. So once one is accepted, copy the
@@ -104,6 +123,15 @@ Overpaid                  ₹0.00
 The settlement and its JSON have these facts even if nothing was given, as `make_goods`, `districts`,
 `already_given`, `overpaid` (by district) and `overpaid_total`.
 
+A correction can leave a district with more than its placements' shares, as when a make-good that was
+credited as missed turns out to have run. The campaign is then refused, since someone has to take the
+excess back:
+
+    makegood: the district 'Gaya' has been given more than its placements' shares, an excess of ₹20,000.00
+
+What's taken back comes out of `given`. So lower the district's credit there by that much, or remove
+a make-good that's been withdrawn, with any report of it, and settle again.
+
 ## The library
 
 `makegood.settle` takes a `Campaign` and returns a `Settlement`, or fails with a `Problem`, whose
@@ -122,14 +150,14 @@ pub fn credit_due(campaign_json: Str) -> Rupees {
 
 ## The input
 
-[examples/diwali-sale-again.json](examples/diwali-sale-again.json) shows every field. All but `given`
-are required. Money is in rupees with up to two decimal places, and lengths are in centimetres with up
-to one.
+[examples/diwali-sale-again.json](examples/diwali-sale-again.json) shows every field but the order's
+`minimum_compensation`. Only that and `given` may be left out. Money is in rupees with up to two
+decimal places, and lengths are in centimetres with up to one.
 
 | Field | What it holds |
 |-|-|
 | `as_of` | The date of the last issue that has gone to press. |
-| `order` | The `package_price`, the booked `placements`, the relative worth of each page (spelled one way), the last days of the campaign and of the advertised `event`, and the `smallest_replacement` that the advertiser accepts. If the ad announces no event, give 9999-12-31. |
+| `order` | The `package_price`, the booked `placements`, the relative worth of each page (spelled one way), the last days of the campaign and of the advertised `event`, and the `smallest_replacement` that the advertiser accepts. If the ad announces no event, give 9999-12-31. The `minimum_compensation` for each spoiled ad can't be negative, and is 0 if it's left out. |
 | `ran` | For each placement or make-good that was due by `as_of`, either how it was `printed` or that it was `missed`. |
 | `fault_table` | Rows that say what `percent` of a share is lost by a fault of `at_least` some degree: days for `late`, percent of the area lost for `small`, and percent of the page's weight lost for `wrong_page`. |
 | `circulation` | Each edition's district and copies. |
@@ -149,7 +177,8 @@ Space that repeats a booking, a make-good or a slot under another id can't be to
 1. The package price is split among the placements by area × copies × page weight.
 2. Each fault costs the highest percentage among the table's rows that it reaches. A placement's
    faults add up, to at most its whole share. An ad that never ran, or that slipped past the event,
-   loses its whole share.
+   loses its whole share. An ad that loses more than 0% is then topped up to the order's minimum, or
+   to its share if that's less.
 3. The shortfalls are pooled by district. Open slots and earlier make-goods are valued at the package's
    rate.
 4. A make-good is judged as in step 2, and counts for its value less what it lost. That and the
@@ -173,24 +202,30 @@ These are about `settle`, for every `Campaign`.
 - Each booked placement is assessed once, in its own edition and district.
 - The shares add up to the package price, and each is within a paisa of its exact proportion.
 - Each placement's status, its faults and their degrees are those of what ran. Its shortfall is what
-  step 2 above gives, to the nearest paisa.
+  step 2 above gives: what its faults cost, to the nearest paisa, plus its top-up.
+- An ad that loses 0% is owed nothing, whatever the minimum. Any other is owed at least the minimum, or
+  else its whole share. No top-up is negative, or takes a shortfall above the minimum.
+- With a minimum of 0, no placement or make-good is topped up.
 - An ad that never ran, or that slipped past the event, loses its whole share. Nothing is owed for one
   that's still to come and has no report, or for one that ran by its day, at least as wide and as
   tall, and on its own page, however that was typed, or a better one.
 - Printing an ad later, smaller or on a page of lower weight never lowers the percentage that it
   loses, whatever the fault table says.
-- No placement's shortfall exceeds its share, so the total never exceeds the package price.
+- No placement's shortfall exceeds its share, whatever the minimum, so the total never exceeds the
+  package price.
 
 **What's already been given**
 
 - Each make-good is listed in the input's order, valued as a replacement is and judged as a booking
-  is. One that never ran, or that slipped past the event, counts for nothing. One that's still to come
-  and has no report counts in full.
+  is, top-up included. It never loses more than its value. One that never ran, or that slipped past
+  the event, counts for nothing. One that's still to come and has no report counts in full.
 - A district is listed exactly if it has a shortfall or has been given more than zero, with those two
   amounts and what's still owed or overpaid.
 - What was already given, plus new replacement value and credit, equals the shortfall plus what's
   overpaid, to the paisa, in each district and in all. An overpaid district gets nothing new.
 - What a district has been given and what it now gets never come to more than its placements' shares.
+- If a campaign that's otherwise in order is refused because a district has too much, the excess in
+  the `Problem` is all that the district has been given, less those shares.
 - `carry_forward` has the earlier make-goods and then the new, and each district's old and new credit
   summed, without zeros.
 - A campaign that's settled again with its `carry_forward`, and nothing else changed, is accepted, and
@@ -229,11 +264,12 @@ The rules that the proofs go by are written out in src/acceptance.stet, src/enti
 
 - Which shares get the spare paise, and the order in which slots are tried and narrowed. Whole
   settlements are compared with a plain model, on generated campaigns that include placements not yet
-  due, reports ahead of their day, and earlier make-goods and credit.
-- Which problem a refusal names, and its words. Generated campaigns are spoiled in each way.
+  due, reports ahead of their day, a minimum, and earlier make-goods and credit.
+- Which problem a refusal names, and its words, including how an excess is written. Generated
+  campaigns are spoiled in each way.
 - Which names count as one (src/names.stet). Generated names are typed in two ways.
 - Reading JSON. A missing or unknown field is refused, and a number's range is checked at run time, as
-  it's read.
+  it's read. That's how a negative minimum is refused.
 - The statement. On generated campaigns it's read back, every row and total is compared with the
   settlement, and its columns are added up. No name can add a line to it.
 - Printing the JSON, and the command's exit codes.

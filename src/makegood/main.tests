@@ -40,6 +40,14 @@ test "the examples' statements" with scenarios {
   })
 }
 
+test "the example with a minimum has the row that README.md shows" with scenarios {
+  input = example.utf8_lossy().replace(`"event"`, `"minimum_compensation": 20000, "event"`)
+  row = "P2  Patna Rural    ₹57,456.36   25%  ₹20,000.00  20% small (25%), topped up by ₹5,635.91"
+  with_tool(() => {
+    expect run_command("", input: input).stdout.contains("\n{row}\n")
+  })
+}
+
 test "--json prints the whole settlement" with scenarios {
   with_tool(() => {
     printed = run_command("--json", input: example.utf8_lossy()).stdout
