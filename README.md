@@ -193,8 +193,9 @@ Space that repeats a booking, a make-good or a slot under another id can't be to
 
 These are about `settle`, for every `Campaign`.
 
-- It refuses a campaign exactly when [NOTES.md](NOTES.md) says, and settles every other one. It never
-  crashes or hangs, unless memory runs out.
+- It refuses a campaign exactly when [NOTES.md](NOTES.md) says, and settles every other one. An unknown
+  field or a negative amount never reaches it: see "Reading JSON" below.
+- It never crashes or hangs, unless memory runs out.
 - The settlement carries the order's own id, advertiser and price, and the campaign's `as_of`.
 
 **Shares and shortfalls**
@@ -206,9 +207,9 @@ These are about `settle`, for every `Campaign`.
 - An ad that loses 0% is owed nothing, whatever the minimum. Any other is owed at least the minimum, or
   else its whole share. No top-up is negative, or takes a shortfall above the minimum.
 - With a minimum of 0, no placement or make-good is topped up.
-- An ad that never ran, or that slipped past the event, loses its whole share. Nothing is owed for one
-  that's still to come and has no report, or for one that ran by its day, at least as wide and as
-  tall, and on its own page, however that was typed, or a better one.
+- An ad that never ran, or that was due by the event and ran after it, loses its whole share.
+- Nothing is owed for an ad that's still to come and has no report. Nor for one that ran by its day, at
+  least as wide and as tall as booked, on its own page or one of higher weight.
 - Printing an ad later, smaller or on a page of lower weight never lowers the percentage that it
   loses, whatever the fault table says.
 - No placement's shortfall exceeds its share, whatever the minimum, so the total never exceeds the
@@ -216,16 +217,21 @@ These are about `settle`, for every `Campaign`.
 
 **What's already been given**
 
+Here, what a district has been given is its earlier credit plus what its make-goods count for. A
+make-good counts for its value less what it lost, top-up included. So if make-goods are spoiled, the
+space and credit that are handed out can be worth more than the district's shares.
+
 - Each make-good is listed in the input's order, valued as a replacement is and judged as a booking
-  is, top-up included. It never loses more than its value. One that never ran, or that slipped past
-  the event, counts for nothing. One that's still to come and has no report counts in full.
+  is. It never loses more than its value. One that never ran, or that slipped past the event, counts
+  for nothing. One that's still to come and has no report counts in full.
 - A district is listed exactly if it has a shortfall or has been given more than zero, with those two
   amounts and what's still owed or overpaid.
 - What was already given, plus new replacement value and credit, equals the shortfall plus what's
   overpaid, to the paisa, in each district and in all. An overpaid district gets nothing new.
 - What a district has been given and what it now gets never come to more than its placements' shares.
-- If a campaign that's otherwise in order is refused because a district has too much, the excess in
-  the `Problem` is all that the district has been given, less those shares.
+- When a campaign that's otherwise in order is refused with an excess, that excess is all that the
+  district has been given, less its shares. But if one make-good alone is valued above those shares,
+  the refusal gives no excess ([REVIEWS.md](REVIEWS.md)).
 - `carry_forward` has the earlier make-goods and then the new, and each district's old and new credit
   summed, without zeros.
 - A campaign that's settled again with its `carry_forward`, and nothing else changed, is accepted, and
@@ -239,12 +245,11 @@ These are about `settle`, for every `Campaign`.
 - Each lies within an open slot and is at least the smallest size, and no slot is given twice.
 - None has the id of a booked placement or of an earlier make-good.
 - Each has its slot's full width or the smallest width. It's only narrowed if its value and its
-  district's credit together wouldn't pay for an acceptable ad across the slot.
+  district's new credit together wouldn't pay for an acceptable ad at the full width.
 - Each is valued at the package's rate, rounded down to the paisa.
-- No slot is left unused if it's in time, large enough and not taken, and its district's credit would
-  pay for an ad of any acceptable height there, at its width or at the smallest, provided that ad is
-  worth at least a paisa.
-- A replacement is only shorter than its slot if the credit wouldn't pay for another millimetre.
+- No slot that's in time and not taken is left unused if its district's new credit would pay for an
+  acceptable ad there. That means one of the slot's width or the smallest, worth at least a paisa.
+- A replacement is only shorter than its slot if that credit wouldn't pay for another millimetre.
 - The credit note lists only districts that are due something.
 
 **Where the proofs stop**
@@ -269,7 +274,8 @@ The rules that the proofs go by are written out in src/acceptance.stet, src/enti
   campaigns are spoiled in each way.
 - Which names count as one (src/names.stet). Generated names are typed in two ways.
 - Reading JSON. A missing or unknown field is refused, and a number's range is checked at run time, as
-  it's read. That's how a negative minimum is refused.
+  it's read. That's how a negative minimum or credit is refused. Code that puts such a number in a
+  `Campaign` itself panics there, and gets no `Problem`.
 - The statement. On generated campaigns it's read back, every row and total is compared with the
   settlement, and its columns are added up. No name can add a line to it.
 - Printing the JSON, and the command's exit codes.
