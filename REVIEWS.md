@@ -97,3 +97,45 @@ The gaps that the owner has already decided (NOTES.md, 10 and 12 to 16) are as d
 - An ad that's printed 8 x 50 cm is owed nothing, and so is one of 1 x 1 cm if the fault table is empty.
 - With P1 missed and slots of 16 x 21, 16 x 15 and 16 x 10 cm, ₹8,000 is credited, though the last two
   would replace it exactly.
+
+## 2027-01-07, a second review, at d65c387
+
+No new bug was found. The code hasn't changed since the review above, so its bug and questions stand.
+
+### What was tried
+- About 50 more inputs: reports that mix `printed` and `missed`, a key repeated as an escape, misspelled
+  fields and faults, and amounts as strings, with exponents or in Hindi digits. Each was read rightly
+  or refused.
+- Ids that are nearly alike, and names with Urdu, joiners, quotes, line separators or 800 characters,
+  in the statement, the JSON and refusals.
+- The command's options, closed input and output, a slow pipe, and Hindi or invalid file names.
+- 1,500 random orders with Hindi names. The statement's replacements, credits and total shortfall
+  matched the JSON. Shuffling the slots, reports, editions and fault table changed nothing. Shuffling
+  the placements, which decides who gets the spare paise, moved the total credit by at most ₹26.99.
+- A second settlement after the event, the minimum, a report or another district's copies had changed.
+- A `Campaign` and a `Settlement` written as JSON and read back, from another project.
+- 50,000 districts with slots 200 cm tall, 3,000 rows of faults or 50,000 make-goods: each under 2 s.
+
+### For the owner to decide
+
+Each of these was seen, and follows the rules as written. They change the campaign in TICKET.md.
+
+1. **Should a slip in the month clear an ad that ran after the event?** P1 is missed, and its make-good,
+   worth ₹50,000, is due on 22 October. It runs on 28 October, after the event, so ₹50,000 is credited.
+   Typed as 28 September, it shows "no fault" and nothing is owed, though that's before P1 was even
+   due. Decision 4 allows 30 days early, and the statement doesn't say that an ad ran early.
+2. **Should the refusal give all that's overpaid?** In the ticket's case 7, P1 turns out to have run as
+   booked. The refusal gives an excess of ₹20,000. Once that's taken back, the next run shows another
+   ₹50,000 overpaid, so the clerk has to go to the advertiser twice.
+3. **Should a tiny correction elsewhere block the order?** P1 is missed and credited ₹50,000. Ara's
+   copies are then corrected from 80,000 to 80,001, and the order is refused for ₹0.31 too much in Gaya.
+4. **Should bringing the event forward lower what's owed?** P1 is booked for the 27th and runs on the
+   28th. With the event on the 27th it's owed ₹50,000, but with the event on the 26th only ₹12,000.
+5. **Should an ad that runs after the campaign's end still count?** With no event, it's only late.
+   P1, printed on 29 February 2028, is owed just ₹25,000. A make-good of ₹50,000 that slips from
+   31 October to 1 November counts for ₹38,000.
+6. **Should `given` name its order?** One order's `carry_forward`, pasted into another advertiser's
+   order with the same fault, is accepted. That advertiser gets nothing for a shortfall of ₹12,000.
+7. **Should the rest of a taken slot be used?** S1 is 8 x 20 cm and has been given as 8 x 12 cm. Before
+   it runs, P1 is corrected to 3 days late. All the further ₹13,000 is credited, though S1 has room for
+   ₹8,000 more.
