@@ -134,6 +134,22 @@ pub fn settle(campaign: Campaign) -> Settlement fails Problem uses nothing {
     }
   }
 
+  // Nothing new takes a district above its shortfall. Its make-goods count for all their value but
+  // what their faults cost, to the nearest paisa, so one fault can't be paid for over and over.
+  claim if succeeds {
+    every district: Text {
+      newly_given(result, district) == 0
+        or entitlement.given_to(campaign, district) + newly_given(result, district).units
+          <= entitlement.shortfall_of(campaign, district)
+    }
+  }
+
+  claim if succeeds {
+    every item in result.make_goods {
+      -50 <= item.counts_for.units * 100 - item.value.units * (100 - item.lost_percent) < 50
+    }
+  }
+
   // Each earlier make-good is listed, and so is each district's balance.
   claim if succeeds {
     result.make_goods.size == campaign.given.make_goods.size

@@ -156,7 +156,7 @@ pub spec fn shortfall_of(campaign: Campaign, district: Str) -> Int {
 
 pub spec fn counts_for(campaign: Campaign, make_good: Placement) -> Int {
   value = pricing.paise_at_package_rate(campaign, make_good)
-  value - loss(campaign, make_good, value)
+  value - loss_by_faults(campaign, make_good, value)
 }
 
 pub spec fn counted_in(campaign: Campaign, make_goods: [Placement], district: Str) -> Int {

@@ -23,7 +23,7 @@ pub fn History.make_goods(self) -> List<MakeGood> {
 
     district = booking.paper.district
     value = @world.worth(booking.paper, booking.ad.space)
-    counts_for = value - @world.shortfall(booking, value)
+    counts_for = value - @world.cost(booking, value)
     share = @world.share_of(district)
     if value <= share and counted_in(kept, district) + counts_for <= share {
       kept.push(MakeGood { id: "M{at}", booking, stale_size: item.stale_size, value, counts_for })

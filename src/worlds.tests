@@ -200,7 +200,7 @@ fn World.percent(self, booking: Booking) -> Int {
   percent
 }
 
-fn World.cost(self, booking: Booking, share: Int) -> Int {
+pub fn World.cost(self, booking: Booking, share: Int) -> Int {
   min((share * @percent(booking) + 50) / 100, share)
 }
 
