@@ -25,10 +25,12 @@
 10. A campaign that's settled again with its `carry_forward`, and nothing else changed, is accepted,
     and gets no new replacement or credit.
 11. An ad that loses 0% is owed nothing, whatever the minimum.
-12. A shortfall is what the ad's faults cost plus its top-up, in whole paise, and no top-up is
-    negative. An ad that loses more than 0% is owed at least the minimum, or its whole share if that's
-    less.
+12. A shortfall is what the placement's faults cost plus its top-up, in whole paise, and no top-up is
+    negative. A placement that loses more than 0% is owed at least the minimum, or its whole share if
+    that's less.
 13. With no minimum, or a minimum of 0, nothing is topped up.
+14. A settlement never gives anything that takes a district above its shortfall, counting each earlier
+    make-good at its value less only what its faults cost.
 
 ## Other rules
 - The paise that are left over when the price is split go to the shares that lost most by rounding,
@@ -100,8 +102,9 @@
 15. Size is judged by area alone, so a 16 x 25 cm ad that's printed 8 x 50 cm isn't at fault.
 16. A slip in the year of any other date, such as a booking's or a slot's, isn't caught.
 17. Editions' names are taken as they're typed, so "Gaya" and "gaya" are two editions.
-18. An order may promise a minimum for each spoiled ad. An ad is topped up once, however many faults it
-    has, and before its district's shortfalls are pooled. So is what a spoiled make-good loses.
+18. An order may promise a minimum for each spoiled placement. It's topped up once, however many faults
+    it has, and before its district's shortfalls are pooled. A make-good is never topped up, and loses
+    just what its faults cost.
 19. A campaign stays refused when a correction leaves a district with more than its shares, since
     someone has to take the excess back. The refusal gives the excess, and what's taken back comes out
     of `given`.

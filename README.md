@@ -58,10 +58,9 @@ P2  Patna Rural    ₹57,456.36   25%  ₹20,000.00  20% small (25%), topped up 
 - **A top-up stops at the ad's share,** so a spoiled ad whose share is below the minimum gets its share.
 - A top-up is replaced or credited with the rest of the shortfall, so don't credit it by hand. If you
   already have, list that credit in `given`.
-- What a spoiled make-good loses is topped up in the same way, as far as its value.
+- The minimum is for booked placements only. A make-good loses just what its faults cost.
 
-In the settlement and its JSON, each placement and earlier make-good has `top_up`, the rupees that were
-added, or 0.
+In the settlement and its JSON, each placement has `top_up`, the rupees that were added, or 0.
 
 ## Settling again
 
@@ -157,7 +156,7 @@ decimal places, and lengths are in centimetres with up to one.
 | Field | What it holds |
 |-|-|
 | `as_of` | The date of the last issue that has gone to press. |
-| `order` | The `package_price`, the booked `placements`, the relative worth of each page (spelled one way), the last days of the campaign and of the advertised `event`, and the `smallest_replacement` that the advertiser accepts. If the ad announces no event, give 9999-12-31. The `minimum_compensation` for each spoiled ad can't be negative, and is 0 if it's left out. |
+| `order` | The `package_price`, the booked `placements`, the relative worth of each page (spelled one way), the last days of the campaign and of the advertised `event`, and the `smallest_replacement` that the advertiser accepts. If the ad announces no event, give 9999-12-31. The `minimum_compensation` for each spoiled placement can't be negative, and is 0 if it's left out. |
 | `ran` | For each placement or make-good that was due by `as_of`, either how it was `printed` or that it was `missed`. |
 | `fault_table` | Rows that say what `percent` of a share is lost by a fault of `at_least` some degree: days for `late`, percent of the area lost for `small`, and percent of the page's weight lost for `wrong_page`. |
 | `circulation` | Each edition's district and copies. |
@@ -181,8 +180,9 @@ Space that repeats a booking, a make-good or a slot under another id can't be to
    to its share if that's less.
 3. The shortfalls are pooled by district. Open slots and earlier make-goods are valued at the package's
    rate.
-4. A make-good is judged as in step 2, and counts for its value less what it lost. That and the
-   district's earlier credit come off its shortfall. Any excess is overpaid, and is only reported.
+4. A make-good is judged as in step 2, with no top-up, and counts for its value less what its faults
+   cost. That and the district's earlier credit come off its shortfall. Any excess is overpaid, and is
+   only reported.
 5. A district's slots are tried in turn, starting with the nearest in worth to what it's still owed. One
    that costs more than is left is cut down in height, or passed over if the ad would be too small.
 6. The slots that are still unused are tried again in the same order, at the width of the smallest
@@ -206,7 +206,7 @@ These are about `settle`, for every `Campaign`.
   step 2 above gives: what its faults cost, to the nearest paisa, plus its top-up.
 - An ad that loses 0% is owed nothing, whatever the minimum. Any other is owed at least the minimum, or
   else its whole share. No top-up is negative, or takes a shortfall above the minimum.
-- With a minimum of 0, no placement or make-good is topped up.
+- With a minimum of 0, no placement is topped up.
 - An ad that never ran, or that was due by the event and ran after it, loses its whole share.
 - Nothing is owed for an ad that's still to come and has no report. Nor for one that ran by its day, at
   least as wide and as tall as booked, on its own page or one of higher weight.
@@ -218,8 +218,7 @@ These are about `settle`, for every `Campaign`.
 **What's already been given**
 
 Here, what a district has been given is its earlier credit plus what its make-goods count for. A
-make-good counts for its value less what it lost, top-up included. So if make-goods are spoiled, the
-space and credit that are handed out can be worth more than the district's shares.
+make-good counts for its value less only what its faults cost, whatever the minimum.
 
 - Each make-good is listed in the input's order, valued as a replacement is and judged as a booking
   is. It never loses more than its value. One that never ran, or that slipped past the event, counts
@@ -228,6 +227,7 @@ space and credit that are handed out can be worth more than the district's share
   amounts and what's still owed or overpaid.
 - What was already given, plus new replacement value and credit, equals the shortfall plus what's
   overpaid, to the paisa, in each district and in all. An overpaid district gets nothing new.
+- Nothing new takes a district above its shortfall.
 - What a district has been given and what it now gets never come to more than its placements' shares.
 - When a campaign that's otherwise in order is refused with an excess, that excess is all that the
   district has been given, less its shares. But if one make-good alone is valued above those shares,

@@ -218,29 +218,16 @@ pub fn settle(campaign: Campaign) -> Settlement fails Problem uses nothing {
     }
   }
 
-  // An ad that loses 0% is owed nothing, and any other gets the minimum, as far as its share goes.
+  // A booking that loses 0% is owed nothing, and any other gets the minimum, as far as its share.
   claim if succeeds {
     every item in result.assessments {
       honors_minimum(campaign.order, item.lost_percent, item.share, item.shortfall, item.top_up)
     }
   }
 
-  claim if succeeds {
-    every item in result.make_goods {
-      honors_minimum(
-        campaign.order,
-        item.lost_percent,
-        item.value,
-        item.value - item.counts_for,
-        item.top_up,
-      )
-    }
-  }
-
   // Without a minimum, nothing is topped up.
   claim if succeeds and campaign.order.minimum_compensation == 0 {
-    (every item in result.assessments { item.top_up == 0 })
-      and every item in result.make_goods { item.top_up == 0 }
+    every item in result.assessments { item.top_up == 0 }
   }
 
   // A replacement is in time and in open space, and reaches a district that was missed.

@@ -17,8 +17,7 @@ pub data MakeGood {
   faults: List<Fault>,
   lost_percent: Percent,
   value: Price,
-  counts_for: Price,  // its value, less what it lost
-  top_up: Price,      // the part of that loss that was added for the order's minimum
+  counts_for: Price,  // its value, less what its faults cost
 }
 
 // Where a district stands before this settlement gives it anything.
@@ -61,7 +60,6 @@ pub spec fn describes(campaign: Campaign, ad: Placement, item: MakeGood) -> Bool
     and entitlement.lists_the_faults(campaign, ad, item.faults)
     and item.lost_percent == entitlement.lost_percent(campaign, ad)
     and item.counts_for.units == entitlement.counts_for(campaign, ad)
-    and item.top_up.units == entitlement.top_up(campaign, ad, item.value.units)
 }
 
 // Whether the district is listed with these amounts in paise, or they're both 0 and it's left out.
@@ -236,25 +234,25 @@ fn assess_make_goods(campaign: Campaign, accounts: Accounts) -> List<MakeGood> {
   make_goods
 }
 
-// A make-good is judged as a booking is, with its value in place of a share.
+// A make-good is judged as a booking is, with its value in place of a share. It isn't topped up,
+// since the placement that it makes good already was.
 fn assess(campaign: Campaign, ad: Placement, value: Price) -> MakeGood {
   proved require acceptance.is_known(campaign, ad) and acceptance.reports_are_sound(campaign)
   proved require value.units == pricing.paise_at_package_rate(campaign, ad)
 
   claim describes(campaign, ad, result)
 
-  judged = faults.assess(campaign, ad, value)
+  judged = faults.judge(campaign, ad, value)
   MakeGood {
     id: ad.id,
     edition: ad.edition,
-    district: judged.district,
+    district: campaign.edition(ad.edition).district,
     date: ad.date,
     status: judged.status,
     faults: judged.faults,
     lost_percent: judged.lost_percent,
     value,
-    counts_for: value - judged.shortfall,
-    top_up: judged.top_up,
+    counts_for: value - judged.cost,
   }
 }
 

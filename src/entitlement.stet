@@ -110,7 +110,7 @@ spec fn weight(campaign: Campaign, page: Str) -> Int {
   campaign.order.page_weights.get(page) else 0
 }
 
-// What's lost of an ad that's worth this many paise. The amounts below are in paise too.
+// What's owed for a booking whose share is this many paise. The amounts below are in paise too.
 pub spec fn loss(campaign: Campaign, ad: Placement, paise: Int) -> Int {
   loss_by_faults(campaign, ad, paise) + top_up(campaign, ad, paise)
 }
@@ -119,7 +119,7 @@ pub spec fn loss_by_faults(campaign: Campaign, ad: Placement, paise: Int) -> Int
   (paise * lost_percent(campaign, ad) + 50) / 100
 }
 
-// What a spoiled ad's loss lacks of the minimum, or of the ad's whole worth if that's less.
+// What a spoiled booking's loss lacks of the minimum, or of its whole share if that's less.
 pub spec fn top_up(campaign: Campaign, ad: Placement, paise: Int) -> Int {
   if lost_percent(campaign, ad) == 0 { return 0 }
   max(

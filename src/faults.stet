@@ -12,6 +12,14 @@ pub type Status =
 
 pub data Fault { kind: FaultKind, degree: Degree, percent: Percent }
 
+// What became of a booked placement or a make-good.
+pub data Verdict {
+  status: Status,
+  faults: List<Fault>,
+  lost_percent: Percent,
+  cost: Price,  // that percentage of the ad's worth
+}
+
 pub data Assessment {
   placement: Text,
   edition: Text,
@@ -37,15 +45,10 @@ pub fn assess(campaign: Campaign, booked: Placement, share: Price) -> Assessment
     result.shortfall == 0
   }
 
-  (status, faults) = inspect(campaign, booked)
-  lost_percent: Percent = match status {
-    :missed | :after_event => 100
-    :pending | :printed => min(faults.sum(fault => fault.percent), 100)
-  }
+  Verdict { status, faults, lost_percent, cost } = judge(campaign, booked, share)
 
   // No ad is compensated beyond its share, even if the minimum is more.
   least = if lost_percent > 0 { min(campaign.order.minimum_compensation, share) } else { 0 }
-  cost = percent_of(share, lost_percent)
   shortfall = max(cost, least)
 
   Assessment {
@@ -59,6 +62,24 @@ pub fn assess(campaign: Campaign, booked: Placement, share: Price) -> Assessment
     shortfall,
     top_up: shortfall - cost,
   }
+}
+
+pub fn judge(campaign: Campaign, ad: Placement, worth: Price) -> Verdict {
+  proved require can_be_assessed(campaign, ad)
+
+  claim result.status == entitlement.status(campaign, ad)
+  claim entitlement.lists_the_faults(campaign, ad, result.faults)
+  claim result.lost_percent == entitlement.lost_percent(campaign, ad)
+  claim result.cost.units == entitlement.loss_by_faults(campaign, ad, worth.units)
+  claim result.cost <= worth
+
+  (status, faults) = inspect(campaign, ad)
+  lost_percent: Percent = match status {
+    :missed | :after_event => 100
+    :pending | :printed => min(faults.sum(fault => fault.percent), 100)
+  }
+
+  Verdict { status, faults, lost_percent, cost: percent_of(worth, lost_percent) }
 }
 
 spec fn can_be_assessed(campaign: Campaign, booked: Placement) -> Bool {

@@ -33,7 +33,7 @@ pub data Order {
   event: Date,                          // the last day of what the ad announces, or 9999-12-31
   smallest_replacement: AdSize,         // below this, the advertiser would rather have credit
   placements: List<Placement>,
-  minimum_compensation: Price = 0,  // for each ad that loses more than 0%
+  minimum_compensation: Price = 0,  // for each booked placement that loses more than 0%
 }
 
 pub data Edition { district: Text, copies: Copies }

@@ -61,8 +61,6 @@ fn expect_the_model(history: History) {
   make_goods = history.make_goods()
   expect settlement.make_goods.map(item => (item.id, item.value.units, item.counts_for.units))
     == make_goods.map(item => (item.id, item.value, item.counts_for))
-  expect settlement.make_goods.map(item => item.top_up.units)
-    == make_goods.map(item => world.top_up(item.booking, item.value))
 
   var schedule = List<(Placement, Int)>(), overpaid = Map<Text, Int>()
   var all_credit = history.credit()
@@ -98,7 +96,8 @@ test "a settlement matches the model" (world: World) { expect_the_model(History 
 
 test "so does a later one" (history: History) { expect_the_model(history) }
 
-// A make-good is seldom topped up by chance, so here each small or late one has a light fault.
+// A make-good seldom loses less than the minimum by chance, so here each small or late one has a
+// light fault.
 test "so does one whose minimum is below a make-good's value" (
   history: History,
   percent: Hundredths,

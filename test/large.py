@@ -121,7 +121,7 @@ def settle():
 
 # A row ends with its top-up, if it has one.
 def amounts_in(rows, keys):
-    return [item[key] for item in rows for key in keys + (["top_up"] if item["top_up"] else [])]
+    return [item[key] for item in rows for key in keys + (["top_up"] if item.get("top_up") else [])]
 
 
 # Every amount in the statement is the settlement's, in the same order.
@@ -176,15 +176,14 @@ assert third["replacements"] and third["overpaid"]
 minimum = 9_876_543_210 // count // 4
 campaign["order"]["minimum_compensation"] = minimum
 fourth = settle()
-for kind, worth, loss in [
-    ("assessments", "share", lambda item: item["shortfall"]),
-    ("make_goods", "value", lambda item: item["value"] - item["counts_for"]),
-]:
-    for before, item in zip(third[kind], fourth[kind], strict=True):
-        least = min(minimum, item[worth]) if item["lost_percent"] else 0
-        assert before["top_up"] == 0, before
-        assert loss(item) == loss(before) + item["top_up"] == max(loss(before), least), item
+for before, item in zip(third["assessments"], fourth["assessments"], strict=True):
+    least = min(minimum, item["share"]) if item["lost_percent"] else 0
+    cost = before["shortfall"]
+    assert before["top_up"] == 0, before
+    assert item["shortfall"] == cost + item["top_up"] == max(cost, least), item
 
-    topped_up = [item for item in fourth[kind] if item["top_up"]]
-    assert any(loss(item) == minimum for item in topped_up), "nothing reached the minimum"
-    assert any(loss(item) < minimum for item in topped_up), "nothing stopped at its worth"
+topped_up = [item["shortfall"] for item in fourth["assessments"] if item["top_up"]]
+assert minimum in topped_up, "nothing reached the minimum"
+assert min(topped_up) < minimum, "nothing stopped at its share"
+assert fourth["make_goods"] == third["make_goods"]
+assert not any("top_up" in item for item in fourth["make_goods"])

@@ -132,7 +132,6 @@ test "a late make-good counts for its value less what it lost" {
       lost_percent: 20,
       value: 40_000,
       counts_for: 32_000,
-      top_up: 0,
     },
   ]
   expect makegood.settle(campaign).assessments == makegood.settle(first()).assessments

@@ -114,13 +114,12 @@ test "each ad is topped up before its district's shortfalls are pooled" {
   expect settled(campaign) == ([space("S1", 22, 8, 20)], 20_000, 4000)
 }
 
-test "what a spoiled make-good loses is topped up too" {
+test "what a spoiled make-good loses isn't topped up" {
   campaign = again(23, 30_000)
   settlement = makegood.settle(campaign)
   expect owed(campaign) == (100, 50_000, 0)
-  expect settlement.make_goods.map(item => (item.lost_percent, item.top_up, item.counts_for))
-    == [(10, 10_000, 8000)]
-  expect settlement.already_given == 38_000 and settled(campaign) == ([], 0, 12_000)
+  expect settlement.make_goods.map(item => (item.lost_percent, item.counts_for)) == [(10, 18_000)]
+  expect settlement.already_given == 48_000 and settled(campaign) == ([], 0, 2000)
 }
 
 // Returns none if the campaign is settled.
@@ -142,7 +141,7 @@ test "the excess is all that the district has been given beyond its shares" {
   var campaign = again(23, 50_001)
   campaign.given.make_goods += [space("M1", 24, 8, 10, "Ara"), space("M2", 24, 8, 10)]
   campaign.given.credit["Ara"] = 500
-  expect makegood.settle(campaign) fails :given_above_shares("Gaya", 18_001_00)
+  expect makegood.settle(campaign) fails :given_above_shares("Gaya", 28_001_00)
 }
 
 test "what's within the shares isn't part of the excess, and is then overpaid" {
@@ -160,11 +159,10 @@ test "a top-up stops at the ad's share" {
   expect owed(first(:missed, minimum)) == (100, 50_000, 0)
 }
 
-test "a make-good never loses more than its value" {
+test "a minimum that's a make-good's whole value, or more, takes nothing from it" {
   campaign = again(23, 30_000, each(20_000, 20_000.01, 60_000))
-  expect makegood.settle(campaign).make_goods.map(item => (item.top_up, item.counts_for))
-    == [(18_000, 0)]
-  expect settled(campaign) == ([], 0, 20_000)
+  expect makegood.settle(campaign).make_goods.map(item => item.counts_for) == [18_000]
+  expect settled(campaign) == ([], 0, 2000)
 }
 
 test "a loss that rounds to nothing is still topped up" {

@@ -55,7 +55,7 @@ fn make_goods(items: [MakeGood]) -> Text {
       rupees(item.value),
       "{item.lost_percent}%",
       rupees(item.counts_for),
-      what_ran(item.status, item.faults, item.top_up),
+      what_ran(item.status, item.faults),
     ])
   }
 
@@ -79,7 +79,7 @@ fn districts(balances: Map<Text, Balance>) -> Text {
   format_table(rows, [:left, :right, :right, :right, :right])
 }
 
-fn what_ran(status: Status, faults: [Fault], top_up: Rupees) -> Text {
+fn what_ran(status: Status, faults: [Fault], top_up: Rupees = 0) -> Text {
   outcome: Text = match status {
     :pending => "not due yet"
     :missed => "never ran"

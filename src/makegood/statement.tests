@@ -37,7 +37,7 @@ test "a tiny loss of size, and an ad after the event, are put in words" {
     == ["ran after the event", "under 1% small (0%)", "no fault"]
 }
 
-test "a top-up ends the row of a placement, and of a make-good" {
+test "a top-up ends the row of a placement, and never of a make-good" {
   var campaign = samples.campaign()
   campaign.order.minimum_compensation = 12_000
   campaign.fault_table[0].percent = 10
@@ -49,8 +49,7 @@ test "a top-up ends the row of a placement, and of a make-good" {
   reading = read_statement(statement_of(campaign), has_given: true)
   expect reading.placements.map(row => row[5])
     == ["1 day late (10%), topped up by ₹8,000.00", "never ran", "no fault"]
-  expect reading.make_goods.map(row => row[6])
-    == ["1 day late (10%), 10% small (25%), topped up by ₹5,000.00"]
+  expect reading.make_goods.map(row => row[6]) == ["1 day late (10%), 10% small (25%)"]
 }
 
 test "a name can't add a line to the statement" {
@@ -270,7 +269,7 @@ test "a later statement's rows and totals are the settlement's" (history: Histor
     ad = campaign.given.make_goods[at]
     expect (id, edition, date, lost) == (ad.id, ad.edition, "{ad.date}", "{item.lost_percent}%")
     expect amount_in(value) == item.value and amount_in(counts_for) == item.counts_for
-    expect what_ran_in(outcome) == (item.status, as_printed(item.faults), item.top_up)
+    expect what_ran_in(outcome) == (item.status, as_printed(item.faults), 0)
   }
 
   expect reading.districts.map(row => row[0]) == settlement.districts.keys()
