@@ -97,3 +97,101 @@ test "a placement is topped up, and its late make-good isn't" {
   expect booked.shortfall == 12_000 and booked.top_up == 7000
   expect counted(campaign) == [10_800] and settled(campaign) == (gaya(1200), Map())
 }
+
+test "make-goods that come to more than the share leave their district overpaid" {
+  var campaign = first(minimum: 12_000)
+  for ad in [space("S1", 21), space("S2", 23, 8, 12), space("S3", 25, 8, 12)] {
+    give(edit campaign, ad, days_late: 1)
+  }
+
+  expect counted(campaign) == [45_000, 10_800, 10_800]
+  expect settled(campaign) == (Map(), gaya(16_600))
+}
+
+fn carried(campaign: Campaign) -> Campaign {
+  Campaign { ..campaign, given: makegood.settle(campaign).carry_forward }
+}
+
+test "a make-good that's corrected to more than the shares counts like any other" {
+  var campaign = first()
+  campaign.circulation["Gaya Rural"].copies = 88_000
+  give(edit campaign, space("S1", 22, edition: "Gaya Rural"))
+  expect counted(campaign) == [55_000] and settled(campaign) == (Map(), gaya(5000))
+  expect settled(carried(campaign)) == (Map(), gaya(5000))
+
+  campaign.ran["P2"] = :missed
+  expect settled(campaign) == (Map.of_pairs([("Ara", 50_000)]), gaya(5000))
+  expect settled(carried(campaign)) == (Map(), gaya(5000))
+
+  campaign.ran["P2"] = printed(15)
+  campaign.ran["S1"] = :missed
+  expect counted(campaign) == [0] and settled(campaign) == (gaya(50_000), Map())
+  expect settled(carried(campaign)) == (Map(), Map())
+}
+
+test "one more copy in another district doesn't block the order" {
+  var campaign = first()
+  campaign.given.credit = gaya(50_000)
+  campaign.circulation["Ara"].copies = 80_001
+  expect makegood.settle(campaign).districts["Gaya"].shortfall == 49_999.69
+  expect settled(campaign) == (Map(), gaya(0.31))
+}
+
+test "all that a district has had above its shortfall is overpaid" {
+  var campaign = first()
+  campaign.given.credit = gaya(50_000)
+  give(edit campaign, space("S1", 22, 8, 20))
+  expect settled(campaign) == (Map(), gaya(20_000))
+
+  campaign.ran["P1"] = printed(15)
+  expect settled(campaign) == (Map(), gaya(70_000))
+}
+
+// Returns none if the campaign is settled.
+fn refusal(campaign: Campaign) -> Text? {
+  _ = makegood.settle(campaign) catch problem { return problem.message() }
+  none
+}
+
+const largest: Price = 92_233_720_368_547_758.07
+
+test "a district with no placement can't have been given a paisa" {
+  message = "the district 'Purnia' has been given credit or a make-good, but has no placement"
+  var campaign = first()
+  campaign.circulation["Purnia"] = Edition { district: "Purnia", copies: 80_000 }
+  campaign.given.credit["Purnia"] = each(0.01, largest)
+  expect refusal(campaign) == message
+
+  campaign.given.credit["Purnia"] = 0
+  expect settled(campaign) == (gaya(50_000), Map())
+
+  campaign.given.make_goods = [space("S1", 27, 8, 10, "Purnia")]
+  expect refusal(campaign) == message
+
+  // It's the value that matters, and not what it counts for.
+  campaign.ran["S1"] = :missed
+  campaign.order.package_price = 0.1
+  expect refusal(campaign) == message
+
+  campaign.order.package_price = 0.09
+  expect refusal(campaign) is none
+}
+
+test "a district whose placement has a share of 0 is only overpaid" {
+  var campaign = first()
+  campaign.order.package_price = 0
+  campaign.given.credit = gaya(0.01)
+  expect settled(campaign) == (Map(), gaya(0.01))
+}
+
+test "the shortfall plus what's overpaid may be as much as the largest price, and no more" {
+  var campaign = first()
+  campaign.given.credit = gaya(largest)
+  expect settled(campaign) == (Map(), gaya(largest - 50_000))
+  expect settled(carried(campaign)) == settled(campaign)
+  expect statement_of(campaign).ends_with("₹92,23,37,20,36,84,97,758.07\n")
+
+  if each(true, false) { campaign.given.credit["Ara"] = 0.01 } else { campaign.ran["P2"] = :missed }
+  expect refusal(campaign)
+    == "the shortfall plus what's overpaid is too large: the most is ₹92,23,37,20,36,85,47,758.07"
+}
