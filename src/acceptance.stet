@@ -7,8 +7,9 @@ import ./pricing
 
 pub spec fn is_acceptable(campaign: Campaign) -> Bool {
   is_well_formed(campaign)
-    and values_are_within_shares(campaign)
-    and given_is_within_shares(campaign)
+    and gives_only_where_booked(campaign)
+    and values_fit(campaign)
+    and entitlement.shortfall_plus_overpaid(campaign) <= Int.max_value()
 }
 
 // What can be told before anything is valued.
@@ -61,6 +62,24 @@ pub spec fn is_taken(campaign: Campaign, slot: Placement) -> Bool {
 pub spec fn credits_known_districts(campaign: Campaign) -> Bool {
   every district, _ in campaign.given.credit {
     any _, edition in campaign.circulation { edition.district == district }
+  }
+}
+
+// No district without a placement has a paisa of credit, or a make-good that's valued at that much.
+pub spec fn gives_only_where_booked(campaign: Campaign) -> Bool {
+  (every district, amount in campaign.given.credit {
+    amount == 0 or entitlement.has_placement(campaign, district)
+  })
+    and every ad in campaign.given.make_goods {
+      pricing.paise_at_package_rate(campaign, ad) == 0
+        or entitlement.has_placement(campaign, entitlement.district_of(campaign, ad))
+    }
+}
+
+// The largest package price is the largest Int of paise.
+pub spec fn values_fit(campaign: Campaign) -> Bool {
+  every ad in campaign.given.make_goods {
+    pricing.paise_at_package_rate(campaign, ad) <= Int.max_value()
   }
 }
 

@@ -172,6 +172,24 @@ pub spec fn given_to(campaign: Campaign, district: Str) -> Int {
     + counted_in(campaign, campaign.given.make_goods, district)
 }
 
+pub spec fn has_placement(campaign: Campaign, district: Str) -> Bool {
+  any booked in campaign.order.placements { district_of(campaign, booked) == district }
+}
+
+// Each district that has a placement, once.
+pub spec fn booked_districts(campaign: Campaign) -> [Text] {
+  Set.of(campaign.order.placements.map(booked => district_of(campaign, booked))).keys()
+}
+
+pub spec fn overpaid_to(campaign: Campaign, district: Str) -> Int {
+  max(given_to(campaign, district) - shortfall_of(campaign, district), 0)
+}
+
+pub spec fn shortfall_plus_overpaid(campaign: Campaign) -> Int {
+  booked_districts(campaign)
+    .sum(district => shortfall_of(campaign, district) + overpaid_to(campaign, district))
+}
+
 // The rest of this file doesn't restate the rules. It rules out what would hurt either side.
 
 // The advertiser never pays for an ad that nobody saw, or that was due by the event and came after.

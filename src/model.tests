@@ -2,7 +2,7 @@
 // generated numbers, and calls nothing in the library. The half that values ads is in worlds.tests.
 import makegood
 import ./histories { History }
-import ./inputs { Placement, Price }
+import ./inputs { Copies, Placement, Price }
 import ./worlds { Hundredths, Row, Space, World, placement, slot_id }
 
 // Returns one district's replacements, each with its value in paise. A taken slot isn't among a
@@ -120,6 +120,19 @@ test "a campaign that's given its carry_forward gets nothing new" (history: Hist
   again = makegood.settle(campaign)
   expect again.replacements.is_empty() and again.credit_note.by_district.is_empty()
   expect again.carry_forward == campaign.given
+}
+
+test "no correction of an edition's copies blocks an order that's been settled" (
+  world: World,
+  paper: worlds.Paper,
+  copies: Copies,
+) {
+  var campaign = world.campaign()
+  campaign.given = makegood.settle(campaign).carry_forward
+  campaign.circulation[paper.title].copies = copies
+  again = makegood.settle(campaign)
+  expect again.already_given + again.replacement_value + again.credit_note.total
+    == again.shortfall + again.overpaid_total
 }
 
 test "a minimum only adds its top-ups, and leaves shares and faults alone" (world: World) {
