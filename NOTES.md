@@ -15,7 +15,8 @@
 4. A replacement never runs after the advertised event or the campaign's end, or on a day that's
    already gone to press.
 5. What was already given, plus new replacement value and credit, equals the shortfall plus what's
-   overpaid, in whole paise, in each district and in all. An overpaid district gets nothing new.
+   overpaid, in whole paise, in all and in each district, even one that's above its shares. An
+   overpaid district gets nothing new.
 6. A replacement only uses space that's really open, and no slot is given twice. It never has the id
    of an earlier make-good.
 7. No slot that's in time and isn't taken is left unused if its district's new credit would pay for
@@ -54,12 +55,12 @@
   the campaign ends, an event that's earlier than every placement, or a report that's for no placement
   or make-good, or is dated after `as_of` or more than 30 days before its booked date.
 - It's also refused for a make-good, or its report, that would be refused in a booking, a make-good
-  that's dated after the event, credit that's negative or is for a district that no edition has, or a
-  district that's been given more than its placements' shares together or has one make-good valued
-  above that. A make-good doesn't count as a placement in the refusals for having none, or for an
-  event before all of them.
-- The excess that a refusal gives is all that the district has been given, less its placements'
-  shares, and not less its shortfall. If several districts have too much, it names one of them.
+  that's dated after the event, credit that's negative or is for a district that no edition has, or
+  as decision 20 says. A make-good doesn't count as a placement in the refusals for having none, or
+  for an event before all of them.
+- A make-good is refused under decision 20 for its value, even if it was missed. If several districts
+  with no placement have been given something, the refusal names one of them. A district whose
+  placements have a share of 0 does have a placement, so it's only overpaid.
 - Names have to match exactly. Two ids among the placements, make-goods and slots, two districts'
   names, or two pages that the order weighs, are refused if they differ only in case, the kind or
   number of their spaces, invisible characters, or how a letter is encoded. That includes the common
@@ -105,6 +106,8 @@
 18. An order may promise a minimum for each spoiled placement. It's topped up once, however many faults
     it has, and before its district's shortfalls are pooled. A make-good is never topped up, and loses
     just what its faults cost.
-19. A campaign stays refused when a correction leaves a district with more than its shares, since
-    someone has to take the excess back. The refusal gives the excess, and what's taken back comes out
-    of `given`.
+19. A district that's been given more than its shares is settled like any overpaid one. Nor is a
+    make-good refused for being valued above those shares.
+20. Credit or a make-good, valued at a paisa or more, is refused in a district with no placement, and
+    the refusal names the district. A campaign is also refused if one make-good's value, or the total
+    shortfall plus all that's overpaid, is above the largest package price.

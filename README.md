@@ -123,13 +123,11 @@ The settlement and its JSON have these facts even if nothing was given, as `make
 `already_given`, `overpaid` (by district) and `overpaid_total`.
 
 A correction can leave a district with more than its placements' shares, as when a make-good that was
-credited as missed turns out to have run. The campaign is then refused, since someone has to take the
-excess back:
+credited as missed turns out to have run. It's settled like any overpaid district: all that it's had
+above its shortfall is overpaid, it gets nothing new, and other districts are settled as usual. Leave
+an ad that has run in `given`, or its district is paid twice.
 
-    makegood: the district 'Gaya' has been given more than its placements' shares, an excess of ₹20,000.00
-
-What's taken back comes out of `given`. So lower the district's credit there by that much, or remove
-a make-good that's been withdrawn, with any report of it, and settle again.
+Credit or a make-good that's valued at a paisa or more is refused in a district with no placement.
 
 ## The library
 
@@ -164,6 +162,8 @@ decimal places, and lengths are in centimetres with up to one.
 | `given` | What earlier settlements gave: the agreed `make_goods`, each with a placement's fields, and the `credit` by district. It needs both, though either may be empty. |
 
 A length may be up to 200 cm, an edition's copies up to 100 million, and a page weight up to 10,000.
+The price may be up to 92233720368547758.07 rupees. So may each make-good's value, and the total
+shortfall plus all that's overpaid.
 
 To catch a slip in the year, a campaign is refused if its event is earlier than every placement's
 booked date, or if a report is dated more than 30 days before its booked date. Smaller slips aren't
@@ -226,12 +226,11 @@ make-good counts for its value less only what its faults cost, whatever the mini
 - A district is listed exactly if it has a shortfall or has been given more than zero, with those two
   amounts and what's still owed or overpaid.
 - What was already given, plus new replacement value and credit, equals the shortfall plus what's
-  overpaid, to the paisa, in each district and in all. An overpaid district gets nothing new.
+  overpaid, to the paisa, in all and in each district, even one that's above its shares. An overpaid
+  district gets nothing new.
 - Nothing new takes a district above its shortfall.
-- What a district has been given and what it now gets never come to more than its placements' shares.
-- When a campaign that's otherwise in order is refused with an excess, that excess is all that the
-  district has been given, less its shares. But if one make-good alone is valued above those shares,
-  the refusal gives no excess ([REVIEWS.md](REVIEWS.md)).
+- If a campaign that's otherwise in order has given a paisa to a district with no placement, the
+  `Problem` names such a district.
 - `carry_forward` has the earlier make-goods and then the new, and each district's old and new credit
   summed, without zeros.
 - A campaign that's settled again with its `carry_forward`, and nothing else changed, is accepted, and
@@ -269,9 +268,10 @@ The rules that the proofs go by are written out in src/acceptance.stet, src/enti
 
 - Which shares get the spare paise, and the order in which slots are tried and narrowed. Whole
   settlements are compared with a plain model, on generated campaigns that include placements not yet
-  due, reports ahead of their day, a minimum, and earlier make-goods and credit.
-- Which problem a refusal names, and its words, including how an excess is written. Generated
-  campaigns are spoiled in each way.
+  due, reports ahead of their day, a minimum, and earlier make-goods and credit, both within the
+  shares and above them.
+- Which problem any other refusal names, and the words of them all. Generated campaigns are spoiled in
+  each way.
 - Which names count as one (src/names.stet). Generated names are typed in two ways.
 - Reading JSON. A missing or unknown field is refused, and a number's range is checked at run time, as
   it's read. That's how a negative minimum or credit is refused. Code that puts such a number in a

@@ -44,7 +44,6 @@ pub type MakeGood = accounts.MakeGood
 pub type Balance = accounts.Balance
 pub type Replacement = schedule.Replacement
 pub type Problem = validation.Problem
-pub type ExcessPaise = validation.ExcessPaise
 
 // A district that's due no credit is left out.
 pub data CreditNote { by_district: Map<Text, Price>, total: Rupees }
@@ -74,9 +73,11 @@ pub fn settle(campaign: Campaign) -> Settlement fails Problem uses nothing {
   // A campaign is refused only for one of the listed reasons, and always for those.
   claim succeeds == acceptance.is_acceptable(campaign)
 
-  // If a well-formed campaign is refused because a district has too much, the excess is exact.
-  claim if acceptance.is_well_formed(campaign) and fails :given_above_shares(district, excess) {
-    excess == entitlement.given_to(campaign, district) - entitlement.share_of(campaign, district)
+  // If a well-formed campaign has given to a district with no placement, the refusal names one.
+  claim if acceptance.is_well_formed(campaign)
+      and not acceptance.gives_only_where_booked(campaign) {
+    fails :given_without_placement(district)
+      and acceptance.is_given_without_placement(campaign, district)
   }
 
   // No campaign can make it crash or hang.
@@ -124,14 +125,6 @@ pub fn settle(campaign: Campaign) -> Settlement fails Problem uses nothing {
   // An overpaid district gets nothing new, so its excess can't be another's loss.
   claim if succeeds {
     every district, excess in result.overpaid { excess > 0 and newly_given(result, district) == 0 }
-  }
-
-  // However often an order is settled, no district gets more than its placements cost.
-  claim if succeeds {
-    every district: Text {
-      entitlement.given_to(campaign, district) + newly_given(result, district).units
-        <= accounts.share_in(result.assessments, district).units
-    }
   }
 
   // Nothing new takes a district above its shortfall. Its make-goods count for all their value but
@@ -310,9 +303,7 @@ pub fn settle(campaign: Campaign) -> Settlement fails Problem uses nothing {
   }
 
   prove every district: Text {
-    shortfall_in(assessments, district)
-      <= accounts.share_in(assessments, district)
-      <= campaign.order.package_price
+    shortfall_in(assessments, district) <= campaign.order.package_price
   }
 
   prove every district: Text { schedule.value_in(replacements, district) >= 0 }

@@ -105,16 +105,24 @@ test "the largest credit and make-goods are refused, and don't overflow" {
   expect settle(campaign).already_given.units == Int.max_value()
 
   campaign.given.make_goods = [largest_ad("M1", 11)]
-  third = i128(Int.max_value() / 3)
-  expect settle(campaign) fails :given_above_shares("Patna", third)
+  expect settle(campaign) fails :total_too_large
 
-  // This excess is more than any amount of money.
   campaign.given.make_goods = ["M1", "M2", "M3", "M4"].map(id => largest_ad(id, 11))
-  expect settle(campaign) fails :given_above_shares("Patna", 4 * third)
-  expect Problem.given_above_shares("Patna", 4 * third)
-    .message()
-    .ends_with("an excess of ₹1,22,97,82,93,82,47,30,344.08")
+  expect settle(campaign) fails :total_too_large
 
   campaign.order.placements = ["P1", "P2", "P3"].map(id => space(id, "Patna Rural", 1))
-  expect settle(campaign) fails :make_good_above_shares("M1", "Patna")
+  expect settle(campaign) fails :make_good_too_large("M1")
+}
+
+test "a make-good may be valued at the largest price and no more, even if it was missed" {
+  var campaign = largest_campaign()
+  campaign.order.placements = [space("P1", "Gaya", 1)]
+  campaign.given.make_goods = [space("M1", "Gaya", 9)]
+  campaign.ran = Map.of_pairs([("P1", :missed), ("M1", :missed)])
+  expect settle(campaign).make_goods[0].value.units == Int.max_value()
+
+  campaign.given.make_goods[0].height_cm += 0.1
+  expect settle(campaign) fails :make_good_too_large("M1")
+  expect Problem.make_good_too_large("M1").message()
+    == "M1: its value is too large: the most is ₹92,23,37,20,36,85,47,758.07"
 }

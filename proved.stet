@@ -2,7 +2,7 @@
 import ./makegood { Settlement, settle }
 import ./src/acceptance { look_alike }
 import ./src/accounts { amount_for }
-import ./src/entitlement { given_to, share_of, shortfall_of }
+import ./src/entitlement { given_to, has_placement, shortfall_of }
 import ./src/inputs { Campaign, Placement }
 import ./src/pricing
 import ./src/schedule { Replacement }
@@ -20,30 +20,27 @@ pub proof fn nothing_is_paid_twice(campaign: Campaign, first: Settlement, next: 
 
   // The new replacements count in full, so each district has now been given its shortfall.
   prove every district: Text {
-    shortfall_of(next, district) <= given_to(next, district) <= share_of(next, district)
+    shortfall_of(next, district) == shortfall_of(campaign, district)
+      and given_to(next, district)
+        == max(given_to(campaign, district), shortfall_of(campaign, district))
   } by {
     districts_are_unchanged(campaign, next, district)
     given_grows(campaign, first.replacements, next, district)
   }
 
-  prove every item in first.replacements {
-    item.value.units <= share_of(campaign, item.district)
-  } by {
-    value_is_within_district(first.replacements, item)
-    prove given_to(campaign, item.district) >= 0 by {
-      credit_is_within_given(campaign, item.district)
-    }
+  prove every item in first.replacements { has_placement(campaign, item.district) } by {
+    a_shortfall_needs_a_placement(campaign, item.district)
   }
 
-  values_stay_within_shares(campaign, first.replacements, next)
+  prove every district, _ in next.given.credit { has_placement(campaign, district) } by {
+    a_shortfall_needs_a_placement(campaign, district)
+    credit_is_within_given(campaign, district)
+    prove schedule.value_in(first.replacements, district) >= 0
+  }
+
+  recipients_stay_booked(campaign, first.replacements, next)
+  total_is_unchanged(campaign, next)
   make_goods_stay_sound(campaign, first.replacements, next)
-  prove every district, _ in next.given.credit {
-    any _, edition in next.circulation { edition.district == district }
-  } by {
-    credit_is_within_given(next, district)
-    a_share_needs_an_edition(next, district)
-  }
-
   stays_well_formed(campaign, first.replacements, next)
 
   // The steps above rule out each reason for a refusal.
@@ -104,28 +101,33 @@ proof fn credit_is_within_given(campaign: Campaign, district: Str) {
   claim amount_for(campaign.given.credit, district).units <= given_to(campaign, district)
 }
 
-proof fn a_share_needs_an_edition(campaign: Campaign, district: Str) {
-  require acceptance.can_be_priced(campaign) and share_of(campaign, district) > 0
-
-  claim any _, edition in campaign.circulation { edition.district == district }
-
-  prove any at in 0..campaign.order.placements.size {
-    entitlement.is_booked_in(campaign, at, district)
-  }
+proof fn a_shortfall_needs_a_placement(campaign: Campaign, district: Str) {
+  claim has_placement(campaign, district) or shortfall_of(campaign, district) == 0
 }
 
-proof fn values_stay_within_shares(
-  campaign: Campaign,
-  replacements: [Replacement],
-  next: Campaign,
-) {
+proof fn recipients_stay_booked(campaign: Campaign, replacements: [Replacement], next: Campaign) {
   require is_extended(campaign, replacements, next)
-  require acceptance.values_are_within_shares(campaign)
-  require every item in replacements { item.value.units <= share_of(campaign, item.district) }
+  require acceptance.gives_only_where_booked(campaign) and acceptance.values_fit(campaign)
+  require every item in replacements { has_placement(campaign, item.district) }
+  require every district, _ in next.given.credit { has_placement(campaign, district) }
 
-  claim acceptance.values_are_within_shares(next)
+  claim acceptance.gives_only_where_booked(next) and acceptance.values_fit(next)
+  claim acceptance.credits_known_districts(next)
 
   values_are_unchanged(campaign, next)
+}
+
+// Paying what's still owed changes neither the shortfall nor what's overpaid.
+proof fn total_is_unchanged(one: Campaign, other: Campaign) {
+  require differ_only_in_given(one, other)
+  require every district: Text {
+    shortfall_of(other, district) == shortfall_of(one, district)
+      and given_to(other, district) == max(given_to(one, district), shortfall_of(one, district))
+  }
+
+  claim entitlement.shortfall_plus_overpaid(other) == entitlement.shortfall_plus_overpaid(one)
+
+  prove entitlement.booked_districts(other) == entitlement.booked_districts(one)
 }
 
 proof fn make_goods_stay_sound(campaign: Campaign, replacements: [Replacement], next: Campaign) {
@@ -206,7 +208,6 @@ proof fn values_are_unchanged(one: Campaign, other: Campaign) {
 proof fn districts_are_unchanged(one: Campaign, other: Campaign, district: Str) {
   require differ_only_in_given(one, other)
 
-  claim entitlement.share_of(other, district) == entitlement.share_of(one, district)
   claim entitlement.shortfall_of(other, district) == entitlement.shortfall_of(one, district)
   claim entitlement.counted_in(other, one.given.make_goods, district)
     == entitlement.counted_in(one, one.given.make_goods, district)

@@ -6,10 +6,7 @@ import ./names
 import ./pricing
 
 pub spec fn is_acceptable(campaign: Campaign) -> Bool {
-  is_well_formed(campaign)
-    and gives_only_where_booked(campaign)
-    and values_fit(campaign)
-    and entitlement.shortfall_plus_overpaid(campaign) <= Int.max_value()
+  is_well_formed(campaign) and gives_only_where_booked(campaign) and amounts_fit(campaign)
 }
 
 // What can be told before anything is valued.
@@ -76,23 +73,22 @@ pub spec fn gives_only_where_booked(campaign: Campaign) -> Bool {
     }
 }
 
+pub spec fn is_given_without_placement(campaign: Campaign, district: Str) -> Bool {
+  not entitlement.has_placement(campaign, district)
+    and ((campaign.given.credit.get(district) else 0) > 0 or any ad in campaign.given.make_goods {
+      entitlement.district_of(campaign, ad) == district
+        and pricing.paise_at_package_rate(campaign, ad) > 0
+    })
+}
+
 // The largest package price is the largest Int of paise.
+pub spec fn amounts_fit(campaign: Campaign) -> Bool {
+  values_fit(campaign) and entitlement.shortfall_plus_overpaid(campaign) <= Int.max_value()
+}
+
 pub spec fn values_fit(campaign: Campaign) -> Bool {
   every ad in campaign.given.make_goods {
     pricing.paise_at_package_rate(campaign, ad) <= Int.max_value()
-  }
-}
-
-pub spec fn values_are_within_shares(campaign: Campaign) -> Bool {
-  every ad in campaign.given.make_goods {
-    pricing.paise_at_package_rate(campaign, ad)
-      <= entitlement.share_of(campaign, entitlement.district_of(campaign, ad))
-  }
-}
-
-pub spec fn given_is_within_shares(campaign: Campaign) -> Bool {
-  every district: Text {
-    entitlement.given_to(campaign, district) <= entitlement.share_of(campaign, district)
   }
 }
 

@@ -3,7 +3,7 @@ import time { Date }
 import ./acceptance
 import ./entitlement
 import ./faults { Assessment, Fault, Status }
-import ./inputs { Campaign, Percent, Placement, Price, Rupees }
+import ./inputs { Campaign, Percent, Placement, Price, Rupees, largest_amount }
 import ./pricing { RateCard }
 import ./validation { Problem }
 
@@ -23,15 +23,10 @@ pub data MakeGood {
 // Where a district stands before this settlement gives it anything.
 pub data Balance { shortfall: Price, given: Price, still_owed: Price, overpaid: Price }
 
-// A district's `share` is its placements' shares together.
-data Account { share: Price = 0, shortfall: Price = 0, given: Price = 0 }
+data Account { shortfall: Price = 0, given: Price = 0 }
 
-// An account for each district, in the order of the booking.
+// An account for each district that has a placement, in the order of the booking.
 type Accounts = Map<Text, Account>
-
-pub spec fn share_in(assessments: [Assessment], district: Str) -> Rupees {
-  assessments.sum(item => if item.district == district { item.share } else { 0 })
-}
 
 pub spec fn shortfall_in(assessments: [Assessment], district: Str) -> Rupees {
   assessments.sum(item => if item.district == district { item.shortfall } else { 0 })
@@ -77,27 +72,25 @@ pub spec fn lists(
     and item.overpaid.units == max(given - shortfall, 0)
 }
 
-// Whether each district's share and shortfall are those that follow from the campaign's bookings.
+// Whether each district's shortfall is the one that follows from the campaign's bookings.
 pub spec fn is_pooled(campaign: Campaign, assessments: [Assessment]) -> Bool {
   every district: Text {
-    share_in(assessments, district).units == entitlement.share_of(campaign, district)
-      and shortfall_in(assessments, district).units == entitlement.shortfall_of(campaign, district)
+    shortfall_in(assessments, district).units == entitlement.shortfall_of(campaign, district)
   }
 }
 
 pub proof fn pools_by_position(campaign: Campaign, assessments: [Assessment]) {
   require assessments.size == campaign.order.placements.size
   require every at, item in assessments {
-    item.share.units == pricing.share_at(campaign, at)
-      and item.shortfall.units == entitlement.shortfall_at(campaign, at)
+    item.shortfall.units == entitlement.shortfall_at(campaign, at)
       and item.district == entitlement.district_of(campaign, campaign.order.placements[at])
   }
 
   claim is_pooled(campaign, assessments)
 }
 
-// Returns the earlier make-goods and each district's balance. Fails if a district has been given
-// more than its placements' shares together, or has one make-good valued above that.
+// Returns the earlier make-goods and each district's balance. Fails if a district with no placement
+// has been given anything, or if an amount is too large to hold.
 pub fn reckon(
   campaign: Campaign,
   assessments: [Assessment],
@@ -106,14 +99,16 @@ pub fn reckon(
   proved require acceptance.names_are_known(campaign, campaign.given.make_goods)
   proved require acceptance.spells_pages_one_way(campaign)
   proved require is_pooled(campaign, assessments)
+  proved require assessments.map(item => item.district)
+    == campaign.order.placements.map(booked => entitlement.district_of(campaign, booked))
   proved require assessments.sum(item => item.share) == campaign.order.package_price
   proved require every item in assessments { item.shortfall <= item.share }
 
   claim succeeds
-    == (acceptance.values_are_within_shares(campaign)
-      and acceptance.given_is_within_shares(campaign))
-  claim if fails :given_above_shares(district, excess) {
-    excess == entitlement.given_to(campaign, district) - entitlement.share_of(campaign, district)
+    == (acceptance.gives_only_where_booked(campaign) and acceptance.amounts_fit(campaign))
+  claim if not acceptance.gives_only_where_booked(campaign) {
+    fails :given_without_placement(district)
+      and acceptance.is_given_without_placement(campaign, district)
   }
 
   claim if succeeds {
@@ -142,12 +137,16 @@ pub fn reckon(
     result.1.values().sum(item => item.shortfall) == assessments.sum(item => item.shortfall)
       and result.1.values().sum(item => item.given)
         == campaign.given.credit.values().sum() + result.0.sum(item => item.counts_for)
-      and result.1.values().sum(item => item.given) <= campaign.order.package_price
+      and result.1.values().sum(item => item.shortfall).units
+          + result.1.values().sum(item => item.overpaid).units
+        == entitlement.shortfall_plus_overpaid(campaign)
       and adds_up(result.1)
   }
 
   var accounts = pool_by_district(assessments)
-  make_goods = assess_make_goods(campaign, accounts)
+  card = RateCard(campaign)
+  validate_recipients(card, accounts)
+  make_goods = assess_make_goods(card)
   prove every at, ad in campaign.given.make_goods {
     if entitlement.is_blameless(campaign, ad) { make_goods[at].counts_for == make_goods[at].value }
   } by {
@@ -155,9 +154,7 @@ pub fn reckon(
   }
 
   enter_given(edit accounts, campaign.given.credit, make_goods)
-  prove every account in accounts.values() { account.given <= account.share }
-  prove accounts.values().sum(account => account.given)
-    <= accounts.values().sum(account => account.share)
+  validate_total(accounts)
   (make_goods, balances(accounts))
 }
 
@@ -172,43 +169,62 @@ fn pool_by_district(assessments: [Assessment]) -> Accounts {
   proved require assessments.sum(item => item.share.units) <= Int.max_value()
   proved require every item in assessments { item.shortfall <= item.share }
 
-  claim result.values().sum(account => account.share) == assessments.sum(item => item.share)
+  claim every district: Text {
+    result.has(district) == any item in assessments { item.district == district }
+  }
+
   claim result.values().sum(account => account.shortfall) == assessments.sum(item => item.shortfall)
   claim result.values().sum(account => account.given) == 0
   claim every district: Text {
-    account_of(result, district).share == share_in(assessments, district)
-      and account_of(result, district).shortfall == shortfall_in(assessments, district)
+    account_of(result, district).shortfall == shortfall_in(assessments, district)
       and account_of(result, district).given == 0
   }
 
   var accounts = Map<Text, Account>()
   for at, item in assessments {
     invariant every name: Text {
-      account_of(accounts, name).share == share_in(assessments[..at], name)
-    }
-
-    invariant every name: Text {
       account_of(accounts, name).shortfall == shortfall_in(assessments[..at], name)
     }
 
-    edit account = accounts.get_or_insert(item.district, Account {})
-    account.share += item.share
-    account.shortfall += item.shortfall
+    accounts.get_or_insert(item.district, Account {}).shortfall += item.shortfall
   }
 
   accounts
 }
 
-// Fails if a make-good is valued above its district's share, even if it counts for less.
-fn assess_make_goods(campaign: Campaign, accounts: Accounts) -> List<MakeGood> {
-  proved require acceptance.can_be_priced(campaign) and acceptance.reports_are_sound(campaign)
-  proved require acceptance.names_are_known(campaign, campaign.given.make_goods)
-  proved require every district: Text {
-    account_of(accounts, district).share.units == entitlement.share_of(campaign, district)
+// Nothing could have been owed to a district with no placement, so what it's been given is a slip.
+fn validate_recipients(card: RateCard, accounts: Accounts) {
+  proved require acceptance.names_are_known(card.campaign, card.campaign.given.make_goods)
+  proved require every name: Text {
+    accounts.has(name) == entitlement.has_placement(card.campaign, name)
   }
 
-  claim succeeds == acceptance.values_are_within_shares(campaign)
-  claim never fails :given_above_shares(_, _)
+  claim succeeds == acceptance.gives_only_where_booked(card.campaign)
+  claim if fails {
+    fails :given_without_placement(name)
+      and acceptance.is_given_without_placement(card.campaign, name)
+  }
+
+  for district, amount in card.campaign.given.credit {
+    if not accounts.has(district) and amount > 0 { fail Problem.given_without_placement(district) }
+  }
+
+  for ad in card.campaign.given.make_goods {
+    district = card.campaign.edition(ad.edition).district
+    if not accounts.has(district) and card.paise(ad) > 0 {
+      fail Problem.given_without_placement(district)
+    }
+  }
+}
+
+// Fails if a make-good's value is too large to hold, even if it counts for less.
+fn assess_make_goods(card: RateCard) -> List<MakeGood> {
+  spec campaign = card.campaign
+
+  proved require acceptance.reports_are_sound(campaign)
+  proved require acceptance.names_are_known(campaign, campaign.given.make_goods)
+
+  claim succeeds == acceptance.values_fit(campaign)
   claim if succeeds {
     result.size == campaign.given.make_goods.size
       and every at, ad in campaign.given.make_goods { describes(campaign, ad, result[at]) }
@@ -221,14 +237,11 @@ fn assess_make_goods(campaign: Campaign, accounts: Accounts) -> List<MakeGood> {
     }
   }
 
-  card = RateCard(campaign)
   var make_goods = List<MakeGood>()
-  for ad in campaign.given.make_goods {
-    district = campaign.edition(ad.edition).district
-    share = accounts.get(district)?.share else 0
+  for ad in card.campaign.given.make_goods {
     paise = card.paise(ad)
-    if paise > share.units { fail Problem.make_good_above_shares(ad.id, district) }
-    make_goods.push(assess(campaign, ad, Price.units(Int(paise))))
+    if paise > largest_amount.units { fail Problem.make_good_too_large(ad.id) }
+    make_goods.push(assess(card.campaign, ad, Price.units(Int(paise))))
   }
 
   make_goods
@@ -256,19 +269,17 @@ fn assess(campaign: Campaign, ad: Placement, value: Price) -> MakeGood {
   }
 }
 
-// Fails if a district has been given more than its share.
+// Fails if what a district has been given is too large to hold.
 fn enter_given(edit accounts: Accounts, credit: Map<Text, Price>, make_goods: [MakeGood]) {
   proved require every name: Text { account_of(accounts, name).given == 0 }
+  proved require every name, amount in credit { amount == 0 or accounts.has(name) }
+  proved require every item in make_goods { item.counts_for == 0 or accounts.has(item.district) }
 
   claim succeeds == every name: Text {
-    amount_for(credit, name) + counted_in(make_goods, name) <= account_of(old accounts, name).share
+    amount_for(credit, name) + counted_in(make_goods, name) <= largest_amount
   }
 
-  claim if fails :given_above_shares(name, excess) {
-    excess == excess_in(old accounts, credit, make_goods, name)
-  }
-
-  claim keeps_shares_and_shortfalls(old accounts, accounts)
+  claim keeps_shortfalls(old accounts, accounts)
   claim if succeeds {
     every name: Text {
       account_of(accounts, name).given == amount_for(credit, name) + counted_in(make_goods, name)
@@ -283,26 +294,20 @@ fn enter_given(edit accounts: Accounts, credit: Map<Text, Price>, make_goods: [M
   }
 
   for district, amount in credit {
-    invariant keeps_shares_and_shortfalls(old accounts, accounts)
+    invariant keeps_shortfalls(old accounts, accounts)
     invariant every name: Text {
       account_of(accounts, name).given == if _rest.has(name) { 0 } else { amount_for(credit, name) }
-    }
-
-    invariant every name: Text {
-      account_of(accounts, name).given <= account_of(accounts, name).share
     }
 
     invariant accounts.values().sum(account => account.given)
         + _rest.entry_list().sum(left => left.value)
       == (old accounts).values().sum(account => account.given) + credit.values().sum()
 
-    if not enter(edit accounts, district, amount) {
-      fail too_much(accounts, credit, make_goods, district)
-    }
+    enter(edit accounts, district, amount)
   }
 
   for at, item in make_goods {
-    invariant keeps_shares_and_shortfalls(old accounts, accounts)
+    invariant keeps_shortfalls(old accounts, accounts)
     invariant every name: Text {
       account_of(accounts, name).given
         == amount_for(credit, name) + counted_in(make_goods[..at], name)
@@ -313,77 +318,51 @@ fn enter_given(edit accounts: Accounts, credit: Map<Text, Price>, make_goods: [M
         + credit.values().sum()
         + make_goods[..at].sum(done => done.counts_for)
 
-    if not enter(edit accounts, item.district, item.counts_for) {
-      fail too_much(accounts, credit, make_goods, item.district)
-    }
+    enter(edit accounts, item.district, item.counts_for)
   }
 }
 
-// The excess covers all that the district has been given, even what's yet to be entered.
-fn too_much(
-  accounts: Accounts,
-  credit: Map<Text, Price>,
-  make_goods: [MakeGood],
-  district: Str,
-) -> Problem {
-  proved require excess_in(accounts, credit, make_goods, district) > 0
-
-  claim result is :given_above_shares(name, excess)
-    and name == district
-    and excess == excess_in(accounts, credit, make_goods, district)
-
-  var given = i128((credit.get(district) else 0).units)
-  for item in make_goods {
-    if item.district == district { given += item.counts_for.units }
-  }
-
-  share = accounts.get(district)?.share else 0
-  Problem.given_above_shares(district, given - share.units)
-}
-
-spec fn excess_in(
-  accounts: Accounts,
-  credit: Map<Text, Price>,
-  make_goods: [MakeGood],
-  district: Str,
-) -> Int {
-  amount_for(credit, district).units
-    + counted_in(make_goods, district).units
-    - account_of(accounts, district).share.units
-}
-
-spec fn keeps_shares_and_shortfalls(before: Accounts, after: Accounts) -> Bool {
-  after.values().sum(account => account.share) == before.values().sum(account => account.share)
-    and after.values().sum(account => account.shortfall)
+spec fn keeps_shortfalls(before: Accounts, after: Accounts) -> Bool {
+  after.values().sum(account => account.shortfall)
       == before.values().sum(account => account.shortfall)
     and every name: Text {
-      account_of(after, name).share == account_of(before, name).share
+      after.has(name) == before.has(name)
         and account_of(after, name).shortfall == account_of(before, name).shortfall
     }
 }
 
-// Returns false if the amount would take the district above its share.
-fn enter(edit accounts: Accounts, district: Str, amount: Price) -> Bool {
-  spec before = account_of(old accounts, district)
+fn enter(edit accounts: Accounts, district: Str, amount: Price) {
+  proved require amount == 0 or accounts.has(district)
 
-  claim result == (before.given + amount <= before.share)
-  claim keeps_shares_and_shortfalls(old accounts, accounts)
-  claim if result {
+  claim succeeds == (account_of(old accounts, district).given + amount <= largest_amount)
+  claim keeps_shortfalls(old accounts, accounts)
+  claim if succeeds {
     every name: Text {
       account_of(accounts, name).given
         == account_of(old accounts, name).given + if name == district { amount } else { 0 }
     }
   }
 
-  claim if result {
+  claim if succeeds {
     accounts.values().sum(account => account.given)
       == (old accounts).values().sum(account => account.given) + amount
   }
 
-  edit account = accounts.get_or_insert(district, Account {})
-  if amount > account.share - account.given { return false }
+  if amount == 0 { return }
+  edit account = accounts[district]
+
+  // All that a district has been given is within its shortfall or overpaid, so it's in the total.
+  if amount > largest_amount - account.given { fail Problem.total_too_large }
   account.given += amount
-  true
+}
+
+// No total in a settlement is more than the shortfall plus what's overpaid.
+fn validate_total(accounts: Accounts) {
+  claim succeeds
+    == (accounts.values().sum(account => max(account.shortfall, account.given)) <= largest_amount)
+
+  paise = accounts.values().sum(account => i128(max(account.shortfall, account.given).units))
+  if paise > largest_amount.units { fail Problem.total_too_large }
 }
 
 // Leaves out a district that has no shortfall and has been given nothing.

@@ -141,14 +141,6 @@ pub spec fn shortfall_at(campaign: Campaign, at: Int) -> Int {
   loss(campaign, booked, pricing.share_at(campaign, at))
 }
 
-pub spec fn share_of(campaign: Campaign, district: Str) -> Int {
-  range_list(0, campaign.order.placements.size).sum(at => if is_booked_in(campaign, at, district) {
-    pricing.share_at(campaign, at)
-  } else {
-    0
-  })
-}
-
 pub spec fn shortfall_of(campaign: Campaign, district: Str) -> Int {
   range_list(0, campaign.order.placements.size)
     .sum(at => if is_booked_in(campaign, at, district) { shortfall_at(campaign, at) } else { 0 })

@@ -7,6 +7,9 @@ pub type Price = Rupees where it >= 0, "can't be negative"
 pub type Percent = Int where 0 <= it <= 100
 pub type Cm = Decimal(1)
 
+// The most that Rupees holds, and so the largest package price.
+internal const largest_amount: Price = 92_233_720_368_547_758.07
+
 // These three limits are far beyond any newspaper. They keep a placement's weight within an Int.
 pub type Length = Cm where 0.1 <= it <= 200
 pub type Copies = Int where 1 <= it <= 100_000_000

@@ -150,9 +150,10 @@ type GivenFlaw =
   | printed_on_unknown_page
   | printed_too_early
   | slot_unlike_make_good(Difference)
-  | valued_above_shares
+  | value_too_large
+  | make_good_without_placement
+  | credit_without_placement
   | unknown_district
-  | given_above_shares(Paper)
 
 type Difference = id | edition | date | page
 
@@ -231,24 +232,36 @@ fn spoil_given(
       add(edit campaign, :slots, position, slot)
       :slot_unlike_make_good(slot.id, "X")
     }
-    :valued_above_shares => {
-      // At this price and size, it's worth more than the whole package.
+    :value_too_large => {
+      // At this size, it's worth more than the whole package.
       (ad.width_cm, ad.height_cm) = (200, 200)
+      keep_only_x(edit campaign, history)
+      campaign.order.package_price = Rupees.units(Int.max_value())
+      :make_good_too_large("X")
+    }
+    :make_good_without_placement => {
+      (ad.edition, ad.width_cm, ad.height_cm) = ("Ara City", 200, 200)
+      keep_only_x(edit campaign, history)
+      campaign.circulation["Ara City"] = Edition { district: "Ara", copies: 100_000 }
       campaign.order.package_price += 1
-      campaign.given.make_goods.swap(0, at)
-      :make_good_above_shares("X", paper.district)
+      :given_without_placement("Ara")
+    }
+    :credit_without_placement => {
+      campaign.circulation["Ara City"] = Edition { district: "Ara", copies: 1 }
+      campaign.given.credit["Ara"] = Rupees.units(1 + slack)
+      :given_without_placement("Ara")
     }
     :unknown_district => {
       campaign.given.credit["gaya"] = Rupees.units(slack)
       :unknown_district("gaya")
     }
-    :given_above_shares(credited) => {
-      campaign = history.campaign()
-      room = world.share_of(credited.district) - history.given_to(credited.district)
-      campaign.given.credit.get_or_insert(credited.district, 0) += Rupees.units(room + 1 + slack)
-      :given_above_shares(credited.district, 1 + slack)
-    }
   }
+}
+
+// At a higher price, another make-good could be worth a paisa in a district with no placement.
+fn keep_only_x(edit campaign: Campaign, history: History) {
+  campaign.given.make_goods.retain(ad => ad.id == "X")
+  for item in history.make_goods() { _ = campaign.ran.swap_remove(item.id) }
 }
 
 test "a flaw in what's been given is refused for it" (
@@ -260,6 +273,28 @@ test "a flaw in what's been given is refused for it" (
   var campaign = history.campaign()
   problem = spoil_given(edit campaign, history, flaw, position, slack)
   expect problem_with(campaign) == problem
+}
+
+test "the shortfall plus what's overpaid is refused at one paisa too many" (history: History) {
+  // Each district has a placement, and Patna has been given at least a paisa.
+  var both = history
+  for paper in [Paper.city, Paper.gaya] {
+    both.world.others.push(worlds.Booking { ..history.world.first, paper })
+  }
+
+  var campaign = both.campaign()
+  campaign.given.credit.get_or_insert("Patna", 0) += 0.01
+  before = makegood.settle(campaign)
+  largest = Rupees.units(Int.max_value())
+  room = largest - before.shortfall - before.overpaid_total
+  campaign.given.credit.get_or_insert("Gaya", 0) += room
+    + (before.districts.get("Gaya")?.still_owed else 0)
+  full = makegood.settle(campaign)
+  expect full.shortfall + full.overpaid_total == largest
+  expect problem_with(Campaign { ..campaign, given: full.carry_forward }) is none
+
+  campaign.given.credit["Gaya"] += 0.01
+  expect problem_with(campaign) == :total_too_large
 }
 
 fn last_year(day: Date) -> Date { Date { ..day, year: day.year - 1 } }

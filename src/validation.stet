@@ -1,15 +1,11 @@
 // Refuses input that can't be valued without a guess.
 import time { Date }
 import ./acceptance
-import ./inputs { Campaign, Placement }
-import ./money
+import ./inputs { Campaign, Placement, largest_amount }
+import ./money { rupees }
 import ./names
 
 const most_days_early = 30
-
-// What a district has been given beyond its shares, in paise. Several make-goods can add up to more
-// than Rupees holds.
-pub type ExcessPaise = i128 where it > 0
 
 pub type Problem =
   | no_placements
@@ -27,10 +23,11 @@ pub type Problem =
   | printed_too_early(id: Text, printed: Date, booked: Date)
   | event_before_bookings(event: Date)
   | make_good_after_event(id: Text)
-  | make_good_above_shares(id: Text, district: Text)
+  | make_good_too_large(id: Text)
   | slot_unlike_make_good(slot: Text, make_good: Text)
   | unknown_district(district: Text)
-  | given_above_shares(district: Text, excess_paise: ExcessPaise)
+  | given_without_placement(district: Text)
+  | total_too_large
 
 pub fn Problem.message(self) -> Text {
   match self {
@@ -52,16 +49,16 @@ pub fn Problem.message(self) -> Text {
     :event_before_bookings(event) =>
       "the event, {event}, is earlier than every placement (9999-12-31 stands for no event)"
     :make_good_after_event(id) => "{id}: it's a make-good that's dated after the event"
-    :make_good_above_shares(id, district) =>
-      "{id}: it's valued above the shares of all the placements in '{district}'"
+    :make_good_too_large(id) => "{id}: its value is too large: the most is {rupees(largest_amount)}"
     :slot_unlike_make_good(slot, make_good) =>
       "the open slot '{slot}' repeats the id of the make-good '{make_good}', but doesn't have "
         + "exactly its id, edition, date and page"
     :unknown_district(district) =>
       "credit is listed for '{district}', which is no edition's district"
-    :given_above_shares(district, excess_paise) =>
-      "the district '{district}' has been given more than its placements' shares, an excess of "
-        + money.rupees_of(excess_paise)
+    :given_without_placement(district) =>
+      "the district '{district}' has been given credit or a make-good, but has no placement"
+    :total_too_large =>
+      "the shortfall plus what's overpaid is too large: the most is {rupees(largest_amount)}"
   }
 }
 

@@ -187,3 +187,14 @@ assert minimum in topped_up, "nothing reached the minimum"
 assert min(topped_up) < minimum, "nothing stopped at its share"
 assert fourth["make_goods"] == third["make_goods"]
 assert not any("top_up" in item for item in fourth["make_goods"])
+
+# The copies of one district's editions are corrected so far down that it's above its shares.
+campaign["given"] = fourth["carry_forward"]
+credited = max(campaign["given"]["credit"], key=campaign["given"]["credit"].get)
+for edition in circulation.values():
+    if edition["district"] == credited:
+        edition["copies"] = 1
+
+fifth = settle()
+shares = sum(item["share"] for item in fifth["assessments"] if item["district"] == credited)
+assert fifth["districts"][credited]["given"] > shares

@@ -100,9 +100,8 @@ test "credit is for a district that an edition has, letter for letter" {
   expect refusal(campaign) == "credit is listed for 'gaya', which is no edition's district"
 }
 
-test "a district can't have been credited more than its shares" {
-  expect refusal(credited(50_000.01))
-    == "the district 'Gaya' has been given more than its placements' shares, an excess of ₹0.01"
+test "credit above a district's shares is overpaid" {
+  expect makegood.settle(credited(50_000.01)).overpaid == gaya(0.01)
 }
 
 test "a district with no placement can only have been given nothing" {
@@ -112,7 +111,7 @@ test "a district with no placement can only have been given nothing" {
   expect makegood.settle(campaign) == makegood.settle(first())
 
   campaign.given.credit["Patna"] = 0.01
-  expect makegood.settle(campaign) fails :given_above_shares("Patna", 1)
+  expect makegood.settle(campaign) fails :given_without_placement("Patna")
 }
 
 test "a make-good that's still to come counts in full" {
@@ -169,11 +168,10 @@ test "a make-good can't have a booking's id" {
   expect refusal(campaign) == "the id 'p2' is used twice"
 }
 
-test "credit and make-goods together can't be more than a district's shares" {
+test "credit and make-goods that together are above a district's shares are overpaid" {
   var campaign = again()
   campaign.given.credit["Gaya"] = 10_000.01
-  expect refusal(campaign)
-    == "the district 'Gaya' has been given more than its placements' shares, an excess of ₹0.01"
+  expect makegood.settle(campaign).overpaid == gaya(0.01)
 }
 
 test "a make-good can be dated on the day of the event, and no later" {
@@ -185,14 +183,15 @@ test "a make-good can be dated on the day of the event, and no later" {
   expect refusal(campaign) == "S1: it's a make-good that's dated after the event"
 }
 
-test "a make-good can't be valued above its district's shares, even if it was missed" {
-  var campaign = Campaign { ..each(again(), reported(20, :missed)), open_space: [] }
+test "a make-good may be valued above its district's shares, whether or not it was missed" {
+  var campaign = Campaign { ..again(), open_space: [] }
   campaign.given.make_goods[0].height_cm = 25.1
-  expect refusal(campaign) == "S1: it's valued above the shares of all the placements in 'Gaya'"
+  expect settled(campaign) == (60_200, [], 0)
+  expect settled(reported(20, :missed, campaign)) == (10_000, [], 40_000)
 
   campaign.given.make_goods[0].height_cm = 25
   campaign.given.credit.clear()
-  expect refusal(campaign) is none
+  expect refusal(each(campaign, reported(20, :missed, campaign))) is none
 }
 
 test "a make-good doesn't stand in for a booking" {

@@ -122,32 +122,26 @@ test "what a spoiled make-good loses isn't topped up" {
   expect settlement.already_given == 48_000 and settled(campaign) == ([], 0, 2000)
 }
 
-// Returns none if the campaign is settled.
-fn refusal(campaign: Campaign) -> Text? {
-  _ = makegood.settle(campaign) catch problem { return problem.message() }
-  none
-}
-
-test "a district with too much is refused, until its excess is taken out of what's given" {
-  expect refusal(again(22, 50_000))
-    == "the district 'Gaya' has been given more than its placements' shares, an excess of ₹20,000.00"
-  expect settled(again(22, 30_000)) == ([], 0, 0)
+test "a district with too much is overpaid, until its excess is taken out of what's given" {
+  expect makegood.settle(again(22, 50_000)).overpaid_total == 20_000
+  expect makegood.settle(again(22, 30_000)).overpaid_total == 0
+  expect settled(again(22, each(50_000, 30_000))) == ([], 0, 0)
 }
 
 // The rest aren't among the owner's cases.
 
-test "the excess is all that the district has been given beyond its shares" {
+test "all that a district has been given goes into what it's overpaid" {
   // The credit is too much by itself, and each make-good adds what it counts for.
   var campaign = again(23, 50_001)
   campaign.given.make_goods += [space("M1", 24, 8, 10, "Ara"), space("M2", 24, 8, 10)]
   campaign.given.credit["Ara"] = 500
-  expect makegood.settle(campaign) fails :given_above_shares("Gaya", 28_001_00)
+  expect makegood.settle(campaign).overpaid == Map.of_pairs([("Gaya", 28_001), ("Ara", 10_500)])
 }
 
-test "what's within the shares isn't part of the excess, and is then overpaid" {
+test "what's overpaid is counted from the topped-up shortfall, and not from the shares" {
   var campaign = again(22, 50_000)
   campaign.ran["P1"] = printed(16)
-  expect makegood.settle(campaign) fails :given_above_shares("Gaya", 20_000_00)
+  expect makegood.settle(campaign).overpaid_total == 58_000
 
   campaign.given.credit["Gaya"] -= 20_000
   expect makegood.settle(campaign).overpaid_total == 38_000

@@ -171,8 +171,9 @@ test "each refusal tells the bureau what to mend" with scenarios {
     expect run_edited(`"sports"`, `"Front"`)
       == refusal("'front' and 'Front' spell one page two ways")
 
-    expect run_edited(`"credit":{}`, `"credit":{"Gaya":110000.5}`) == refusal(
-      "the district 'Gaya' has been given more than its placements' shares, an excess of ₹1,00,000.50"
+    too_much = `"credit":{"Gaya":92233720368547758.07,"Patna":0.01}`
+    expect run_edited(`"credit":{}`, too_much) == refusal(
+      "the shortfall plus what's overpaid is too large: the most is ₹92,23,37,20,36,85,47,758.07"
     )
 
     var campaign = samples.campaign()
