@@ -1,5 +1,6 @@
 // The owner's cases for a later settlement and its statement, each of which changes one small
 // campaign.
+import json
 import makegood { AdSize, Campaign, Edition, FaultRule, Length, Order, Outcome, Placement, Price }
 import makegood { Printed, Rupees }
 import time { Date }
@@ -194,4 +195,20 @@ test "the shortfall plus what's overpaid may be as much as the largest price, an
   if each(true, false) { campaign.given.credit["Ara"] = 0.01 } else { campaign.ran["P2"] = :missed }
   expect refusal(campaign)
     == "the shortfall plus what's overpaid is too large: the most is ₹92,23,37,20,36,85,47,758.07"
+}
+
+test "a carry_forward names its order, which gets nothing new from it" {
+  expect json.encode(makegood.settle(first()).carry_forward)
+    == `{"order":"RO-1","make_goods":[],"credit":{"Gaya":50000.00}}`
+  expect settled(carried(first())) == (Map(), Map())
+}
+
+test "another order's carry_forward is refused, unless it names no order" {
+  var campaign = carried(first())
+  campaign.order.id = each("RO-2", "ro-1", "RO-1 ", "")
+  expect refusal(campaign)
+    == "what's given is for the order 'RO-1', but this order is '{campaign.order.id}'"
+
+  campaign.given = json.decode_strict<makegood.Given>(`{"make_goods":[],"credit":{"Gaya":50000}}`)
+  expect settled(campaign) == (Map(), Map())
 }
