@@ -1,4 +1,4 @@
-// The rule that compares two settlements of one order, and its proof. Nothing here is built.
+// The rules that compare two settlements, and their proofs. Nothing here is built.
 import ./makegood { Settlement, settle }
 import ./src/acceptance { look_alike }
 import ./src/accounts { amount_for }
@@ -46,6 +46,14 @@ pub proof fn nothing_is_paid_twice(campaign: Campaign, first: Settlement, next: 
   // The steps above rule out each reason for a refusal.
   prove acceptance.is_acceptable(next)
   nothing_owed_gets_nothing(next)
+}
+
+// No advertiser goes without because of what was given for another order.
+pub proof fn no_other_order_accepts_it(campaign: Campaign, other: Campaign) {
+  require settle(campaign) returns first and identical(other.given, first.carry_forward)
+  require other.order.id != campaign.order.id
+
+  claim settle(other) fails _
 }
 
 // What `settle` claims of its replacements, as far as it matters here.

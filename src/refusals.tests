@@ -297,6 +297,17 @@ test "the shortfall plus what's overpaid is refused at one paisa too many" (hist
   expect problem_with(campaign) == :total_too_large
 }
 
+test "a carry_forward is refused by any order with another id" (
+  history: History,
+  world: World,
+  id: Text,
+) {
+  var other = each(history.campaign(), world.campaign())
+  other.given = makegood.settle(history.campaign()).carry_forward
+  other.order.id = id
+  if id != "RO-1" { expect problem_with(other) is not none }
+}
+
 fn last_year(day: Date) -> Date { Date { ..day, year: day.year - 1 } }
 
 test "an event that's dated last year is never settled" (world: World) {
