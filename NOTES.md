@@ -24,7 +24,7 @@
 8. A narrowed ad keeps every rule that a replacement has, apart from filling its slot's width.
 9. A campaign is refused exactly for the reasons that are listed below.
 10. A campaign that's settled again with its `carry_forward`, and nothing else changed, is accepted,
-    and gets no new replacement or credit.
+    and gets no new replacement or credit. Any order with another id refuses that `carry_forward`.
 11. An ad that loses 0% is owed nothing, whatever the minimum.
 12. A shortfall is what the placement's faults cost plus its top-up, in whole paise, and no top-up is
     negative. A placement that loses more than 0% is owed at least the minimum, or its whole share if
@@ -56,8 +56,8 @@
   or make-good, or is dated after `as_of` or more than 30 days before its booked date.
 - It's also refused for a make-good, or its report, that would be refused in a booking, a make-good
   that's dated after the event, credit that's negative or is for a district that no edition has, or
-  as decision 20 says. A make-good doesn't count as a placement in the refusals for having none, or
-  for an event before all of them.
+  as decisions 20 and 21 say. A make-good doesn't count as a placement in the refusals for having none,
+  or for an event before all of them.
 - A make-good is refused under decision 20 for its value, even if it was missed. If several districts
   with no placement have been given something, the refusal names one of them. A district whose
   placements have a share of 0 does have a placement, so it's only overpaid.
@@ -71,7 +71,10 @@
   it counts for. It may be smaller than the smallest replacement.
 - A district is listed among the balances if its shortfall, or what it's been given, is above zero.
   They're in the order of the booking.
-- A credit of 0 in `given` counts as listing something, so the statement gains its three parts.
+- A credit of 0 in `given` counts as listing something, so the statement gains its three parts. An
+  `order` alone doesn't.
+- A `given` that's for another order is refused for that ahead of any other `Problem`. An `order` of
+  null is refused, and isn't taken as left out.
 
 ### Decided by the owner
 1. There's no rate card. The package price is split by area × copies × page weight, and the order
@@ -111,3 +114,5 @@
 20. Credit or a make-good, valued at a paisa or more, is refused in a district with no placement, and
     the refusal names the district. A campaign is also refused if one make-good's value, or the total
     shortfall plus all that's overpaid, is above the largest package price.
+21. `carry_forward` always has the order's id. A `given` whose `order` isn't exactly this order's id is
+    refused, naming both. One with no `order` is accepted.

@@ -69,6 +69,10 @@ A settlement only knows what it's told of an earlier one. So once one is accepte
 part of it was agreed, take the rest out of `given`. Then move `as_of` on, and report each make-good
 that's due in `ran`, under its id.
 
+`carry_forward` has the order's id as `order`, and a campaign with any other id is refused. A `given`
+with no `order`, such as an older one, is still accepted, but **it can't be checked,** so make sure that
+it's this order's.
+
 [examples/diwali-sale-again.json](examples/diwali-sale-again.json) does that three days later, when S1
 has run and S2 was missed:
 
@@ -80,6 +84,7 @@ has run and S2 was missed:
   "S2": { "outcome": "missed" }
 },
 "given": {
+  "order": "RO-4417",
   "make_goods": [
     { "id": "S1", "edition": "Patna City", "date": "2027-10-22", "page": "inside", "width_cm": 16, "height_cm": 13.8 },
     { "id": "S2", "edition": "Gaya", "date": "2027-10-23", "page": "page 3", "width_cm": 16, "height_cm": 25 }
@@ -148,8 +153,8 @@ pub fn credit_due(campaign_json: Str) -> Rupees {
 ## The input
 
 [examples/diwali-sale-again.json](examples/diwali-sale-again.json) shows every field but the order's
-`minimum_compensation`. Only that and `given` may be left out. Money is in rupees with up to two
-decimal places, and lengths are in centimetres with up to one.
+`minimum_compensation`. Only that, `given` and the `order` in `given` may be left out. Money is in
+rupees with up to two decimal places, and lengths are in centimetres with up to one.
 
 | Field | What it holds |
 |-|-|
@@ -159,7 +164,7 @@ decimal places, and lengths are in centimetres with up to one.
 | `fault_table` | Rows that say what `percent` of a share is lost by a fault of `at_least` some degree: days for `late`, percent of the area lost for `small`, and percent of the page's weight lost for `wrong_page`. |
 | `circulation` | Each edition's district and copies. |
 | `open_space` | The slots that are free for replacements. No slot may have the id of a placement. One with exactly a make-good's id, edition, date and page is taken, and is passed over. |
-| `given` | What earlier settlements gave: the agreed `make_goods`, each with a placement's fields, and the `credit` by district. It needs both, though either may be empty. |
+| `given` | What earlier settlements gave: the agreed `make_goods`, each with a placement's fields, and the `credit` by district. It needs both, though either may be empty. Its `order`, if it has one, has to be exactly the order's id. |
 
 A length may be up to 200 cm, an edition's copies up to 100 million, and a page weight up to 10,000.
 The price may be up to 92233720368547758.07 rupees. So may each make-good's value, and the total
@@ -231,10 +236,11 @@ make-good counts for its value less only what its faults cost, whatever the mini
 - Nothing new takes a district above its shortfall.
 - If a campaign that's otherwise in order has given a paisa to a district with no placement, the
   `Problem` names such a district.
-- `carry_forward` has the earlier make-goods and then the new, and each district's old and new credit
-  summed, without zeros.
+- `carry_forward` has the order's id, the earlier make-goods and then the new, and each district's old
+  and new credit summed, without zeros.
 - A campaign that's settled again with its `carry_forward`, and nothing else changed, is accepted, and
-  gets no new replacement or credit ([proved.stet](proved.stet)).
+  gets no new replacement or credit. Any order with another id refuses it ([proved.stet](proved.stet)).
+- If `given` names another order, the `Problem` has both ids, whatever else is wrong.
 
 **New replacements and credit**
 
@@ -259,7 +265,7 @@ make-good counts for its value less only what its faults cost, whatever the mini
 - They don't say which names are blank, or are one name typed in two ways. That's only tested.
 - They take the bureaus' figures as true. Two slots with different ids count as different space, and
   editions are in one district only if they give it the same name. `given` is taken as true too, so
-  whatever is left out of it is paid for again.
+  whatever is left out of it is paid for again, and one with no `order` may be another order's.
 
 The rules that the proofs go by are written out in src/acceptance.stet, src/entitlement.stet and the
 `spec fn`s beside the code.

@@ -73,6 +73,13 @@ pub fn settle(campaign: Campaign) -> Settlement fails Problem uses nothing {
   // A campaign is refused only for one of the listed reasons, and always for those.
   claim succeeds == acceptance.is_acceptable(campaign)
 
+  // What was given for another order is refused with both ids, whatever else is wrong.
+  claim if campaign.given.order is some(id) and id != campaign.order.id {
+    fails :given_for_another_order(given_for, order)
+      and given_for == id
+      and order == campaign.order.id
+  }
+
   // If a well-formed campaign has given to a district with no placement, the refusal names one.
   claim if acceptance.is_well_formed(campaign)
       and not acceptance.gives_only_where_booked(campaign) {
@@ -178,7 +185,8 @@ pub fn settle(campaign: Campaign) -> Settlement fails Problem uses nothing {
     }
   }
 
-  // All that's been given, old and new, is carried forward.
+  // All that's been given, old and new, is carried forward under the order's id.
+  claim if succeeds { result.carry_forward.order == campaign.order.id }
   claim if succeeds {
     carries(
       result.carry_forward, campaign.given, result.replacements, result.credit_note.by_district,
@@ -324,7 +332,7 @@ pub fn settle(campaign: Campaign) -> Settlement fails Problem uses nothing {
     overpaid_total: total(overpaid.values(), excess => excess),
     overpaid,
     replacement_value: total(replacements, item => item.value),
-    carry_forward: carry_forward(campaign.given, replacements, credit),
+    carry_forward: carry_forward(campaign.order.id, campaign.given, replacements, credit),
     replacements,
     credit_note: CreditNote {
       total: total(credit.values(), amount => amount),
@@ -475,12 +483,18 @@ fn compensate(
   (replacements, owed)
 }
 
-fn carry_forward(given: Given, replacements: [Replacement], new_credit: Map<Text, Price>) -> Given {
+fn carry_forward(
+  order: Str,
+  given: Given,
+  replacements: [Replacement],
+  new_credit: Map<Text, Price>,
+) -> Given {
   proved require every district: Text {
     amount_for(given.credit, district).units + amount_for(new_credit, district).units
       <= Int.max_value()
   }
 
+  claim result.order == order
   claim carries(result, given, replacements, new_credit)
 
   var credit = copy given.credit
@@ -495,7 +509,7 @@ fn carry_forward(given: Given, replacements: [Replacement], new_credit: Map<Text
   }
 
   credit.retain((_, amount) => amount > 0)
-  Given { make_goods: given.make_goods + replacements.map(item => item.placement), credit }
+  Given { order, make_goods: given.make_goods + replacements.map(item => item.placement), credit }
 }
 
 // No amount is negative, so if the total fits, so does each step on the way to it.

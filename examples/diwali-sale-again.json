@@ -45,6 +45,7 @@
     { "id": "S4", "edition": "Purnia", "date": "2027-10-28", "page": "front", "width_cm": 16, "height_cm": 25 }
   ],
   "given": {
+    "order": "RO-4417",
     "make_goods": [
       { "id": "S1", "edition": "Patna City", "date": "2027-10-22", "page": "inside", "width_cm": 16, "height_cm": 13.8 },
       { "id": "S2", "edition": "Gaya", "date": "2027-10-23", "page": "page 3", "width_cm": 16, "height_cm": 25 }

@@ -11,7 +11,8 @@ pub spec fn is_acceptable(campaign: Campaign) -> Bool {
 
 // What can be told before anything is valued.
 pub spec fn is_well_formed(campaign: Campaign) -> Bool {
-  can_be_priced(campaign)
+  names_no_other_order(campaign)
+    and can_be_priced(campaign)
     and ids_differ(campaign.order.placements)
     and ids_differ(campaign.open_space)
     and offers_no_booking(campaign)
@@ -25,6 +26,10 @@ pub spec fn is_well_formed(campaign: Campaign) -> Bool {
     and no_report_is_far_ahead(campaign, campaign.order.placements)
     and make_goods_are_sound(campaign)
     and credits_known_districts(campaign)
+}
+
+pub spec fn names_no_other_order(campaign: Campaign) -> Bool {
+  campaign.given.order is none or campaign.given.order == campaign.order.id
 }
 
 // Each make-good would pass as a booking, and is due by the event.

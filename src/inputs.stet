@@ -59,11 +59,13 @@ pub data FaultRule { fault: FaultKind, at_least: Degree, percent: Percent }
 
 // What earlier settlements of the order gave.
 pub data Given {
+  order: Text? = none,          // that order's id, without which it can't be checked
   make_goods: List<Placement>,  // the replacements that were agreed
   credit: Map<Text, Price>,     // by district
 }
 
-pub Given is Json
+// A null may be an id that was lost on the way, so it doesn't turn the check off.
+pub Given is Json { null_is_none = false }
 
 pub data Campaign {
   as_of: Date,  // the date of the last issue that has gone to press

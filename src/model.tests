@@ -87,6 +87,7 @@ fn expect_the_model(history: History) {
   expect settlement.already_given.units == history.given_to("Patna") + history.given_to("Gaya")
   expect in_paise(settlement.overpaid) == without_zeros(overpaid)
   expect settlement.overpaid_total.units == overpaid.values().sum()
+  expect settlement.carry_forward.order == "RO-1"
   expect in_paise(settlement.carry_forward.credit) == without_zeros(all_credit)
   expect settlement.carry_forward.make_goods
     == make_goods.map(item => item.placement()) + schedule.map(item => item.0)

@@ -305,7 +305,9 @@ test "a carry_forward is refused by any order with another id" (
   var other = each(history.campaign(), world.campaign())
   other.given = makegood.settle(history.campaign()).carry_forward
   other.order.id = id
-  if id != "RO-1" { expect problem_with(other) is not none }
+  if id != "RO-1" {
+    expect problem_with(other) == :given_for_another_order("RO-1", id)
+  }
 }
 
 fn last_year(day: Date) -> Date { Date { ..day, year: day.year - 1 } }

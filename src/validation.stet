@@ -22,6 +22,7 @@ pub type Problem =
   | printed_in_future(id: Text)
   | printed_too_early(id: Text, printed: Date, booked: Date)
   | event_before_bookings(event: Date)
+  | given_for_another_order(given_for: Text, order: Text)
   | make_good_after_event(id: Text)
   | make_good_too_large(id: Text)
   | slot_unlike_make_good(slot: Text, make_good: Text)
@@ -48,6 +49,8 @@ pub fn Problem.message(self) -> Text {
         + "its booked date, {booked}"
     :event_before_bookings(event) =>
       "the event, {event}, is earlier than every placement (9999-12-31 stands for no event)"
+    :given_for_another_order(given_for, order) =>
+      "what's given is for the order '{given_for}', but this order is '{order}'"
     :make_good_after_event(id) => "{id}: it's a make-good that's dated after the event"
     :make_good_too_large(id) => "{id}: its value is too large: the most is {rupees(largest_amount)}"
     :slot_unlike_make_good(slot, make_good) =>
@@ -70,6 +73,16 @@ spec fn has_unique_ids(placements: [Placement]) -> Bool {
 pub fn validate(campaign: Campaign) {
   claim succeeds == acceptance.is_well_formed(campaign)
   claim if succeeds { has_unique_ids(campaign.open_space) }
+  claim if campaign.given.order is some(id) and id != campaign.order.id {
+    fails :given_for_another_order(given_for, order)
+      and given_for == id
+      and order == campaign.order.id
+  }
+
+  // This comes first, since another order's make-goods and credit may be wrong in other ways too.
+  if campaign.given.order is some(id) and id != campaign.order.id {
+    fail Problem.given_for_another_order(id, campaign.order.id)
+  }
 
   if campaign.order.placements.is_empty() { fail Problem.no_placements }
   validate_placements(campaign, campaign.order.placements)

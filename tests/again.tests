@@ -46,7 +46,7 @@ fn credited(amount: Price) -> Campaign {
 
 // Gaya has been given S1, worth 40,000, and 10,000 of credit. S1 is still listed as open.
 fn again(other_slots: [Placement] = []) -> Campaign {
-  given = Given { make_goods: [space("S1", 22, 20)], credit: gaya(10_000) }
+  given = Given { order: "RO-1", make_goods: [space("S1", 22, 20)], credit: gaya(10_000) }
   Campaign { ..first(), open_space: first().open_space + other_slots, given }
 }
 
@@ -240,12 +240,17 @@ test "what a settlement gives is carried forward, and stays as it is if nothing 
 
 test "new credit is added to the old" {
   expect carried(reported(23, printed(23, 20)))
-    == Given { make_goods: [space("S1", 22, 20)], credit: gaya(18_000) }
+    == Given { order: "RO-1", make_goods: [space("S1", 22, 20)], credit: gaya(18_000) }
 }
 
 test "a missed make-good is carried forward too, ahead of the new ones" {
   expect carried(reported(23, :missed, again([space("S2", 24, 25), space("S3", 25, 20)])))
-    == Given { make_goods: [space("S1", 22, 20), space("S3", 25, 20)], credit: gaya(10_000) }
+    == Given {
+      order: "RO-1",
+      make_goods: [space("S1", 22, 20), space("S3", 25, 20)],
+      credit: gaya(10_000),
+    }
+
   expect carried(reported(20, :missed, again([space("S0", 21, 20)]))).make_goods
     == [space("S1", 22, 20), space("S0", 21, 20)]
 }

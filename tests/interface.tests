@@ -64,6 +64,7 @@ test "a caller can build every part of a campaign, and name every part of its se
     replacement_value: 300,
     credit_note: CreditNote { by_district: Map.of_pairs([("Gaya", 200)]), total: 200 },
     carry_forward: Given {
+      order: "RO-1",
       make_goods: [space("S1", 12, 3)],
       credit: Map.of_pairs([("Gaya", 200)]),
     },

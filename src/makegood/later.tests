@@ -212,3 +212,14 @@ test "another order's carry_forward is refused, unless it names no order" {
   campaign.given = json.decode_strict<makegood.Given>(`{"make_goods":[],"credit":{"Gaya":50000}}`)
   expect settled(campaign) == (Map(), Map())
 }
+
+test "an order alone is checked, and adds nothing to the statement" {
+  var campaign = first()
+  campaign.ran["P1"] = printed(15)
+  var next = carried(campaign)
+  expect next.given == makegood.Given { order: "RO-1", make_goods: [], credit: Map() }
+  expect statement_of(next) == statement_of(campaign)
+
+  next.order.id = "RO-2"
+  expect makegood.settle(next) fails :given_for_another_order("RO-1", "RO-2")
+}

@@ -130,6 +130,18 @@ test "a minimum that's negative, or isn't whole paise, is refused" with scenario
   })
 }
 
+test "the order in `given` may be left out, but can't be another's or null" with scenarios {
+  text = second_example.utf8_lossy()
+  with_tool(() => {
+    expect run_command("", input: text.replace(`"order": "RO-4417",`, ""))
+      == CommandResult { stdout: second_statement.utf8_lossy() }
+    expect run_command("", input: text.replace(`"order": "RO-4417"`, `"order": "RO-1"`))
+      == refusal("what's given is for the order 'RO-1', but this order is 'RO-4417'")
+    expect run_command("", input: text.replace(`"order": "RO-4417"`, `"order": null`))
+      == refusal("given.order: is null")
+  })
+}
+
 test "a missing file exits with 2" with scenarios {
   with_tool(() => {
     expect run_command("x")

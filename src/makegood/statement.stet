@@ -5,7 +5,8 @@ import printf
 import unicode { format_table }
 import ../money { rupees }
 
-// `given` is the settled campaign's. If it lists nothing, the parts about it are left out.
+// `given` is the settled campaign's. The parts about it are left out unless it lists a make-good or
+// a credit.
 pub fn text(settlement: Settlement, given: Given) -> Text {
   shows_given = not given.make_goods.is_empty() or not given.credit.is_empty()
   title = "Order {settlement.order} for {settlement.advertiser}, as of {settlement.as_of}"
