@@ -223,3 +223,23 @@ test "an order alone is checked, and adds nothing to the statement" {
   next.order.id = "RO-2"
   expect makegood.settle(next) fails :given_for_another_order("RO-1", "RO-2")
 }
+
+// Returns each row's days_early, as the settlement's JSON has it.
+fn days_early_in(campaign: Campaign, list: Str) -> List<Int> {
+  settlement = json.parse(json.encode(makegood.settle(campaign)))
+  settlement.at(list).items().map(item => item.at("days_early").int())
+}
+
+test "an ad that ran early says so, and loses nothing for it" {
+  var campaign = Campaign { ..first(), as_of: october(29) }
+  give(edit campaign, space("S1", 22), days_late: 6)
+  if edit campaign.ran["S1"] is :printed(ad) { ad.date = Date { year: 2027, month: 9, day: 28 } }
+  campaign.ran["P2"] = printed(14, 16, 20)
+
+  expect counted(campaign) == [50_000]
+  expect makegood.settle(campaign).assessments[1].shortfall == 2500
+  expect what_ran(campaign, "S1") == "24 days early, no fault"
+  expect what_ran(campaign, "P2") == "1 day early, 20% small (5%)"
+  expect days_early_in(campaign, "make_goods") == [24]
+  expect days_early_in(campaign, "assessments") == [0, 1]
+}
