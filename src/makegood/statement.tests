@@ -184,6 +184,15 @@ fn outcome_in(cell: Str) -> (Status, List<Fault>) {
   }
 }
 
+// Returns the days that the cell begins with, and the rest of it. 0 days aren't printed.
+fn days_early_in(cell: Str) -> (Int, Str) {
+  (words, after) = cell.cut_text(" early, ")
+  rest = after else return (0, cell)
+  days = words.cut(' ').0.to_int() else panic("'{cell}' doesn't begin with a number")
+  expect days > 0 and words == if days == 1 { "1 day" } else { "{days} days" }
+  (days, rest)
+}
+
 // A top-up comes last, and one of 0 isn't printed.
 fn what_ran_in(cell: Str) -> (Status, List<Fault>, Rupees) {
   (outcome, added) = cell.cut_text(", topped up by ")
@@ -297,4 +306,14 @@ test "a later statement's columns add up too" (history: History) {
   expect reading.districts.sum(row => amount_in(row[3])) == replaced + credit
   expect reading.districts.sum(row => amount_in(row[4])) == overpaid
   expect given + replaced + credit == shortfall + overpaid
+}
+
+// This goes by the generated days, so it notices what the settlement leaves out too.
+test "a row begins with the days by which its ad was early, if it was" (history: History) {
+  reading = read_statement(statement_of(with_credit_listed(history)), has_given: true)
+  outcomes = reading.placements.map(row => row[5]) + reading.make_goods.map(row => row[6])
+  for at, booking in history.world.bookings() + history.make_goods().map(item => item.booking) {
+    days = if booking.report is :printed(ad) { max(booking.ad.day - ad.day, 0) } else { 0 }
+    expect days_early_in(outcomes[at]).0 == days
+  }
 }
