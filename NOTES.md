@@ -81,7 +81,8 @@
    gives the weight of each page.
 2. Several faults add up, to at most 100%.
 3. An ad that slipped past the event is wholly lost, whatever the fault table says.
-4. An ad that ran up to 30 days early isn't at fault. A report that's earlier still is refused.
+4. An ad that ran up to 30 days early isn't at fault, but the settlement and the statement say how early
+   it was. A report that's earlier still is refused.
 5. Make-goods are owed to a district, whose shortfalls are pooled, and not to each placement.
 6. An edition serves one district. A district may have several editions, and any of them may carry
    its make-goods.

@@ -174,6 +174,10 @@ To catch a slip in the year, a campaign is refused if its event is earlier than 
 booked date, or if a report is dated more than 30 days before its booked date. Smaller slips aren't
 caught, and nor are most slips in the year of another date.
 
+Running early costs nothing, but may be a slip in the report's date, so check any row whose "What ran"
+begins with it, as in "24 days early, no fault". In the settlement and its JSON, each placement and
+earlier make-good has `days_early`, the days by which it was printed before its date, or 0.
+
 Space that repeats a booking, a make-good or a slot under another id can't be told from real space, so it's used.
 
 ## How it settles
@@ -207,8 +211,8 @@ These are about `settle`, for every `Campaign`.
 
 - Each booked placement is assessed once, in its own edition and district.
 - The shares add up to the package price, and each is within a paisa of its exact proportion.
-- Each placement's status, its faults and their degrees are those of what ran. Its shortfall is what
-  step 2 above gives: what its faults cost, to the nearest paisa, plus its top-up.
+- Each placement's status, days early, faults and their degrees are those of what ran. Its shortfall is
+  what step 2 above gives: what its faults cost, to the nearest paisa, plus its top-up.
 - An ad that loses 0% is owed nothing, whatever the minimum. Any other is owed at least the minimum, or
   else its whole share. No top-up is negative, or takes a shortfall above the minimum.
 - With a minimum of 0, no placement is topped up.

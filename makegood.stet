@@ -39,6 +39,7 @@ pub type Degree = inputs.Degree
 // The parts of a settlement, and the reasons for a refusal.
 pub type Assessment = faults.Assessment
 pub type Status = faults.Status
+pub type DaysEarly = faults.DaysEarly
 pub type Fault = faults.Fault
 pub type MakeGood = accounts.MakeGood
 pub type Balance = accounts.Balance

@@ -2,7 +2,7 @@
 import time { Date }
 import ./acceptance
 import ./entitlement
-import ./faults { Assessment, Fault, Status }
+import ./faults { Assessment, DaysEarly, Fault, Status }
 import ./inputs { Campaign, Percent, Placement, Price, Rupees, largest_amount }
 import ./pricing { RateCard }
 import ./validation { Problem }
@@ -14,6 +14,7 @@ pub data MakeGood {
   district: Text,
   date: Date,
   status: Status,
+  days_early: DaysEarly,
   faults: List<Fault>,
   lost_percent: Percent,
   value: Price,
@@ -52,6 +53,7 @@ pub spec fn describes(campaign: Campaign, ad: Placement, item: MakeGood) -> Bool
     and item.district == entitlement.district_of(campaign, ad)
     and item.value.units == pricing.paise_at_package_rate(campaign, ad)
     and item.status == entitlement.status(campaign, ad)
+    and item.days_early == entitlement.days_early(campaign, ad)
     and entitlement.lists_the_faults(campaign, ad, item.faults)
     and item.lost_percent == entitlement.lost_percent(campaign, ad)
     and item.counts_for.units == entitlement.counts_for(campaign, ad)
@@ -262,6 +264,7 @@ fn assess(campaign: Campaign, ad: Placement, value: Price) -> MakeGood {
     district: campaign.edition(ad.edition).district,
     date: ad.date,
     status: judged.status,
+    days_early: judged.days_early,
     faults: judged.faults,
     lost_percent: judged.lost_percent,
     value,

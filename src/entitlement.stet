@@ -11,6 +11,7 @@ import ./pricing
 // its top-up, the shortfall is the nearest paisa, and half a paisa goes to the advertiser.
 pub spec fn is_met(campaign: Campaign, booked: Placement, item: Assessment) -> Bool {
   item.status == status(campaign, booked)
+    and item.days_early == days_early(campaign, booked)
     and item.lost_percent == lost_percent(campaign, booked)
     and -50
       < (item.shortfall - item.top_up).units * 100 - item.share.units * item.lost_percent
@@ -30,6 +31,11 @@ pub spec fn status(campaign: Campaign, booked: Placement) -> Status {
       :printed
     }
   }
+}
+
+pub spec fn days_early(campaign: Campaign, booked: Placement) -> Int {
+  some(:printed(ad)) = campaign.ran.get(booked.id) else return 0
+  if ad.date < booked.date { time.days_between(ad.date, booked.date) } else { 0 }
 }
 
 pub spec fn lost_percent(campaign: Campaign, booked: Placement) -> Int {

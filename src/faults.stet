@@ -10,11 +10,15 @@ pub type Status =
   | missed       // it never ran, so it's wholly lost
   | after_event  // it ran too late for any reader to act on it, so it's wholly lost
 
+// The days by which an ad was printed before its date, or 0. It's no fault, but may show a slip.
+pub type DaysEarly = Int where it >= 0
+
 pub data Fault { kind: FaultKind, degree: Degree, percent: Percent }
 
 // What became of a booked placement or a make-good.
 pub data Verdict {
   status: Status,
+  days_early: DaysEarly,
   faults: List<Fault>,
   lost_percent: Percent,
   cost: Price,  // that percentage of the ad's worth
@@ -25,6 +29,7 @@ pub data Assessment {
   edition: Text,
   district: Text,
   status: Status,
+  days_early: DaysEarly,
   faults: List<Fault>,
   lost_percent: Percent,
   share: Price,
@@ -45,7 +50,7 @@ pub fn assess(campaign: Campaign, booked: Placement, share: Price) -> Assessment
     result.shortfall == 0
   }
 
-  Verdict { status, faults, lost_percent, cost } = judge(campaign, booked, share)
+  Verdict { status, days_early, faults, lost_percent, cost } = judge(campaign, booked, share)
 
   // No ad is compensated beyond its share, even if the minimum is more.
   least = if lost_percent > 0 { min(campaign.order.minimum_compensation, share) } else { 0 }
@@ -56,6 +61,7 @@ pub fn assess(campaign: Campaign, booked: Placement, share: Price) -> Assessment
     edition: booked.edition,
     district: campaign.edition(booked.edition).district,
     status,
+    days_early,
     faults,
     lost_percent,
     share,
@@ -68,6 +74,7 @@ pub fn judge(campaign: Campaign, ad: Placement, worth: Price) -> Verdict {
   proved require can_be_assessed(campaign, ad)
 
   claim result.status == entitlement.status(campaign, ad)
+  claim result.days_early == entitlement.days_early(campaign, ad)
   claim entitlement.lists_the_faults(campaign, ad, result.faults)
   claim result.lost_percent == entitlement.lost_percent(campaign, ad)
   claim result.cost.units == entitlement.loss_by_faults(campaign, ad, worth.units)
@@ -79,7 +86,12 @@ pub fn judge(campaign: Campaign, ad: Placement, worth: Price) -> Verdict {
     :pending | :printed => min(faults.sum(fault => fault.percent), 100)
   }
 
-  Verdict { status, faults, lost_percent, cost: percent_of(worth, lost_percent) }
+  days_early = match campaign.ran.get(ad.id) {
+    some(:printed(printed)) => max(time.days_between(printed.date, ad.date), 0)
+    else => 0
+  }
+
+  Verdict { status, days_early, faults, lost_percent, cost: percent_of(worth, lost_percent) }
 }
 
 spec fn can_be_assessed(campaign: Campaign, booked: Placement) -> Bool {

@@ -129,6 +129,9 @@ def check_statement(settlement, has_given):
     statement = run().decode()
     assert statement.count("\n") > count + len(settlement["replacements"])
 
+    days = [item["days_early"] for item in settlement["assessments"] + settlement["make_goods"]]
+    assert re.findall(r"  (\d+) days? early, ", statement) == [str(n) for n in days if n]
+
     amounts = amounts_in(settlement["assessments"], ["share", "shortfall"])
     if has_given:
         amounts += amounts_in(settlement["make_goods"], ["value", "counts_for"])

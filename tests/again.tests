@@ -127,6 +127,7 @@ test "a late make-good counts for its value less what it lost" {
       district: "Gaya",
       date: october(22),
       status: :printed,
+      days_early: 0,
       faults: [Fault { kind: :late, degree: 1, percent: 20 }],
       lost_percent: 20,
       value: 40_000,

@@ -102,6 +102,7 @@ test "a report that's more than 30 days early is refused" {
   var campaign = gaya()
   campaign.ran["P1"] = printed(Date { year: 2027, month: 9, day: 15 })
   expect settled(campaign) == ("", 0)
+  expect makegood.settle(campaign).assessments[0].days_early == 30
 
   campaign.ran["P1"] = printed(Date { year: 2027, month: 9, day: 14 })
   expect refusal(campaign)

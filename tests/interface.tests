@@ -39,6 +39,7 @@ test "a caller can build every part of a campaign, and name every part of its se
     edition: "Gaya",
     district: "Gaya",
     status: Status.printed,
+    days_early: 0,
     faults: [Fault { kind: :late, degree: 1, percent: 50 }],
     lost_percent: 50,
     share: 1000,

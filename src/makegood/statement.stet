@@ -35,7 +35,7 @@ fn placements(assessments: [Assessment]) -> Text {
       rupees(item.share),
       "{item.lost_percent}%",
       rupees(item.shortfall),
-      what_ran(item.status, item.faults, item.top_up),
+      what_ran(item.status, item.days_early, item.faults, item.top_up),
     ])
   }
 
@@ -56,7 +56,7 @@ fn make_goods(items: [MakeGood]) -> Text {
       rupees(item.value),
       "{item.lost_percent}%",
       rupees(item.counts_for),
-      what_ran(item.status, item.faults),
+      what_ran(item.status, item.days_early, item.faults),
     ])
   }
 
@@ -80,7 +80,7 @@ fn districts(balances: Map<Text, Balance>) -> Text {
   format_table(rows, [:left, :right, :right, :right, :right])
 }
 
-fn what_ran(status: Status, faults: [Fault], top_up: Rupees = 0) -> Text {
+fn what_ran(status: Status, days_early: Int, faults: [Fault], top_up: Rupees = 0) -> Text {
   outcome: Text = match status {
     :pending => "not due yet"
     :missed => "never ran"
@@ -89,7 +89,9 @@ fn what_ran(status: Status, faults: [Fault], top_up: Rupees = 0) -> Text {
     :printed => faults.map(fault => "{describe(fault)} ({fault.percent}%)").join(", ")
   }
 
-  if top_up > 0 { "{outcome}, topped up by {rupees(top_up)}" } else { outcome }
+  early = if days_early > 0 { "{days_early.with_noun("day", "days")} early, " } else { "" }
+  topped_up = if top_up > 0 { ", topped up by {rupees(top_up)}" } else { "" }
+  "{early}{outcome}{topped_up}"
 }
 
 fn describe(fault: Fault) -> Text {

@@ -33,7 +33,7 @@ test "a tiny loss of size, and an ad after the event, are put in words" {
   campaign.ran["P1"] = printed(6, "front")
   campaign.ran["P2"] = printed(2, height_cm: 19.9)
   expect makegood.settle(campaign).assessments
-      .map(item => what_ran(item.status, item.faults, item.top_up))
+      .map(item => what_ran(item.status, item.days_early, item.faults, item.top_up))
     == ["ran after the event", "under 1% small (0%)", "no fault"]
 }
 
@@ -194,12 +194,13 @@ fn days_early_in(cell: Str) -> (Int, Str) {
 }
 
 // A top-up comes last, and one of 0 isn't printed.
-fn what_ran_in(cell: Str) -> (Status, List<Fault>, Rupees) {
-  (outcome, added) = cell.cut_text(", topped up by ")
+fn what_ran_in(cell: Str) -> (Int, Status, List<Fault>, Rupees) {
+  (days_early, rest) = days_early_in(cell)
+  (outcome, added) = rest.cut_text(", topped up by ")
   (status, faults) = outcome_in(outcome)
   top_up = added.map(amount_in)
   expect top_up != 0
-  (status, faults, top_up else 0)
+  (days_early, status, faults, top_up else 0)
 }
 
 fn as_printed(listed: [Fault]) -> List<Fault> {
@@ -218,7 +219,8 @@ fn expect_the_rows(campaign: Campaign, settlement: Settlement) -> Reading {
       reading.placements[at] else panic("a placement has six cells")
     expect (id, edition, lost) == (item.placement, item.edition, "{item.lost_percent}%")
     expect amount_in(share) == item.share and amount_in(shortfall) == item.shortfall
-    expect what_ran_in(outcome) == (item.status, as_printed(item.faults), item.top_up)
+    expect what_ran_in(outcome)
+      == (item.days_early, item.status, as_printed(item.faults), item.top_up)
   }
 
   expect reading.schedule.size == settlement.replacements.size
@@ -278,7 +280,7 @@ test "a later statement's rows and totals are the settlement's" (history: Histor
     ad = campaign.given.make_goods[at]
     expect (id, edition, date, lost) == (ad.id, ad.edition, "{ad.date}", "{item.lost_percent}%")
     expect amount_in(value) == item.value and amount_in(counts_for) == item.counts_for
-    expect what_ran_in(outcome) == (item.status, as_printed(item.faults), 0)
+    expect what_ran_in(outcome) == (item.days_early, item.status, as_printed(item.faults), 0)
   }
 
   expect reading.districts.map(row => row[0]) == settlement.districts.keys()
