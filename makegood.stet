@@ -288,6 +288,11 @@ pub fn settle(campaign: Campaign) -> Settlement fails Problem uses nothing {
   validation.validate(campaign)
   assessments = assess_all(campaign)
   (make_goods, districts) = accounts.reckon(campaign, assessments)
+  prove accounts.adds_up(districts)
+  prove districts.values().sum(item => item.shortfall) == assessments.sum(item => item.shortfall)
+  prove districts.values().sum(item => item.still_owed) <= assessments.sum(item => item.shortfall)
+  prove districts.values().sum(item => item.given).units <= Int.max_value()
+  prove districts.values().sum(item => item.overpaid).units <= Int.max_value()
   overpaid = accounts.column(districts, balance => balance.overpaid)
   (replacements, credit) = compensate(campaign, districts)
 
@@ -318,6 +323,8 @@ pub fn settle(campaign: Campaign) -> Settlement fails Problem uses nothing {
   prove every district: Text { schedule.value_in(replacements, district) >= 0 }
   prove assessments.sum(item => item.shortfall) <= campaign.order.package_price
   prove overpaid.values().sum() == districts.values().sum(item => item.overpaid)
+  prove replacements.sum(item => item.value) + credit.values().sum()
+    == districts.values().sum(item => item.still_owed)
   prove replacements.sum(item => item.value) + credit.values().sum() <= campaign.order.package_price
 
   Settlement {
@@ -413,6 +420,9 @@ fn assess_all(campaign: Campaign) -> List<Assessment> {
 
   claim result.sum(item => item.share) == campaign.order.package_price
   claim every item in result { item.shortfall <= item.share }
+  claim every item in result {
+    honors_minimum(campaign.order, item.lost_percent, item.share, item.shortfall, item.top_up)
+  }
 
   shares = pricing.shares(campaign)
   var assessments = List<Assessment>()

@@ -163,6 +163,7 @@ proof fn make_goods_stay_sound(campaign: Campaign, replacements: [Replacement], 
 proof fn stays_well_formed(campaign: Campaign, replacements: [Replacement], next: Campaign) {
   require is_extended(campaign, replacements, next)
   require acceptance.make_goods_are_sound(next) and acceptance.credits_known_districts(next)
+  require next.given.order == campaign.order.id
 
   claim acceptance.is_well_formed(next)
 }

@@ -155,16 +155,79 @@ pub fn reckon(
     entitlement.blameless_loses_nothing(campaign, ad)
   }
 
+  proof given_is_within_total(campaign)
   enter_given(edit accounts, campaign.given.credit, make_goods)
+  proof totals_by_district(campaign, accounts)
   validate_total(accounts)
   (make_goods, balances(accounts))
+}
+
+proof fn given_is_within_total(campaign: Campaign) {
+  require acceptance.gives_only_where_booked(campaign)
+
+  claim every district: Text {
+    entitlement.given_to(campaign, district) <= entitlement.shortfall_plus_overpaid(campaign)
+  }
+
+  prove every district: Text { entitlement.shortfall_of(campaign, district) >= 0 }
+  prove every district: Text {
+    entitlement.has_placement(campaign, district) or entitlement.given_to(campaign, district) == 0
+  }
+
+  prove every district: Text {
+    entitlement.booked_districts(campaign).has(district)
+      == entitlement.has_placement(campaign, district)
+  }
+
+  prove every district in entitlement.booked_districts(campaign) {
+    entitlement.shortfall_of(campaign, district) + entitlement.overpaid_to(campaign, district)
+      <= entitlement.shortfall_plus_overpaid(campaign)
+  }
+}
+
+proof fn totals_by_district(campaign: Campaign, accounts: Accounts) {
+  require every name: Text {
+    accounts.has(name) == entitlement.has_placement(campaign, name)
+  }
+
+  require every name: Text {
+    account_of(accounts, name).shortfall.units == entitlement.shortfall_of(campaign, name)
+      and account_of(accounts, name).given.units == entitlement.given_to(campaign, name)
+  }
+
+  claim accounts.values().sum(account => max(account.shortfall, account.given)).units
+    == entitlement.shortfall_plus_overpaid(campaign)
+
+  districts = entitlement.booked_districts(campaign)
+  prove every name: Text { districts.has(name) == accounts.keys().has(name) }
+  differ_only_in_order(accounts.keys(), districts)
+  prove accounts.values().map(account => max(account.shortfall, account.given).units)
+    == accounts.keys().map(
+      name => entitlement.shortfall_of(campaign, name) + entitlement.overpaid_to(campaign, name)
+    )
+  permutation_sum(
+    accounts.keys(),
+    districts,
+    name => entitlement.shortfall_of(campaign, name) + entitlement.overpaid_to(campaign, name),
+  )
+}
+
+proof fn differ_only_in_order<T: Exact>(one: [T], other: [T]) {
+  require one.all_distinct(item => item) and other.all_distinct(item => item)
+  require every item in one { other.has(item) }
+  require every item in other { one.has(item) }
+
+  claim is_permutation(one, other)
+
+  prove every item in one { one.count_of(item) == other.count_of(item) }
+  prove every item in other { one.count_of(item) == other.count_of(item) }
 }
 
 pub spec fn adds_up(districts: Map<Text, Balance>) -> Bool {
   items = districts.values()
   items.sum(item => item.given) + items.sum(item => item.still_owed)
       == items.sum(item => item.shortfall) + items.sum(item => item.overpaid)
-    and items.sum(item => item.overpaid) <= items.sum(item => item.given)
+    and items.sum(item => item.still_owed) <= items.sum(item => item.shortfall)
 }
 
 fn pool_by_district(assessments: [Assessment]) -> Accounts {
@@ -382,6 +445,8 @@ fn balances(accounts: Accounts) -> Map<Text, Balance> {
   claim result.values().sum(item => item.shortfall)
     == accounts.values().sum(account => account.shortfall)
   claim result.values().sum(item => item.given) == accounts.values().sum(account => account.given)
+  claim result.values().sum(item => item.shortfall) + result.values().sum(item => item.overpaid)
+    == accounts.values().sum(account => max(account.shortfall, account.given))
   claim adds_up(result)
 
   var listed = Map<Text, Balance>()
@@ -393,6 +458,10 @@ fn balances(accounts: Accounts) -> Map<Text, Balance> {
     invariant listed.values().sum(item => item.given)
         + _rest.entry_list().sum(left => left.value.given)
       == accounts.values().sum(each => each.given)
+    invariant listed.values().sum(item => item.shortfall)
+        + listed.values().sum(item => item.overpaid)
+        + _rest.entry_list().sum(left => max(left.value.shortfall, left.value.given))
+      == accounts.values().sum(each => max(each.shortfall, each.given))
     invariant adds_up(listed)
 
     if account.shortfall > 0 or account.given > 0 { listed[district] = balance(account) }

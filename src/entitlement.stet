@@ -176,7 +176,17 @@ pub spec fn has_placement(campaign: Campaign, district: Str) -> Bool {
 
 // Each district that has a placement, once.
 pub spec fn booked_districts(campaign: Campaign) -> [Text] {
-  Set.of(campaign.order.placements.map(booked => district_of(campaign, booked))).keys()
+  without_repeats(campaign.order.placements.map(booked => district_of(campaign, booked)))
+}
+
+spec fn without_repeats(names: [Text]) -> [Text] {
+  claim result.all_distinct(name => name)
+  claim every name in names { result.has(name) }
+  claim every name in result { names.has(name) }
+
+  last = names.last() else return []
+  others = without_repeats(names[..names.size - 1])
+  if others.has(last) { others } else { others + [last] }
 }
 
 pub spec fn overpaid_to(campaign: Campaign, district: Str) -> Int {
