@@ -288,11 +288,14 @@ pub fn settle(campaign: Campaign) -> Settlement fails Problem uses nothing {
   validation.validate(campaign)
   assessments = assess_all(campaign)
   (make_goods, districts) = accounts.reckon(campaign, assessments)
+
+  // Each total fits, since none is more than the shortfall plus what's overpaid.
   prove accounts.adds_up(districts)
   prove districts.values().sum(item => item.shortfall) == assessments.sum(item => item.shortfall)
   prove districts.values().sum(item => item.still_owed) <= assessments.sum(item => item.shortfall)
   prove districts.values().sum(item => item.given).units <= Int.max_value()
   prove districts.values().sum(item => item.overpaid).units <= Int.max_value()
+
   overpaid = accounts.column(districts, balance => balance.overpaid)
   (replacements, credit) = compensate(campaign, districts)
 

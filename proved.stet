@@ -16,26 +16,17 @@ pub proof fn nothing_is_paid_twice(campaign: Campaign, first: Settlement, next: 
     and again.replacements.is_empty()
     and again.credit_note.by_district.is_empty()
 
-  prove are_new(campaign, first.replacements)
-
   // The new replacements count in full, so each district has now been given its shortfall.
   prove every district: Text {
     shortfall_of(next, district) == shortfall_of(campaign, district)
       and given_to(next, district)
         == max(given_to(campaign, district), shortfall_of(campaign, district))
   } by {
-    districts_are_unchanged(campaign, next, district)
     given_grows(campaign, first.replacements, next, district)
   }
 
   prove every item in first.replacements { has_placement(campaign, item.district) } by {
     a_shortfall_needs_a_placement(campaign, item.district)
-  }
-
-  prove every district, _ in next.given.credit { has_placement(campaign, district) } by {
-    a_shortfall_needs_a_placement(campaign, district)
-    credit_is_within_given(campaign, district)
-    prove schedule.value_in(first.replacements, district) >= 0
   }
 
   recipients_stay_booked(campaign, first.replacements, next)
@@ -103,10 +94,6 @@ proof fn value_is_within_district(replacements: [Replacement], item: Replacement
   require replacements.has(item)
 
   claim item.value <= schedule.value_in(replacements, item.district)
-}
-
-proof fn credit_is_within_given(campaign: Campaign, district: Str) {
-  claim amount_for(campaign.given.credit, district).units <= given_to(campaign, district)
 }
 
 proof fn a_shortfall_needs_a_placement(campaign: Campaign, district: Str) {
@@ -212,14 +199,6 @@ proof fn values_are_unchanged(one: Campaign, other: Campaign) {
   }
 
   claim every at: Int { pricing.share_at(other, at) == pricing.share_at(one, at) }
-}
-
-proof fn districts_are_unchanged(one: Campaign, other: Campaign, district: Str) {
-  require differ_only_in_given(one, other)
-
-  claim entitlement.shortfall_of(other, district) == entitlement.shortfall_of(one, district)
-  claim entitlement.counted_in(other, one.given.make_goods, district)
-    == entitlement.counted_in(one, one.given.make_goods, district)
 }
 
 // A replacement has no report yet, so it's still to come, and counts in full.

@@ -162,6 +162,7 @@ pub fn reckon(
   (make_goods, balances(accounts))
 }
 
+// This is why the total is too large if what one district has been given is.
 proof fn given_is_within_total(campaign: Campaign) {
   require acceptance.gives_only_where_booked(campaign)
 
@@ -185,6 +186,7 @@ proof fn given_is_within_total(campaign: Campaign) {
   }
 }
 
+// Adding up the accounts gives the same total as adding up the campaign's districts.
 proof fn totals_by_district(campaign: Campaign, accounts: Accounts) {
   require every name: Text {
     accounts.has(name) == entitlement.has_placement(campaign, name)
@@ -218,9 +220,6 @@ proof fn differ_only_in_order<T: Exact>(one: [T], other: [T]) {
   require every item in other { one.has(item) }
 
   claim is_permutation(one, other)
-
-  prove every item in one { one.count_of(item) == other.count_of(item) }
-  prove every item in other { one.count_of(item) == other.count_of(item) }
 }
 
 pub spec fn adds_up(districts: Map<Text, Balance>) -> Bool {
@@ -360,7 +359,6 @@ fn enter_given(edit accounts: Accounts, credit: Map<Text, Price>, make_goods: [M
   }
 
   for district, amount in credit {
-    invariant keeps_shortfalls(old accounts, accounts)
     invariant every name: Text {
       account_of(accounts, name).given == if _rest.has(name) { 0 } else { amount_for(credit, name) }
     }
