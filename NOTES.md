@@ -1,10 +1,9 @@
 # Notes
 
 ## Open questions about the spec
-- **Should the minimum be paid in full for an ad whose share is less?** It isn't. The ticket promises
-  at least the minimum, but the spec says that compensation never exceeds a placement's share, so the
-  top-up stops there. With a minimum of ₹12,000, a spoiled ad whose share is ₹10,000 is owed ₹10,000.
-  In the same way a make-good loses at most its value, and never counts for less than nothing.
+- **Should bringing the event forward lower what's owed?** It can. An ad that's booked for the 27th and
+  runs on the 28th is wholly lost if the event is on the 27th. If the event is on the 26th, the ad was
+  booked for after it, and is only a day late.
 
 ## Rules that must always hold
 1. The placements' shares add up to exactly what the advertiser paid, so faults are valued at the
@@ -117,3 +116,8 @@
     shortfall plus all that's overpaid, is above the largest package price.
 21. `carry_forward` always has the order's id. A `given` whose `order` isn't exactly this order's id is
     refused, naming both. One with no `order` is accepted.
+22. A top-up stops at the placement's share, even if the minimum is more.
+23. An ad that runs after the campaign's end is judged by the fault table, unless it slipped past the
+    event.
+24. The rest of a taken slot isn't used.
+25. Not every look-alike spelling of a district is caught.

@@ -178,6 +178,11 @@ Running early costs nothing, but may be a slip in the report's date, so check an
 begins with it, as in "24 days early, no fault". In the settlement and its JSON, each placement and
 earlier make-good has `days_early`, the days by which it was printed before its date, or 0.
 
+Spell each district one way. Two spellings that differ only in case, the kind or number of their spaces,
+or how a letter is encoded are usually refused, but **not every look-alike spelling is caught.** बाँका and
+बॉंका pass as two districts, and so do "East Champaran" and "EastChamparan". A slot under one spelling
+isn't used for a shortfall under the other, which is credited instead, with no warning.
+
 Space that repeats a booking, a make-good or a slot under another id can't be told from real space, so it's used.
 
 ## How it settles
