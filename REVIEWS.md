@@ -1,5 +1,8 @@
 # Reviews
 
+Each review describes the commit that it names. The bug below has since been fixed, and
+[NOTES.md](NOTES.md) has the owner's answers and the one question that's still open.
+
 ## 2027-01-07, at 624b6ef
 
 One bug, and it's a small one. No wrong amount, panic in `settle` or slow run was found.
