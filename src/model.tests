@@ -110,7 +110,7 @@ test "so does one whose minimum is below a make-good's value" (
   ]
 
   for item in light.make_goods().first_items(3) {
-    world = World { ..light.world, minimum: :paise(item.value * percent / 100) }
+    world = World { ..light.world, minimum: :large(item.value * percent / 100) }
     expect_the_model(History { ..light, world })
   }
 }

@@ -25,8 +25,9 @@ pub type Paise = Int where 0 <= it <= 100_000_000
 pub type Hundredths = Int where 0 <= it <= 100
 pub type Thousandths = Int where 0 <= it <= 1000
 
-// A minimum in thousandths of the price is often near a share, or near what a fault costs.
-pub type Minimum = left_out | paise(Paise) | of_price(Thousandths)
+// A minimum in thousandths of the price is often near a share, or near what a fault costs. A large
+// one may be above any price, as a make-good's value may.
+pub type Minimum = left_out | paise(Paise) | large(paise: Size) | of_price(Thousandths)
 
 pub data Space { page: Page, width: Millimetres, height: Millimetres }
 pub data Ad { day: Day, space: Space }
@@ -55,6 +56,7 @@ pub fn World.minimum_paise(self) -> Int {
   match @minimum {
     :left_out => 0
     :paise(paise) => paise
+    :large(paise) => paise
     :of_price(thousandths) => @price * thousandths / 1000
   }
 }
