@@ -73,8 +73,8 @@ that's due in `ran`, under its id.
 with no `order`, such as an older one, is still accepted, but **it can't be checked,** so make sure that
 it's this order's.
 
-[examples/diwali-sale-again.json](examples/diwali-sale-again.json) does that three days later, when S1
-has run and S2 was missed:
+[examples/diwali-sale-again.json](examples/diwali-sale-again.json) settles the example again three days
+later, when S1 has run and S2 was missed:
 
 ```json
 "as_of": "2027-10-23",
