@@ -1,10 +1,5 @@
 # Notes
 
-## Open questions about the spec
-- **Should bringing the event forward lower what's owed?** It can. An ad that's booked for the 27th and
-  runs on the 28th is wholly lost if the event is on the 27th. If the event is on the 26th, the ad was
-  booked for after it, and is only a day late.
-
 ## Rules that must always hold
 1. The placements' shares add up to exactly what the advertiser paid, so faults are valued at the
    discounted price, and so are replacements.
@@ -43,7 +38,8 @@
 - A fault that reaches no row of the table is listed, and costs nothing.
 - A larger ad, or one on a page of higher weight, is no fault. Another page of the same weight is a
   wrong page, of degree 0.
-- An ad that was booked for after the event is judged by the table like any other.
+- An ad that's booked for after the event is judged by the fault table, even if the event was brought
+  forward.
 - A placement that's booked for after `as_of` is owed nothing, unless it's already reported as
   missed, or as printed early with a fault.
 - A slot carries at most one replacement, whose height is cut by millimetres.

@@ -297,4 +297,4 @@ The rules that the proofs go by are written out in src/acceptance.stet, src/enti
 - Size. 50,000 placements and as many slots take about 0.3 s and 70 MB, the first time or a later one.
 
 The choice of slots is greedy, so another choice may leave much less credit.
-[NOTES.md](NOTES.md) has what the owner has decided, and what's still open.
+[NOTES.md](NOTES.md) has what the owner has decided.
