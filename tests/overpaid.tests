@@ -1,4 +1,5 @@
 // Districts that have been given more than their shortfalls.
+import makegood { Given }
 import ./helpers { Summary, gaya_campaign, settled, statement_of }
 
 test "overpaid districts are listed in the order of the booking, and not of their credit" {

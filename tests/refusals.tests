@@ -1,6 +1,51 @@
 // Campaigns that are refused, with the words of each refusal, and near misses that are settled.
-import makegood { Edition }
-import ./helpers { gaya_campaign, printed_on, refusal, space_on }
+import makegood { Campaign, Edition, Placement }
+import ./helpers { Summary, gaya_campaign, in_gaya, october, printed_in, printed_on, refusal }
+import ./helpers { settled, space_on }
+
+// P2 is booked in Gaya for the 25th, so it's still to come.
+fn with_p2_to_come(take open_space: List<Placement> = []) -> Campaign {
+  var campaign = gaya_campaign(open_space: open_space)
+  campaign.order.placements[1] = space_on("P2", 25)
+  _ = campaign.ran.swap_remove("P2")
+  campaign
+}
+
+test "a booking that's copied into the open space is refused" {
+  id = each("P2", "p2 ")
+  expect refusal(with_p2_to_come([space_on(id, 25)]))
+    == "the open slot '{id}' has the id of a booked placement"
+}
+
+test "under another id, it can't be told from real space" {
+  expect settled(with_p2_to_come([space_on("S1", 25)]))
+    == Summary { replacements: [(space_on("S1", 25), 50_000)] }
+}
+
+test "an event that's earlier than every booking is refused" {
+  var campaign = with_p2_to_come()
+  campaign.order.event = october(15)
+  expect settled(campaign) == Summary { credit: in_gaya(50_000) }
+
+  campaign.order.event = october(14)
+  expect refusal(campaign)
+    == "the event, 2027-10-14, is earlier than every placement (9999-12-31 stands for no event)"
+}
+
+test "a report that's more than 30 days early is refused" {
+  campaign = gaya_campaign(p1: printed_in(month: 9, day: 15))
+  expect settled(campaign) == Summary {}
+  expect makegood.settle(campaign).assessments[0].days_early == 30
+
+  expect refusal(gaya_campaign(p1: printed_in(month: 9, day: 14)))
+    == "P1: it's reported as printed on 2027-09-14, more than 30 days before its booked date, 2027-10-15"
+}
+
+test "an order that weighs one page under two spellings is refused, even if no ad uses both" {
+  var campaign = gaya_campaign(p1: each(printed_on(15, page: "Inside"), :missed))
+  campaign.order.page_weights["Inside"] = 100
+  expect refusal(campaign) == "'inside' and 'Inside' spell one page two ways"
+}
 
 test "a campaign with several problems is refused for one at a time, in a fixed order" {
   var campaign = gaya_campaign()
