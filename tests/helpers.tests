@@ -1,7 +1,7 @@
 // The one campaign that the tests in this folder vary, and the ways in which they read its
 // settlement. Every day is in October 2027.
-import makegood { AdSize, Campaign, Edition, FaultRule, Length, Order, Outcome, Placement, Price }
-import makegood { Printed, Rupees }
+import makegood { AdSize, Campaign, Edition, FaultRule, Given, Length, Order, Outcome, Placement }
+import makegood { Price, Printed, Rupees }
 import time { Date }
 import ../src/makegood/statement
 
@@ -72,6 +72,39 @@ pub fn gaya_campaign(
 }
 
 pub fn in_gaya(amount: Price) -> Map<Text, Price> { Map.of_pairs([("Gaya", amount)]) }
+
+// S1 is open, and is worth 40,000.
+pub fn offered_s1() -> Campaign { gaya_campaign(open_space: [space_on("S1", 22, 16, 20)]) }
+
+// Gaya has been given this credit, and nothing else.
+pub fn credited(amount: Price, take campaign: Campaign = offered_s1()) -> Campaign {
+  campaign.given = Given { make_goods: [], credit: in_gaya(amount) }
+  campaign
+}
+
+// Gaya has been given S1 and 10,000 of credit, which settles it. S1 is still listed as open.
+pub fn given_s1(other_slots: [Placement] = []) -> Campaign {
+  s1 = space_on("S1", 22, 16, 20)
+  Campaign {
+    ..gaya_campaign(open_space: [s1] + other_slots),
+    given: Given { order: "RO-1", make_goods: [s1], credit: in_gaya(10_000) },
+  }
+}
+
+pub fn with_s1_reported(
+  as_of: Int,
+  take outcome: Outcome,
+  take campaign: Campaign = given_s1(),
+) -> Campaign {
+  campaign.as_of = october(as_of)
+  campaign.ran["S1"] = outcome
+  campaign
+}
+
+// Returns the campaign as it is once its settlement has been accepted whole.
+pub fn carried(campaign: Campaign) -> Campaign {
+  Campaign { ..campaign, given: makegood.settle(campaign).carry_forward }
+}
 
 // A settlement's money. Whatever a test leaves out of one is expected to be nothing.
 pub data Summary {

@@ -1,7 +1,7 @@
 // Campaigns that are refused, with the words of each refusal, and near misses that are settled.
 import makegood { Campaign, Edition, Placement }
-import ./helpers { Summary, gaya_campaign, in_gaya, october, printed_in, printed_on, refusal }
-import ./helpers { settled, space_on }
+import ./helpers { Summary, gaya_campaign, given_s1, in_gaya, october, offered_s1, printed_in }
+import ./helpers { printed_on, refusal, settled, space_on, with_s1_reported }
 
 // P2 is booked in Gaya for the 25th, so it's still to come.
 fn with_p2_to_come(take open_space: List<Placement> = []) -> Campaign {
@@ -45,6 +45,73 @@ test "an order that weighs one page under two spellings is refused, even if no a
   var campaign = gaya_campaign(p1: each(printed_on(15, page: "Inside"), :missed))
   campaign.order.page_weights["Inside"] = 100
   expect refusal(campaign) == "'inside' and 'Inside' spell one page two ways"
+}
+
+test "a make-good that's due has to be reported" {
+  expect refusal(Campaign { ..given_s1(), as_of: october(22) })
+    == "S1: it was due by as_of, but nothing says whether it ran"
+}
+
+test "a make-good can't have a booking's id" {
+  var campaign = given_s1()
+  campaign.given.make_goods[0].id = "p2"
+  expect refusal(campaign) == "the id 'p2' is used twice"
+}
+
+test "a make-good can be dated on the day of the event, and no later" {
+  var campaign = Campaign { ..given_s1(), open_space: [] }
+  campaign.given.make_goods[0].date = october(27)
+  expect settled(campaign) == Summary { already_given: 50_000 }
+
+  campaign.given.make_goods[0].date = october(28)
+  expect refusal(campaign) == "S1: it's a make-good that's dated after the event"
+}
+
+test "a make-good doesn't stand in for a booking" {
+  var campaign = Campaign { ..given_s1(), open_space: [] }
+  campaign.given.make_goods[0].date = october(14)
+  campaign.ran["S1"] = :missed
+  campaign.order.event = october(14)
+  expect makegood.settle(campaign) fails :event_before_bookings(_)
+
+  campaign.order.placements.clear()
+  expect makegood.settle(campaign) fails :no_placements
+}
+
+test "a slot that has a make-good's id, but isn't its space, is refused" {
+  taken = space_on("S1", 22, 16, 20)
+  slot = each(
+    Placement { ..taken, date: october(23) },
+    Placement { ..taken, id: "s1" },
+    Placement { ..taken, edition: "Ara" },
+    Placement { ..taken, page: "sports" },
+  )
+
+  var campaign = Campaign { ..with_s1_reported(20, :missed), open_space: [slot] }
+  campaign.order.page_weights["sports"] = 100
+  expect refusal(campaign)
+    == "the open slot '{slot.id}' repeats the id of the make-good 'S1', but doesn't have exactly "
+      + "its id, edition, date and page"
+}
+
+test "a taken slot can't be listed twice" {
+  expect refusal(given_s1([space_on("S1", 22, 16, 20)])) == "the id 'S1' is used twice"
+}
+
+test "credit is for a district that an edition has, letter for letter" {
+  var campaign = offered_s1()
+  campaign.given.credit["gaya"] = each(10_000, 0)
+  expect refusal(campaign) == "credit is listed for 'gaya', which is no edition's district"
+}
+
+test "a district with no placement can only have been given nothing" {
+  var campaign = offered_s1()
+  campaign.circulation["Patna City"] = Edition { district: "Patna", copies: 1 }
+  campaign.given.credit["Patna"] = 0
+  expect makegood.settle(campaign) == makegood.settle(offered_s1())
+
+  campaign.given.credit["Patna"] = 0.01
+  expect makegood.settle(campaign) fails :given_without_placement("Patna")
 }
 
 test "a campaign with several problems is refused for one at a time, in a fixed order" {

@@ -1,6 +1,7 @@
 // Which open slots become replacements, at what size, and what's left as credit.
 import makegood { Campaign, Length, Placement }
-import ./helpers { Summary, gaya_campaign, in_gaya, printed_on, settled, space_on }
+import ./helpers { Summary, credited, gaya_campaign, in_gaya, printed_on, settled, space_on }
+import ./helpers { with_s1_reported }
 
 test "ids are compared as text" {
   expect settled(gaya_campaign(open_space: [space_on("S2", 22), space_on("S10", 22)]))
@@ -64,4 +65,16 @@ test "a narrowed ad is never shorter than the smallest replacement" {
 
   campaign.open_space[0].page = "inside"
   expect settled(campaign) == Summary { replacements: [(space_on("S1", 22, 8, 10), 10_000)] }
+}
+
+test "slots are tried by their nearness to what's still owed" {
+  slots = [space_on("S2", 24), space_on("S3", 25, 16, 20)]
+  expect settled(credited(10_000, gaya_campaign(open_space: slots)))
+    == Summary { already_given: 10_000, replacements: [(slots[1], 40_000)] }
+}
+
+test "no part of a taken slot is offered again, even if its make-good was missed" {
+  var campaign = with_s1_reported(20, :missed)
+  campaign.open_space[0].height_cm = each(20, 10, 52)
+  expect settled(campaign) == Summary { already_given: 10_000, credit: in_gaya(40_000) }
 }
