@@ -101,6 +101,12 @@ pub fn with_s1_reported(
   campaign
 }
 
+// Lists a make-good, and reports that it ran at its size.
+pub fn give(edit campaign: Campaign, take ad: Placement, days_late: Int = 0) {
+  campaign.ran[ad.id] = printed_on(ad.date.day + days_late, ad.width_cm, ad.height_cm)
+  campaign.given.make_goods.push(ad)
+}
+
 // Returns the campaign as it is once its settlement has been accepted whole.
 pub fn carried(campaign: Campaign) -> Campaign {
   Campaign { ..campaign, given: makegood.settle(campaign).carry_forward }

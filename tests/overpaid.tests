@@ -1,6 +1,6 @@
 // Districts that have been given more than their shortfalls.
-import makegood { Balance, Campaign, Given }
-import ./helpers { Summary, credited, gaya_campaign, given_s1, in_gaya, printed_on, refusal }
+import makegood { Balance, Campaign, Given, Price }
+import ./helpers { Summary, credited, gaya_campaign, give, given_s1, in_gaya, printed_on, refusal }
 import ./helpers { settled, space_on, statement_of, with_s1_reported }
 
 test "one district's excess isn't set against another's shortfall" {
@@ -50,6 +50,38 @@ test "a make-good may be valued above its district's shares, whether or not it w
   campaign.given.make_goods[0].height_cm = 25
   campaign.given.credit.clear()
   expect refusal(each(campaign, with_s1_reported(20, :missed, campaign))) is none
+}
+
+// The order has a minimum. Gaya has been given this credit, and S1, which is worth 20,000 and is
+// still listed as open.
+fn with_s1_and_credit(amount: Price, days_late: Int = 0) -> Campaign {
+  s1 = space_on("S1", 22, 8, 20)
+  var campaign = credited(amount, gaya_campaign(as_of: 23, minimum: 12_000, open_space: [s1]))
+  give(edit campaign, s1, days_late)
+  campaign
+}
+
+test "a district gets nothing new once it's had its shortfall, and any more is overpaid" {
+  expect settled(with_s1_and_credit(30_000)) == Summary { already_given: 50_000 }
+  expect settled(with_s1_and_credit(50_000))
+    == Summary { already_given: 70_000, overpaid: in_gaya(20_000) }
+}
+
+test "all that a district has been given goes into what it's overpaid" {
+  // The credit is too much by itself, and each make-good adds what it counts for.
+  var campaign = with_s1_and_credit(50_001, days_late: 1)
+  campaign.given.make_goods += [space_on("M1", 24, 8, 10, "Ara"), space_on("M2", 24, 8, 10)]
+  campaign.given.credit["Ara"] = 500
+  expect settled(campaign).overpaid == Map.of_pairs([("Gaya", 28_001), ("Ara", 10_500)])
+}
+
+test "a top-up is part of the shortfall, so only what's given above it is overpaid" {
+  var campaign = with_s1_and_credit(50_000)
+  campaign.ran["P1"] = printed_on(16)
+  expect settled(campaign).overpaid == in_gaya(58_000)
+
+  campaign.given.credit["Gaya"] -= 20_000
+  expect settled(campaign).overpaid == in_gaya(38_000)
 }
 
 test "overpaid districts are listed in the order of the booking, and not of their credit" {
