@@ -1,7 +1,7 @@
 // The order's minimum for each spoiled placement, which a make-good doesn't get.
 import makegood { Campaign, Outcome, Price, Rupees }
 import ./helpers { Summary, carried, counted, credited, gaya_campaign, give, in_gaya, october }
-import ./helpers { printed_on, settled, space_on }
+import ./helpers { printed_on, settled, space_on, what_ran }
 
 // Unless P1 is given another outcome, it ran a day late, which costs 5,000. S1 is worth 20,000.
 fn with_minimum(minimum: Price, take p1: Outcome = printed_on(16)) -> Campaign {
@@ -92,4 +92,18 @@ test "a minimum that's a make-good's whole value, or more, takes nothing from it
   campaign = with_late_make_good(minimum: each(20_000, 20_000.01, 60_000))
   expect counted(campaign) == [18_000]
   expect settled(campaign) == Summary { already_given: 48_000, credit: in_gaya(2000) }
+}
+
+test "a late make-good doesn't earn the minimum again" {
+  var campaign = gaya_campaign(as_of: 26, minimum: 12_000)
+  give(edit campaign, space_on("S1", 21), days_late: 1)
+  expect counted(campaign) == [45_000] and what_ran(campaign, "S1") == "1 day late (10%)"
+  expect settled(campaign) == Summary { already_given: 45_000, credit: in_gaya(5000) }
+}
+
+test "a placement is topped up, and its late make-good isn't" {
+  var campaign = gaya_campaign(as_of: 26, p1: printed_on(16), minimum: 12_000)
+  give(edit campaign, space_on("S1", 22, 8, 12), days_late: 1)
+  expect owed(campaign) == (10, 12_000, 7000) and counted(campaign) == [10_800]
+  expect settled(campaign) == Summary { already_given: 10_800, credit: in_gaya(1200) }
 }

@@ -1,7 +1,7 @@
 // Districts that have been given more than their shortfalls.
 import makegood { Balance, Campaign, Given, Price }
-import ./helpers { Summary, credited, gaya_campaign, give, given_s1, in_gaya, printed_on, refusal }
-import ./helpers { settled, space_on, statement_of, with_s1_reported }
+import ./helpers { Summary, carried, counted, credited, gaya_campaign, give, given_s1, in_gaya }
+import ./helpers { printed_on, refusal, settled, space_on, statement_of, with_s1_reported }
 
 test "one district's excess isn't set against another's shortfall" {
   var campaign = credited(10_000)
@@ -50,6 +50,56 @@ test "a make-good may be valued above its district's shares, whether or not it w
   campaign.given.make_goods[0].height_cm = 25
   campaign.given.credit.clear()
   expect refusal(each(campaign, with_s1_reported(20, :missed, campaign))) is none
+}
+
+test "make-goods that come to more than the share leave their district overpaid" {
+  var campaign = gaya_campaign(as_of: 26, minimum: 12_000)
+  for ad in [space_on("S1", 21), space_on("S2", 23, 8, 12), space_on("S3", 25, 8, 12)] {
+    give(edit campaign, ad, days_late: 1)
+  }
+
+  expect counted(campaign) == [45_000, 10_800, 10_800]
+  expect settled(campaign) == Summary { already_given: 66_600, overpaid: in_gaya(16_600) }
+}
+
+test "a make-good that's corrected to more than the shares counts like any other" {
+  var campaign = gaya_campaign(as_of: 26)
+  campaign.circulation["Gaya Rural"].copies = 88_000
+  give(edit campaign, space_on("S1", 22, edition: "Gaya Rural"))
+  corrected = Summary { already_given: 55_000, overpaid: in_gaya(5000) }
+  expect counted(campaign) == [55_000] and settled(campaign) == corrected
+  expect settled(carried(campaign)) == corrected
+
+  campaign.ran["P2"] = :missed
+  expect settled(campaign) == Summary { ..corrected, credit: Map.of_pairs([("Ara", 50_000)]) }
+  expect settled(carried(campaign)) == Summary { ..corrected, already_given: 105_000 }
+
+  campaign.ran["P2"] = printed_on(15)
+  campaign.ran["S1"] = :missed
+  expect counted(campaign) == [0] and settled(campaign) == Summary { credit: in_gaya(50_000) }
+  expect settled(carried(campaign)) == Summary { already_given: 50_000 }
+}
+
+test "one more copy in another district doesn't block the order" {
+  var campaign = credited(50_000, gaya_campaign())
+  campaign.circulation["Ara"].copies = 80_001
+  expect makegood.settle(campaign).districts["Gaya"].shortfall == 49_999.69
+  expect settled(campaign) == Summary { already_given: 50_000, overpaid: in_gaya(0.31) }
+}
+
+test "all that a district has had above its shortfall is overpaid" {
+  var campaign = credited(50_000, gaya_campaign(as_of: 26))
+  give(edit campaign, space_on("S1", 22, 8, 20))
+  expect settled(campaign) == Summary { already_given: 70_000, overpaid: in_gaya(20_000) }
+
+  campaign.ran["P1"] = printed_on(15)
+  expect settled(campaign) == Summary { already_given: 70_000, overpaid: in_gaya(70_000) }
+}
+
+test "a district whose placement has a share of 0 is only overpaid" {
+  var campaign = credited(0.01, gaya_campaign())
+  campaign.order.package_price = 0
+  expect settled(campaign) == Summary { already_given: 0.01, overpaid: in_gaya(0.01) }
 }
 
 // The order has a minimum. Gaya has been given this credit, and S1, which is worth 20,000 and is

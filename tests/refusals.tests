@@ -1,7 +1,8 @@
 // Campaigns that are refused, with the words of each refusal, and near misses that are settled.
-import makegood { Campaign, Edition, Placement }
-import ./helpers { Summary, gaya_campaign, given_s1, in_gaya, october, offered_s1, printed_in }
-import ./helpers { printed_on, refusal, settled, space_on, with_s1_reported }
+import makegood { Campaign, Edition, Placement, Price }
+import ./helpers { Summary, carried, credited, gaya_campaign, given_s1, in_gaya, october }
+import ./helpers { offered_s1, printed_in, printed_on, refusal, settled, space_on, statement_of }
+import ./helpers { with_s1_reported }
 
 // P2 is booked in Gaya for the 25th, so it's still to come.
 fn with_p2_to_come(take open_space: List<Placement> = []) -> Campaign {
@@ -112,6 +113,42 @@ test "a district with no placement can only have been given nothing" {
 
   campaign.given.credit["Patna"] = 0.01
   expect makegood.settle(campaign) fails :given_without_placement("Patna")
+}
+
+const largest: Price = 92_233_720_368_547_758.07
+
+test "a district with no placement can't have been given a paisa" {
+  message = "the district 'Purnia' has been given credit or a make-good, but has no placement"
+  var campaign = gaya_campaign()
+  campaign.circulation["Purnia"] = Edition { district: "Purnia", copies: 80_000 }
+  campaign.given.credit["Purnia"] = each(0.01, largest)
+  expect refusal(campaign) == message
+
+  campaign.given.credit["Purnia"] = 0
+  expect settled(campaign) == Summary { credit: in_gaya(50_000) }
+
+  campaign.given.make_goods = [space_on("S1", 27, 8, 10, "Purnia")]
+  expect refusal(campaign) == message
+
+  // It's the value that matters, and not what it counts for.
+  campaign.ran["S1"] = :missed
+  campaign.order.package_price = 0.1
+  expect refusal(campaign) == message
+
+  campaign.order.package_price = 0.09
+  expect refusal(campaign) is none
+}
+
+test "the shortfall plus what's overpaid may be as much as the largest price, and no more" {
+  var campaign = credited(largest, gaya_campaign())
+  expect settled(campaign)
+    == Summary { already_given: largest, overpaid: in_gaya(largest - 50_000) }
+  expect settled(carried(campaign)) == settled(campaign)
+  expect statement_of(campaign).ends_with("₹92,23,37,20,36,84,97,758.07\n")
+
+  if each(true, false) { campaign.given.credit["Ara"] = 0.01 } else { campaign.ran["P2"] = :missed }
+  expect refusal(campaign)
+    == "the shortfall plus what's overpaid is too large: the most is ₹92,23,37,20,36,85,47,758.07"
 }
 
 test "a campaign with several problems is refused for one at a time, in a fixed order" {

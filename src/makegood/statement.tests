@@ -1,4 +1,5 @@
 import makegood { Campaign, Edition, Price }
+import /tests/helpers { statement_of }
 import ../histories { History }
 import ../samples { march, printed, space }
 import ../worlds { World }
@@ -8,8 +9,6 @@ expect rupees(999.99) == "₹999.99"
 expect rupees(1000) == "₹1,000.00"
 expect rupees(100_000) == "₹1,00,000.00"
 expect rupees(123_456_789.05) == "₹12,34,56,789.05"
-
-fn statement_of(campaign: Campaign) -> Text { text(makegood.settle(campaign), campaign.given) }
 
 test "a campaign without faults says so" {
   statement = statement_of(samples.campaign())
