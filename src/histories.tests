@@ -1,52 +1,71 @@
-// Generated campaigns that are settled again. A History is a World and what it's been given.
+// Generated campaigns that are settled again. A History is a World and what it's been given. The
+// model is only asked how much a district has room for, to decide what to give it.
 import ./inputs { Campaign, Placement, Rupees }
+import ./model
 import ./worlds { Ad, Booking, Hundredths, Paper, Space, World }
 
 // If the bureau's list is stale, it still has the make-good's slot, at this size.
 pub data Agreed { booking: Booking, stale_size: Space? }
 
-// This credits a percentage of what the district's shares still leave room for. If the history may
-// go above them, it's a percentage of a rupee more than the whole price.
+// This credits a percentage of what the district's shares still leave room for. If the district is
+// given freely, it's a percentage of a rupee more than the whole price.
 pub data Credit { paper: Paper, percent: Hundredths }
 
-// If every history could go above the shares, few districts would still be owed anything.
+// A generous history often leaves a district overpaid. Any other gives each district at most its
+// shares, since otherwise few would still be owed anything.
 pub data History {
   world: World,
   agreed: List<Agreed> = [],
   credits: List<Credit> = [],
-  may_go_above_shares: Bool = false,
+  is_generous: Bool = false,
 }
 
-pub data MakeGood { id: Text, booking: Booking, stale_size: Space?, value: Int, counts_for: Int }
+pub data MakeGood { id: Text, booking: Booking, stale_size: Space? }
 
-// Leaves out each that's worth something in a district with no placement, or that would take its
-// district above its shares when it mayn't.
+// A district with no placement is never given freely, since the campaign would be refused.
+fn History.gives_freely(self, district: Str) -> Bool {
+  @is_generous and @world.bookings().any(booking => booking.paper.district == district)
+}
+
+fn History.shares_in(self, district: Str) -> Int {
+  shares = model.shares(@world)
+  var total = 0
+  for at, booking in @world.bookings() {
+    if booking.paper.district == district { total += shares[at] }
+  }
+
+  total
+}
+
+// What's left of a district's shares after these make-goods.
+fn History.room_in(self, district: Str, make_goods: [MakeGood]) -> Int {
+  @shares_in(district) - model.counted_in(@world, make_goods.map(item => item.booking), district)
+}
+
+// Dates a make-good in time, and gives it a report that the campaign can have.
+fn History.made_valid(self, drawn: Booking) -> Booking {
+  day = min(drawn.ad.day, min(@world.event_day(), @world.last_day()))
+  booking = Booking { ..drawn, ad: Ad { ..drawn.ad, day } }
+  Booking { ..booking, report: @world.valid_report(booking) }
+}
+
+fn History.has_room_for(self, booking: Booking, earlier: [MakeGood]) -> Bool {
+  district = booking.paper.district
+  model.value(@world, booking) <= @shares_in(district)
+    and model.counts_for(@world, booking) <= @room_in(district, earlier)
+}
+
+// Leaves out each that its district has no room for, unless the district is given freely.
 pub fn History.make_goods(self) -> List<MakeGood> {
   var kept = List<MakeGood>()
   for at, item in @agreed {
-    day = min(item.booking.ad.day, min(@world.event_day(), @world.last_day()))
-    var booking = Booking { ..item.booking, ad: Ad { ..item.booking.ad, day } }
-    booking.report = @world.valid_report(booking)
-
-    district = booking.paper.district
-    value = @world.worth(booking.paper, booking.ad.space)
-    counts_for = value - @world.cost(booking, value)
-    share = @world.share_of(district)
-    is_within = value <= share and counted_in(kept, district) + counts_for <= share
-    if is_within or @has_no_limit(district) {
-      kept.push(MakeGood { id: "M{at}", booking, stale_size: item.stale_size, value, counts_for })
+    booking = @made_valid(item.booking)
+    if @gives_freely(booking.paper.district) or @has_room_for(booking, kept) {
+      kept.push(MakeGood { id: "M{at}", booking, stale_size: item.stale_size })
     }
   }
 
   kept
-}
-
-fn History.has_no_limit(self, district: Str) -> Bool {
-  @may_go_above_shares and @world.bookings().any(booking => booking.paper.district == district)
-}
-
-fn counted_in(make_goods: [MakeGood], district: Str) -> Int {
-  make_goods.filter(item => item.booking.paper.district == district).sum(item => item.counts_for)
 }
 
 // Returns paise by district, which may be 0.
@@ -55,20 +74,11 @@ pub fn History.credit(self) -> Map<Text, Int> {
   var credit = Map<Text, Int>()
   for item in @credits {
     district = item.paper.district
-    room = if @has_no_limit(district) {
-      @world.price + 100
-    } else {
-      @world.share_of(district) - counted_in(make_goods, district)
-    }
-
-    credit[district] = room * item.percent / 100
+    most = if @gives_freely(district) { @world.price + 100 } else { @room_in(district, make_goods) }
+    credit[district] = most * item.percent / 100
   }
 
   credit
-}
-
-pub fn History.given_to(self, district: Str) -> Int {
-  (@credit().get(district) else 0) + counted_in(@make_goods(), district)
 }
 
 pub fn MakeGood.placement(self) -> Placement {

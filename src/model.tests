@@ -1,154 +1,149 @@
-// Compares `settle` with a slow and plain model, on generated campaigns. The model works on the
-// generated numbers, and calls nothing in the library. The half that values ads is in worlds.tests.
-import makegood
-import ./histories { History }
-import ./inputs { Copies, Placement, Price }
-import ./worlds { Hundredths, Row, Space, World, placement, slot_id }
+// A slow and plain model of `settle`, which settlements.tests compares it with. It works on a
+// World's generated numbers, in paise. It calls nothing in the library, so that one slip can't
+// change both.
+import ./inputs { FaultKind, Placement }
+import ./worlds { Ad, Booking, Paper, Row, Space, World, placement, slot_id }
 
-// Returns one district's replacements, each with its value in paise. A taken slot isn't among a
-// World's own.
-fn World.replacements(self, district: Str, owed: Int) -> List<(Placement, Int)> {
+// What space is worth.
+
+fn weight(paper: Paper, ad: Space) -> Int { ad.width * ad.height * paper.copies * ad.page.weight }
+
+fn whole(world: World) -> Int {
+  world.bookings().sum(booking => weight(booking.paper, booking.ad.space))
+}
+
+fn worth(world: World, paper: Paper, ad: Space) -> Int {
+  world.price * weight(paper, ad) / whole(world)
+}
+
+pub fn value(world: World, booking: Booking) -> Int {
+  worth(world, booking.paper, booking.ad.space)
+}
+
+// Rounds each share down, and hands the spare paise to those that lost the most.
+pub fn shares(world: World) -> List<Int> {
+  var paise = world.bookings().map(booking => value(world, booking))
+  var lost = world.bookings().map(booking => {
+    world.price * weight(booking.paper, booking.ad.space) % whole(world)
+  })
+
+  while paise.sum() < world.price {
+    at = lost.find(lost.max() else panic("there's a booking")) else panic("it's in the list")
+    paise[at] += 1
+    lost[at] = -1
+  }
+
+  paise
+}
+
+// What an ad loses.
+
+fn reaches(row: Row, due: Ad, got: Ad) -> Bool {
+  (due_area, got_area) = (due.space.width * due.space.height, got.space.width * got.space.height)
+  match row.kind {
+    :late => got.day > due.day and got.day >= due.day + row.at_least
+    :small => got_area < due_area and got_area * 100 <= due_area * (100 - row.at_least)
+    :wrong_page => got.space.page != due.space.page
+      and got.space.page.weight * 100 <= due.space.page.weight * (100 - row.at_least)
+  }
+}
+
+// This may be above 100.
+fn lost_percent(world: World, booking: Booking) -> Int {
+  if booking.report is :silent { return 0 }
+  :printed(got) = booking.report else return 100
+  if booking.ad.day <= world.event_day() and got.day > world.event_day() { return 100 }
+
+  var percent = 0
+  for kind in FaultKind.all {
+    reached = world.rows.filter(row => row.kind == kind and reaches(row, booking.ad, got))
+    percent += reached.map(row => row.percent).max() else 0
+  }
+
+  percent
+}
+
+fn cost(world: World, booking: Booking, paise: Int) -> Int {
+  min((paise * lost_percent(world, booking) + 50) / 100, paise)
+}
+
+// Adds what's missing from the minimum, or else all that's left of the share.
+pub fn top_up(world: World, booking: Booking, share: Int) -> Int {
+  lost = cost(world, booking, share)
+  if lost_percent(world, booking) == 0 or lost >= world.minimum_paise() { return 0 }
+  min(world.minimum_paise() - lost, share - lost)
+}
+
+pub fn shortfall(world: World, booking: Booking, share: Int) -> Int {
+  cost(world, booking, share) + top_up(world, booking, share)
+}
+
+pub fn counts_for(world: World, make_good: Booking) -> Int {
+  value(world, make_good) - cost(world, make_good, value(world, make_good))
+}
+
+// What a district gets.
+
+pub data District {
+  shortfall: Int,
+  given: Int,
+  still_owed: Int,
+  overpaid: Int,
+  replacements: List<(Placement, Int)>,  // each with its value
+  new_credit: Int,
+}
+
+// Settles one district. The make-goods may be any district's, and the credit is this one's.
+pub fn settle(world: World, district: Str, make_goods: [Booking], credit: Int) -> District {
+  paise = shares(world)
+  var due = 0
+  for at, booking in world.bookings() {
+    if booking.paper.district == district { due += shortfall(world, booking, paise[at]) }
+  }
+
+  given = credit + counted_in(world, make_goods, district)
+  owed = if given < due { due - given } else { 0 }
+  chosen = replacements(world, district, owed)
+  District {
+    shortfall: due,
+    given,
+    still_owed: owed,
+    overpaid: given + owed - due,
+    new_credit: owed - chosen.sum(item => item.1),
+    replacements: chosen,
+  }
+}
+
+pub fn counted_in(world: World, make_goods: [Booking], district: Str) -> Int {
+  make_goods.filter(ad => ad.paper.district == district).sum(ad => counts_for(world, ad))
+}
+
+// A taken slot isn't among a World's own.
+fn replacements(world: World, district: Str, owed: Int) -> List<(Placement, Int)> {
   var queue = List<(Int, Int, Int)>()
-  for at, slot in @slots {
-    if slot.paper.district != district or slot.space.width < @least_width { continue }
-    day = @slot_day(slot)
-    if day <= @as_of or day > @event_day() or day > @last_day() { continue }
-    queue.push(((@worth(slot.paper, slot.space) - owed).abs(), day, at))
+  for at, slot in world.slots {
+    if slot.paper.district != district or slot.space.width < world.least_width { continue }
+    day = world.slot_day(slot)
+    if day <= world.as_of or day > world.event_day() or day > world.last_day() { continue }
+    queue.push(((worth(world, slot.paper, slot.space) - owed).abs(), day, at))
   }
 
   var chosen = List<(Placement, Int)>(), left = owed
   for is_narrowed in [false, true] {
     for (_, day, at) in queue.sorted() {
       if chosen.any(item => item.0.id == slot_id(at)) { continue }
-      slot = @slots[at]
-      width = if is_narrowed { @least_width } else { slot.space.width }
+      slot = world.slots[at]
+      width = if is_narrowed { world.least_width } else { slot.space.width }
       var cuts = List<Space>()
-      for height in @least_height..=slot.space.height {
+      for height in world.least_height..=slot.space.height {
         cuts.push(Space { ..slot.space, width, height })
       }
 
-      ad = cuts.last_where(cut => 0 < @worth(slot.paper, cut) <= left) else continue
-      left -= @worth(slot.paper, ad)
-      chosen.push((placement(slot_id(at), slot.paper, day, ad), @worth(slot.paper, ad)))
+      ad = cuts.last_where(cut => 0 < worth(world, slot.paper, cut) <= left) else continue
+      left -= worth(world, slot.paper, ad)
+      chosen.push((placement(slot_id(at), slot.paper, day, ad), worth(world, slot.paper, ad)))
     }
   }
 
   chosen
-}
-
-fn in_paise(amounts: Map<Text, Price>) -> Map<Text, Int> {
-  Map.of_pairs(amounts.map((district, amount) => (district, amount.units)))
-}
-
-fn without_zeros(amounts: Map<Text, Int>) -> Map<Text, Int> {
-  amounts.filter((_, paise) => paise != 0)
-}
-
-fn expect_the_model(history: History) {
-  world = history.world
-  settlement = makegood.settle(history.campaign())
-  shares = world.shares()
-  expect settlement.assessments.map(item => item.share.units) == shares
-
-  var shortfalls = Map.of_pairs([("Patna", 0), ("Gaya", 0)])
-  for at, booking in world.bookings() {
-    shortfall = world.shortfall(booking, shares[at])
-    expect settlement.assessments[at].shortfall.units == shortfall
-    expect settlement.assessments[at].top_up.units == world.top_up(booking, shares[at])
-    shortfalls[booking.paper.district] += shortfall
-  }
-
-  make_goods = history.make_goods()
-  expect settlement.make_goods.map(item => (item.id, item.value.units, item.counts_for.units))
-    == make_goods.map(item => (item.id, item.value, item.counts_for))
-
-  var schedule = List<(Placement, Int)>(), overpaid = Map<Text, Int>()
-  var all_credit = history.credit()
-  for district, shortfall in shortfalls {
-    given = history.given_to(district)
-    owed = if given < shortfall { shortfall - given } else { 0 }
-    overpaid[district] = given + owed - shortfall
-    if settlement.districts.get(district) is some(item) {
-      expect [item.shortfall, item.given, item.still_owed, item.overpaid].map(sum => sum.units)
-        == [shortfall, given, owed, overpaid[district]]
-    }
-
-    expect settlement.districts.has(district) == (shortfall + given > 0)
-
-    chosen = world.replacements(district, owed)
-    credit = settlement.credit_note.by_district.get(district) else 0
-    expect credit.units == owed - chosen.sum(item => item.1)
-    schedule.append(chosen)
-    all_credit.get_or_insert(district, 0) += credit.units
-  }
-
-  schedule.sort_by(item => (item.0.date, item.0.id[..]))
-  expect settlement.replacements.map(item => (item.placement, item.value.units)) == schedule
-  expect settlement.already_given.units == history.given_to("Patna") + history.given_to("Gaya")
-  expect in_paise(settlement.overpaid) == without_zeros(overpaid)
-  expect settlement.overpaid_total.units == overpaid.values().sum()
-  expect settlement.carry_forward.order == "RO-1"
-  expect in_paise(settlement.carry_forward.credit) == without_zeros(all_credit)
-  expect settlement.carry_forward.make_goods
-    == make_goods.map(item => item.placement()) + schedule.map(item => item.0)
-}
-
-test "a settlement matches the model" (world: World) { expect_the_model(History { world }) }
-
-test "so does a later one" (history: History) { expect_the_model(history) }
-
-// A make-good seldom loses less than the minimum by chance, so here each small or late one has a
-// light fault.
-test "so does one whose minimum is below a make-good's value" (
-  history: History,
-  percent: Hundredths,
-) {
-  var light = history
-  light.world.rows = [
-    Row { kind: :late, at_least: 0, percent: 1 },
-    Row { kind: :small, at_least: 0, percent: 2 },
-  ]
-
-  for item in light.make_goods().first_items(3) {
-    world = World { ..light.world, minimum: :large(item.value * percent / 100) }
-    expect_the_model(History { ..light, world })
-  }
-}
-
-test "a campaign that's given its carry_forward gets nothing new" (history: History) {
-  var campaign = history.campaign()
-  campaign.given = makegood.settle(campaign).carry_forward
-  again = makegood.settle(campaign)
-  expect again.replacements.is_empty() and again.credit_note.by_district.is_empty()
-  expect again.carry_forward == campaign.given
-}
-
-test "no correction of an edition's copies blocks an order that's been settled" (
-  world: World,
-  paper: worlds.Paper,
-  copies: Copies,
-) {
-  var campaign = world.campaign()
-  campaign.given = makegood.settle(campaign).carry_forward
-  campaign.circulation[paper.title].copies = copies
-  again = makegood.settle(campaign)
-  expect again.already_given + again.replacement_value + again.credit_note.total
-    == again.shortfall + again.overpaid_total
-}
-
-test "a minimum only adds its top-ups, and leaves shares and faults alone" (world: World) {
-  plain = makegood.settle(World { ..world, minimum: :left_out }.campaign())
-  expect plain.assessments
-    == makegood.settle(world.campaign()).assessments.map(item => makegood.Assessment {
-      ..item,
-      shortfall: item.shortfall - item.top_up,
-      top_up: 0,
-    })
-}
-
-test "the order of the open space and of the fault table doesn't matter" (world: World) {
-  var reversed = world.campaign()
-  reversed.open_space.reverse()
-  reversed.fault_table.reverse()
-  expect makegood.settle(reversed) == makegood.settle(world.campaign())
 }

@@ -153,76 +153,3 @@ pub fn printed(day: Int, space: Space) -> Printed {
     height_cm: Cm.units(space.height),
   }
 }
-
-// The rest of this file is the half of the model that values ads. It calls nothing in the library.
-
-fn weight(paper: Paper, ad: Space) -> Int { ad.width * ad.height * paper.copies * ad.page.weight }
-
-fn World.whole(self) -> Int {
-  @bookings().sum(booking => weight(booking.paper, booking.ad.space))
-}
-
-pub fn World.worth(self, paper: Paper, ad: Space) -> Int { @price * weight(paper, ad) / @whole() }
-
-// Rounds each share down, and hands the spare paise to those that lost the most.
-pub fn World.shares(self) -> List<Int> {
-  var shares = @bookings().map(booking => @worth(booking.paper, booking.ad.space))
-  var lost = @bookings().map(booking => @price * weight(booking.paper, booking.ad.space) % @whole())
-  while shares.sum() < @price {
-    at = lost.find(lost.max() else panic("there's a booking")) else panic("it's in the list")
-    shares[at] += 1
-    lost[at] = -1
-  }
-
-  shares
-}
-
-fn reaches(row: Row, due: Ad, got: Ad) -> Bool {
-  (due_area, got_area) = (due.space.width * due.space.height, got.space.width * got.space.height)
-  match row.kind {
-    :late => got.day > due.day and got.day >= due.day + row.at_least
-    :small => got_area < due_area and got_area * 100 <= due_area * (100 - row.at_least)
-    :wrong_page => got.space.page != due.space.page
-      and got.space.page.weight * 100 <= due.space.page.weight * (100 - row.at_least)
-  }
-}
-
-// This may be above 100.
-fn World.percent(self, booking: Booking) -> Int {
-  if booking.report is :silent { return 0 }
-  :printed(got) = booking.report else return 100
-  if booking.ad.day <= @event_day() and got.day > @event_day() { return 100 }
-
-  var percent = 0
-  for kind in FaultKind.all {
-    reached = @rows.filter(row => row.kind == kind and reaches(row, booking.ad, got))
-    percent += reached.map(row => row.percent).max() else 0
-  }
-
-  percent
-}
-
-pub fn World.cost(self, booking: Booking, share: Int) -> Int {
-  min((share * @percent(booking) + 50) / 100, share)
-}
-
-// Adds what's missing from the minimum, or else all that's left of the share.
-pub fn World.top_up(self, booking: Booking, share: Int) -> Int {
-  cost = @cost(booking, share)
-  if @percent(booking) == 0 or cost >= @minimum_paise() { return 0 }
-  min(@minimum_paise() - cost, share - cost)
-}
-
-pub fn World.shortfall(self, booking: Booking, share: Int) -> Int {
-  @cost(booking, share) + @top_up(booking, share)
-}
-
-pub fn World.share_of(self, district: Str) -> Int {
-  shares = @shares()
-  var total = 0
-  for at, booking in @bookings() {
-    if booking.paper.district == district { total += shares[at] }
-  }
-
-  total
-}
