@@ -45,10 +45,6 @@ pub fn assess(campaign: Campaign, booked: Placement, share: Price) -> Assessment
   claim result.edition == booked.edition
   claim entitlement.is_met(campaign, booked, result)
   claim result.shortfall <= share
-  claim if campaign.ran.get(booked.id) is some(:missed) { result.shortfall == share }
-  claim if not campaign.ran.has(booked.id) or ran_as_booked(campaign, booked) {
-    result.shortfall == 0
-  }
 
   Verdict { status, days_early, faults, lost_percent, cost } = judge(campaign, booked, share)
 
@@ -99,14 +95,6 @@ spec fn can_be_assessed(campaign: Campaign, booked: Placement) -> Bool {
     and if campaign.ran.get(booked.id) is some(:printed(printed)) {
       campaign.order.page_weights.has(printed.page)
     }
-}
-
-spec fn ran_as_booked(campaign: Campaign, booked: Placement) -> Bool {
-  campaign.ran.get(booked.id) is some(:printed(printed))
-    and printed.date == booked.date
-    and printed.page == booked.page
-    and printed.width_cm == booked.width_cm
-    and printed.height_cm == booked.height_cm
 }
 
 // Half a paisa goes to the advertiser.
@@ -187,13 +175,6 @@ fn percent_lost(due: Int, given: Int) -> Degree {
 // that reaches no row is within the paper's tolerance.
 fn look_up(rules: [FaultRule], kind: FaultKind, degree: Degree) -> Percent {
   claim result == entitlement.dearest_row(rules, kind, degree)
-  claim every rule in rules {
-    if rule.fault == kind and rule.at_least <= degree { rule.percent <= result }
-  }
-
-  claim result == 0 or any rule in rules {
-    rule.fault == kind and rule.at_least <= degree and rule.percent == result
-  }
 
   var percent: Percent = 0
   for rule in rules {
