@@ -5,10 +5,10 @@ pub module
 import json { Json }
 import time { Date }
 import ./src/acceptance
-import ./src/accounts { amount_for, is_pooled, shortfall_in }
+import ./src/accounts { is_pooled, shortfall_in }
 import ./src/entitlement
 import ./src/faults
-import ./src/inputs
+import ./src/inputs { amount_for }
 import ./src/names
 import ./src/pricing
 import ./src/schedule

@@ -1,9 +1,8 @@
 // The rules that compare two settlements, and their proofs. Nothing here is built.
 import ./makegood { Settlement, settle }
 import ./src/acceptance { look_alike }
-import ./src/accounts { amount_for }
 import ./src/entitlement { given_to, has_placement, shortfall_of }
-import ./src/inputs { Campaign, Placement }
+import ./src/inputs { Campaign, Placement, amount_for }
 import ./src/pricing
 import ./src/schedule { Replacement }
 

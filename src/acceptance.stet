@@ -1,7 +1,7 @@
 // Which campaigns are settled, as NOTES.md lists it. Only claims use this.
 import time
 import ./entitlement
-import ./inputs { Campaign, Placement }
+import ./inputs { Campaign, Placement, amount_for }
 import ./names
 import ./pricing
 
@@ -80,7 +80,7 @@ pub spec fn gives_only_where_booked(campaign: Campaign) -> Bool {
 
 pub spec fn is_given_without_placement(campaign: Campaign, district: Str) -> Bool {
   not entitlement.has_placement(campaign, district)
-    and ((campaign.given.credit.get(district) else 0) > 0 or any ad in campaign.given.make_goods {
+    and (amount_for(campaign.given.credit, district) > 0 or any ad in campaign.given.make_goods {
       entitlement.district_of(campaign, ad) == district
         and pricing.paise_at_package_rate(campaign, ad) > 0
     })

@@ -3,7 +3,7 @@ import time { Date }
 import ./acceptance
 import ./entitlement
 import ./faults { Assessment, DaysEarly, Fault, Status }
-import ./inputs { Campaign, Percent, Placement, Price, Rupees, largest_amount }
+import ./inputs { Campaign, Percent, Placement, Price, Rupees, amount_for, largest_amount }
 import ./pricing { RateCard }
 import ./validation { Problem }
 
@@ -35,10 +35,6 @@ pub spec fn shortfall_in(assessments: [Assessment], district: Str) -> Rupees {
 
 spec fn counted_in(make_goods: [MakeGood], district: Str) -> Rupees {
   make_goods.sum(item => if item.district == district { item.counts_for } else { 0 })
-}
-
-pub spec fn amount_for(amounts: Map<Text, Price>, district: Str) -> Rupees {
-  amounts.get(district) else 0
 }
 
 spec fn account_of(accounts: Accounts, district: Str) -> Account {

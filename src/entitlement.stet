@@ -4,7 +4,7 @@
 import time
 import ./acceptance
 import ./faults { Assessment, Fault, Status }
-import ./inputs { Campaign, FaultKind, FaultRule, Placement, Printed }
+import ./inputs { Campaign, FaultKind, FaultRule, Placement, Printed, amount_for }
 import ./pricing
 
 // Whether the assessment tells what became of the placement, and gives what's due for that. Before
@@ -166,7 +166,7 @@ pub spec fn counted_in(campaign: Campaign, make_goods: [Placement], district: St
 }
 
 pub spec fn given_to(campaign: Campaign, district: Str) -> Int {
-  (campaign.given.credit.get(district) else 0).units
+  amount_for(campaign.given.credit, district).units
     + counted_in(campaign, campaign.given.make_goods, district)
 }
 

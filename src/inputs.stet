@@ -79,6 +79,11 @@ pub data Campaign {
 
 pub Campaign is Json
 
+// A district's amount, or 0 if it isn't listed.
+pub spec fn amount_for(amounts: Map<Text, Price>, district: Str) -> Rupees {
+  amounts.get(district) else 0
+}
+
 // The area is in square millimetres.
 internal fn area(width: Length, height: Length) -> Int { width.units * height.units }
 

@@ -1,6 +1,6 @@
 // Picks replacement ads from the open space.
 import ./acceptance
-import ./inputs { Campaign, Cm, Placement, Price, Rupees }
+import ./inputs { Campaign, Cm, Placement, Price, Rupees, amount_for }
 import ./pricing { RateCard }
 
 pub data Replacement {
@@ -51,11 +51,7 @@ pub spec fn could_run(campaign: Campaign, slot: Placement, credit: Map<Text, Pri
 
 spec fn is_paid_for(campaign: Campaign, slot: Placement, credit: Map<Text, Price>) -> Bool {
   campaign.circulation.get(slot.edition) is some(edition)
-    and pays_for_a_cut(campaign, slot, paise_for(credit, edition.district))
-}
-
-spec fn paise_for(credit: Map<Text, Price>, district: Str) -> Int {
-  (credit.get(district) else 0).units
+    and pays_for_a_cut(campaign, slot, amount_for(credit, edition.district).units)
 }
 
 spec fn at_smallest_width(campaign: Campaign, slot: Placement) -> Placement {
@@ -76,7 +72,7 @@ pub spec fn is_as_large_as_it_can_be(
   item: Replacement,
   credit: Map<Text, Price>,
 ) -> Bool {
-  paise = item.value.units + paise_for(credit, item.district)
+  paise = item.value.units + amount_for(credit, item.district).units
   any slot in campaign.open_space {
     is_tallest_cut(campaign, item.placement, slot, paise)
       or (is_tallest_cut(campaign, item.placement, at_smallest_width(campaign, slot), paise)
@@ -112,12 +108,12 @@ pub fn plan(campaign: Campaign, edit owed: Map<Text, Price>) -> List<Replacement
 
   claim result.sum(item => item.value) + owed.values().sum() == (old owed).values().sum()
   claim every district: Text {
-    value_in(result, district) + (owed.get(district) else 0) == ((old owed).get(district) else 0)
+    value_in(result, district) + amount_for(owed, district) == amount_for(old owed, district)
   }
 
   claim is_in_date_order(result)
   claim every item in result { is_sound(campaign, item) }
-  claim every item in result { ((old owed).get(item.district) else 0) > 0 }
+  claim every item in result { amount_for(old owed, item.district) > 0 }
   claim every id: Text {
     result.count(item => item.placement.id == id)
       <= campaign.open_space.count(slot => slot.id == id)
@@ -176,10 +172,10 @@ fn fill(
 
   claim result.0.sum(item => item.value) + owed.values().sum() == (old owed).values().sum()
   claim every name: Text {
-    value_in(result.0, name) + (owed.get(name) else 0) == ((old owed).get(name) else 0)
+    value_in(result.0, name) + amount_for(owed, name) == amount_for(old owed, name)
   }
 
-  claim every name: Text { paise_for(owed, name) <= paise_for(old owed, name) }
+  claim every name: Text { amount_for(owed, name) <= amount_for(old owed, name) }
   claim every item in result.0 {
     is_sound(card.campaign, item) and spends(item, old owed, owed)
   }
@@ -201,10 +197,10 @@ fn fill(
     invariant replacements.sum(item => item.value) + owed.values().sum()
       == (old owed).values().sum()
     invariant every name: Text {
-      value_in(replacements, name) + (owed.get(name) else 0) == ((old owed).get(name) else 0)
+      value_in(replacements, name) + amount_for(owed, name) == amount_for(old owed, name)
     }
 
-    invariant every name: Text { paise_for(owed, name) <= paise_for(old owed, name) }
+    invariant every name: Text { amount_for(owed, name) <= amount_for(old owed, name) }
     invariant every item in replacements { is_sound(card.campaign, item) }
     invariant every item in replacements { not has_a_make_goods_id(card.campaign, item.placement) }
     invariant every item in replacements { spends(item, old owed, owed) }
@@ -242,7 +238,7 @@ spec fn is_offered(campaign: Campaign, slot: Placement) -> Bool {
 
 // Whether the replacement's value has been taken off what its district was owed.
 spec fn spends(item: Replacement, before: Map<Text, Price>, after: Map<Text, Price>) -> Bool {
-  item.value.units + paise_for(after, item.district) <= paise_for(before, item.district)
+  item.value + amount_for(after, item.district) <= amount_for(before, item.district)
 }
 
 spec fn fills_one_of(
@@ -251,7 +247,7 @@ spec fn fills_one_of(
   spaces: [Placement],
   credit: Map<Text, Price>,
 ) -> Bool {
-  paise = item.value.units + paise_for(credit, item.district)
+  paise = item.value.units + amount_for(credit, item.district).units
   any space in spaces { is_tallest_cut(campaign, item.placement, space, paise) }
 }
 
