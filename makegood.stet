@@ -69,7 +69,8 @@ pub data Settlement {
 
 pub Settlement is Json
 
-// Fails with a Problem if the input is incomplete or contradicts itself.
+// Fails with a Problem if the input is incomplete or contradicts itself, or if a make-good's value
+// or the settlement's total is too large to hold.
 pub fn settle(campaign: Campaign) -> Settlement fails Problem uses nothing {
   // A campaign is refused only for one of the listed reasons, and always for those.
   claim succeeds == acceptance.is_acceptable(campaign)

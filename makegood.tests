@@ -98,7 +98,7 @@ test "with no event, the campaign's end limits replacements, and a late last ad 
   expect settle(campaign).assessments[2].lost_percent == 20
 }
 
-test "the largest credit and make-goods are refused, and don't overflow" {
+test "the largest credit is accepted, and make-goods on top of it are refused without overflowing" {
   var campaign = largest_campaign()
   campaign.order.placements = [largest_ad("P1", 1), largest_ad("P2", 2), largest_ad("P3", 3)]
   campaign.given.credit["Patna"] = Rupees.units(Int.max_value())

@@ -125,7 +125,7 @@ pub spec fn offers_no_booking(campaign: Campaign) -> Bool {
 }
 
 pub spec fn is_booked_in_time(campaign: Campaign, ads: [Placement]) -> Bool {
-  every booked in ads { booked.date <= campaign.order.campaign_ends }
+  every ad in ads { ad.date <= campaign.order.campaign_ends }
 }
 
 pub spec fn announces_the_event(campaign: Campaign) -> Bool {
@@ -164,13 +164,13 @@ pub spec fn reports_are_sound(campaign: Campaign) -> Bool {
 }
 
 pub spec fn reports_are_complete(campaign: Campaign, ads: [Placement]) -> Bool {
-  every booked in ads { booked.date > campaign.as_of or campaign.ran.has(booked.id) }
+  every ad in ads { ad.date > campaign.as_of or campaign.ran.has(ad.id) }
 }
 
 pub spec fn no_report_is_far_ahead(campaign: Campaign, ads: [Placement]) -> Bool {
-  every booked in ads {
-    if campaign.ran.get(booked.id) is some(:printed(ad)) {
-      time.days_between(ad.date, booked.date) <= 30
+  every ad in ads {
+    if campaign.ran.get(ad.id) is some(:printed(printed)) {
+      time.days_between(printed.date, ad.date) <= 30
     }
   }
 }

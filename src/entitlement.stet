@@ -1,6 +1,9 @@
 // What the advertiser is entitled to for each placement and district, worked out from the campaign
 // alone. Only claims use this. It calls nothing in faults.stet or accounts.stet, so that one slip
 // can't change both.
+//
+// Here `ad` is the space that was agreed for a booking or a make-good, and `booked` is only ever a
+// booking.
 import time
 import ./acceptance
 import ./faults { Assessment, Fault, Status }
@@ -20,12 +23,12 @@ pub spec fn is_met(campaign: Campaign, booked: Placement, item: Assessment) -> B
     and lists_the_faults(campaign, booked, item.faults)
 }
 
-pub spec fn status(campaign: Campaign, booked: Placement) -> Status {
-  match campaign.ran.get(booked.id) {
+pub spec fn status(campaign: Campaign, ad: Placement) -> Status {
+  match campaign.ran.get(ad.id) {
     none => :pending
     some(:missed) => :missed
-    some(:printed(ad)) => if booked.date <= campaign.order.event
-        and ad.date > campaign.order.event {
+    some(:printed(printed)) => if ad.date <= campaign.order.event
+        and printed.date > campaign.order.event {
       :after_event
     } else {
       :printed
@@ -33,63 +36,68 @@ pub spec fn status(campaign: Campaign, booked: Placement) -> Status {
   }
 }
 
-pub spec fn days_early(campaign: Campaign, booked: Placement) -> Int {
-  some(:printed(ad)) = campaign.ran.get(booked.id) else return 0
-  if ad.date < booked.date { time.days_between(ad.date, booked.date) } else { 0 }
+pub spec fn days_early(campaign: Campaign, ad: Placement) -> Int {
+  some(:printed(printed)) = campaign.ran.get(ad.id) else return 0
+  if printed.date < ad.date { time.days_between(printed.date, ad.date) } else { 0 }
 }
 
-pub spec fn lost_percent(campaign: Campaign, booked: Placement) -> Int {
-  outcome = campaign.ran.get(booked.id) else return 0
-  :printed(ad) = outcome else return 100
-  if status(campaign, booked) == :after_event { return 100 }
+pub spec fn lost_percent(campaign: Campaign, ad: Placement) -> Int {
+  outcome = campaign.ran.get(ad.id) else return 0
+  :printed(printed) = outcome else return 100
+  if status(campaign, ad) == :after_event { return 100 }
 
-  late = cost(campaign, booked, ad, :late)
-  small = cost(campaign, booked, ad, :small)
-  wrong_page = cost(campaign, booked, ad, :wrong_page)
+  late = cost(campaign, ad, printed, :late)
+  small = cost(campaign, ad, printed, :small)
+  wrong_page = cost(campaign, ad, printed, :wrong_page)
   min(late + small + wrong_page, 100)
 }
 
 // Whether these are the faults of an ad that's judged by the table, each once, and there are no
 // others.
-pub spec fn lists_the_faults(campaign: Campaign, booked: Placement, listed: [Fault]) -> Bool {
-  if status(campaign, booked) != :printed { return listed.is_empty() }
+pub spec fn lists_the_faults(campaign: Campaign, ad: Placement, listed: [Fault]) -> Bool {
+  if status(campaign, ad) != :printed { return listed.is_empty() }
 
-  campaign.ran.get(booked.id) is some(:printed(ad))
+  campaign.ran.get(ad.id) is some(:printed(printed))
     and every kind: FaultKind {
       listed.count(fault => fault.kind == kind)
-        == if has_fault(campaign, booked, ad, kind) { 1 } else { 0 }
+        == if has_fault(campaign, ad, printed, kind) { 1 } else { 0 }
     }
     and every fault in listed {
-      fault.degree == degree(campaign, booked, ad, fault.kind)
-        and fault.percent == cost(campaign, booked, ad, fault.kind)
+      fault.degree == degree(campaign, ad, printed, fault.kind)
+        and fault.percent == cost(campaign, ad, printed, fault.kind)
     }
 }
 
-pub spec fn has_fault(campaign: Campaign, booked: Placement, ad: Printed, kind: FaultKind) -> Bool {
+pub spec fn has_fault(
+  campaign: Campaign,
+  ad: Placement,
+  printed: Printed,
+  kind: FaultKind,
+) -> Bool {
   match kind {
-    :late => ad.date > booked.date
+    :late => printed.date > ad.date
     :small =>
-      ad.width_cm.units * ad.height_cm.units < booked.width_cm.units * booked.height_cm.units
+      printed.width_cm.units * printed.height_cm.units < ad.width_cm.units * ad.height_cm.units
     :wrong_page =>
-      ad.page != booked.page and weight(campaign, ad.page) <= weight(campaign, booked.page)
+      printed.page != ad.page and weight(campaign, printed.page) <= weight(campaign, ad.page)
   }
 }
 
 // Whole days, or whole percent.
-pub spec fn degree(campaign: Campaign, booked: Placement, ad: Printed, kind: FaultKind) -> Int {
+pub spec fn degree(campaign: Campaign, ad: Placement, printed: Printed, kind: FaultKind) -> Int {
   match kind {
-    :late => time.days_between(booked.date, ad.date)
+    :late => time.days_between(ad.date, printed.date)
     :small => percent_below(
-      booked.width_cm.units * booked.height_cm.units,
       ad.width_cm.units * ad.height_cm.units,
+      printed.width_cm.units * printed.height_cm.units,
     )
-    :wrong_page => percent_below(weight(campaign, booked.page), weight(campaign, ad.page))
+    :wrong_page => percent_below(weight(campaign, ad.page), weight(campaign, printed.page))
   }
 }
 
-pub spec fn cost(campaign: Campaign, booked: Placement, ad: Printed, kind: FaultKind) -> Int {
-  if not has_fault(campaign, booked, ad, kind) { return 0 }
-  dearest_row(campaign.fault_table, kind, degree(campaign, booked, ad, kind))
+pub spec fn cost(campaign: Campaign, ad: Placement, printed: Printed, kind: FaultKind) -> Int {
+  if not has_fault(campaign, ad, printed, kind) { return 0 }
+  dearest_row(campaign.fault_table, kind, degree(campaign, ad, printed, kind))
 }
 
 // The highest percentage among the rows that a fault reaches, or 0 if it reaches none.
@@ -117,8 +125,8 @@ spec fn weight(campaign: Campaign, page: Str) -> Int {
 }
 
 // What's owed for a booking whose share is this many paise. The amounts below are in paise too.
-pub spec fn loss(campaign: Campaign, ad: Placement, paise: Int) -> Int {
-  loss_by_faults(campaign, ad, paise) + top_up(campaign, ad, paise)
+pub spec fn loss(campaign: Campaign, booked: Placement, paise: Int) -> Int {
+  loss_by_faults(campaign, booked, paise) + top_up(campaign, booked, paise)
 }
 
 pub spec fn loss_by_faults(campaign: Campaign, ad: Placement, paise: Int) -> Int {
@@ -126,10 +134,10 @@ pub spec fn loss_by_faults(campaign: Campaign, ad: Placement, paise: Int) -> Int
 }
 
 // What a spoiled booking's loss lacks of the minimum, or of its whole share if that's less.
-pub spec fn top_up(campaign: Campaign, ad: Placement, paise: Int) -> Int {
-  if lost_percent(campaign, ad) == 0 { return 0 }
+pub spec fn top_up(campaign: Campaign, booked: Placement, paise: Int) -> Int {
+  if lost_percent(campaign, booked) == 0 { return 0 }
   max(
-    min(campaign.order.minimum_compensation.units, paise) - loss_by_faults(campaign, ad, paise),
+    min(campaign.order.minimum_compensation.units, paise) - loss_by_faults(campaign, booked, paise),
     0,
   )
 }
@@ -201,57 +209,57 @@ pub spec fn shortfall_plus_overpaid(campaign: Campaign) -> Int {
 // The rest of this file doesn't restate the rules. It rules out what would hurt either side.
 
 // The advertiser never pays for an ad that nobody saw, or that was due by the event and came after.
-pub spec fn was_wasted(campaign: Campaign, booked: Placement) -> Bool {
-  match campaign.ran.get(booked.id) {
+pub spec fn was_wasted(campaign: Campaign, ad: Placement) -> Bool {
+  match campaign.ran.get(ad.id) {
     none => false
     some(:missed) => true
-    some(:printed(ad)) => booked.date <= campaign.order.event < ad.date
+    some(:printed(printed)) => ad.date <= campaign.order.event < printed.date
   }
 }
 
-// The paper never pays for an ad that's still to come, or that was all that was booked, or better,
+// The paper never pays for an ad that's still to come, or that was all that was agreed, or better,
 // however its page was typed.
-pub spec fn is_blameless(campaign: Campaign, booked: Placement) -> Bool {
-  match campaign.ran.get(booked.id) {
+pub spec fn is_blameless(campaign: Campaign, ad: Placement) -> Bool {
+  match campaign.ran.get(ad.id) {
     none => true
     some(:missed) => false
-    some(:printed(ad)) => ad.date <= booked.date
-      and ad.width_cm >= booked.width_cm
-      and ad.height_cm >= booked.height_cm
-      and (acceptance.look_alike(ad.page, booked.page)
-        or weight(campaign, ad.page) > weight(campaign, booked.page))
+    some(:printed(printed)) => printed.date <= ad.date
+      and printed.width_cm >= ad.width_cm
+      and printed.height_cm >= ad.height_cm
+      and (acceptance.look_alike(printed.page, ad.page)
+        or weight(campaign, printed.page) > weight(campaign, ad.page))
   }
 }
 
-pub proof fn blameless_loses_nothing(campaign: Campaign, booked: Placement) {
-  require acceptance.is_known(campaign, booked) and acceptance.reports_are_sound(campaign)
+pub proof fn blameless_loses_nothing(campaign: Campaign, ad: Placement) {
+  require acceptance.is_known(campaign, ad) and acceptance.reports_are_sound(campaign)
   require acceptance.spells_pages_one_way(campaign)
 
-  claim if is_blameless(campaign, booked) { lost_percent(campaign, booked) == 0 }
+  claim if is_blameless(campaign, ad) { lost_percent(campaign, ad) == 0 }
 }
 
 // The paper never saves by printing an ad later, smaller or on a lesser page, whatever the table.
 pub proof fn a_worse_ad_never_loses_less(
   one: Campaign,
   other: Campaign,
-  booked: Placement,
-  ad: Printed,
+  ad: Placement,
+  printed: Printed,
   worse: Printed,
 ) {
   require identical(other, Campaign { ..one, ran: other.ran })
-  require one.ran.get(booked.id) == :printed(ad) and other.ran.get(booked.id) == :printed(worse)
-  require worse.date >= ad.date
-    and worse.width_cm <= ad.width_cm
-    and worse.height_cm <= ad.height_cm
-  require worse.page == ad.page or weight(one, worse.page) < weight(one, ad.page)
+  require one.ran.get(ad.id) == :printed(printed) and other.ran.get(ad.id) == :printed(worse)
+  require worse.date >= printed.date
+    and worse.width_cm <= printed.width_cm
+    and worse.height_cm <= printed.height_cm
+  require worse.page == printed.page or weight(one, worse.page) < weight(one, printed.page)
 
-  claim lost_percent(other, booked) >= lost_percent(one, booked)
+  claim lost_percent(other, ad) >= lost_percent(one, ad)
 
   // A fault's degree only grows, so it still reaches every row that it did.
-  area = ad.width_cm.units * ad.height_cm.units
+  area = printed.width_cm.units * printed.height_cm.units
   worse_area = worse.width_cm.units * worse.height_cm.units
-  less_is_further_below(booked.width_cm.units * booked.height_cm.units, area, worse_area)
-  less_is_further_below(weight(one, booked.page), weight(one, ad.page), weight(one, worse.page))
+  less_is_further_below(ad.width_cm.units * ad.height_cm.units, area, worse_area)
+  less_is_further_below(weight(one, ad.page), weight(one, printed.page), weight(one, worse.page))
 }
 
 proof fn less_is_further_below(due: Int, given: Int, less: Int) {

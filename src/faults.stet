@@ -1,4 +1,4 @@
-// Compares what ran with what was booked, and values the difference.
+// Compares what ran with what was agreed, for a booking or a make-good, and values the difference.
 import time
 import ./acceptance
 import ./entitlement
@@ -90,46 +90,46 @@ pub fn judge(campaign: Campaign, ad: Placement, worth: Price) -> Verdict {
   Verdict { status, days_early, faults, lost_percent, cost: percent_of(worth, lost_percent) }
 }
 
-spec fn can_be_assessed(campaign: Campaign, booked: Placement) -> Bool {
-  acceptance.is_known(campaign, booked)
-    and if campaign.ran.get(booked.id) is some(:printed(printed)) {
+spec fn can_be_assessed(campaign: Campaign, ad: Placement) -> Bool {
+  acceptance.is_known(campaign, ad)
+    and if campaign.ran.get(ad.id) is some(:printed(printed)) {
       campaign.order.page_weights.has(printed.page)
     }
 }
 
 // Half a paisa goes to the advertiser.
-fn percent_of(share: Price, percent: Percent) -> Price {
-  claim -50 < result.units * 100 - share.units * percent <= 50
+fn percent_of(worth: Price, percent: Percent) -> Price {
+  claim -50 < result.units * 100 - worth.units * percent <= 50
 
-  share.mul_div(percent, 100, :half_up) else never
+  worth.mul_div(percent, 100, :half_up) else never
 }
 
-fn inspect(campaign: Campaign, booked: Placement) -> (Status, List<Fault>) {
-  proved require can_be_assessed(campaign, booked)
+fn inspect(campaign: Campaign, ad: Placement) -> (Status, List<Fault>) {
+  proved require can_be_assessed(campaign, ad)
 
-  claim result.0 == entitlement.status(campaign, booked)
-  claim entitlement.lists_the_faults(campaign, booked, result.1)
+  claim result.0 == entitlement.status(campaign, ad)
+  claim entitlement.lists_the_faults(campaign, ad, result.1)
   claim if result.0 == :printed {
-    min(result.1.sum(fault => fault.percent), 100) == entitlement.lost_percent(campaign, booked)
+    min(result.1.sum(fault => fault.percent), 100) == entitlement.lost_percent(campaign, ad)
   }
 
-  outcome = campaign.ran.get(booked.id) else return (:pending, [])
+  outcome = campaign.ran.get(ad.id) else return (:pending, [])
   :printed(printed) = outcome else return (:missed, [])
-  if booked.date <= campaign.order.event < printed.date { return (:after_event, []) }
+  if ad.date <= campaign.order.event < printed.date { return (:after_event, []) }
 
   var faults = List<Fault>()
   for at, kind in FaultKind.all {
     // Each kind that's been tried is listed once if the ad has it, and no other kind is listed.
     invariant every other: FaultKind {
       faults.count(fault => fault.kind == other)
-        == if Int(other) < at and entitlement.has_fault(campaign, booked, printed, other) {
+        == if Int(other) < at and entitlement.has_fault(campaign, ad, printed, other) {
           1
         } else {
           0
         }
     }
 
-    degree = degree_of(kind, campaign, booked, printed) else continue
+    degree = degree_of(kind, campaign, ad, printed) else continue
     faults.push(Fault { kind, degree, percent: look_up(campaign.fault_table, kind, degree) })
   }
 
@@ -137,29 +137,27 @@ fn inspect(campaign: Campaign, booked: Placement) -> (Status, List<Fault>) {
 }
 
 // Returns none if the ad doesn't have this kind of fault.
-fn degree_of(kind: FaultKind, campaign: Campaign, booked: Placement, printed: Printed) -> Degree? {
-  proved require campaign.order.page_weights.has(booked.page)
+fn degree_of(kind: FaultKind, campaign: Campaign, ad: Placement, printed: Printed) -> Degree? {
+  proved require campaign.order.page_weights.has(ad.page)
   proved require campaign.order.page_weights.has(printed.page)
 
-  claim (result is not none) == entitlement.has_fault(campaign, booked, printed, kind)
-  claim if result is some(degree) {
-    degree == entitlement.degree(campaign, booked, printed, kind)
-  }
+  claim (result is not none) == entitlement.has_fault(campaign, ad, printed, kind)
+  claim if result is some(degree) { degree == entitlement.degree(campaign, ad, printed, kind) }
 
   match kind {
     :late => {
-      days = time.days_between(booked.date, printed.date)
+      days = time.days_between(ad.date, printed.date)
       if days > 0 { days } else { none }
     }
     :small => {
-      due = area(booked.width_cm, booked.height_cm)
+      due = area(ad.width_cm, ad.height_cm)
       given = area(printed.width_cm, printed.height_cm)
       if given < due { percent_lost(due, given) } else { none }
     }
     :wrong_page => {
-      due = campaign.order.page_weight(booked.page)
+      due = campaign.order.page_weight(ad.page)
       given = campaign.order.page_weight(printed.page)
-      if printed.page != booked.page and given <= due { percent_lost(due, given) } else { none }
+      if printed.page != ad.page and given <= due { percent_lost(due, given) } else { none }
     }
   }
 }

@@ -219,10 +219,10 @@ fn two_spellings(typed: [Text]) -> (Text, Text)? {
 fn validate_reports(campaign: Campaign) {
   claim succeeds == acceptance.reports_are_sound(campaign)
 
-  var booked_ids = Set.of(campaign.order.placements.map(placement => placement.id))
-  booked_ids.extend(campaign.given.make_goods.map(ad => ad.id))
+  var known_ids = Set.of(campaign.order.placements.map(placement => placement.id))
+  known_ids.extend(campaign.given.make_goods.map(ad => ad.id))
   for id, outcome in campaign.ran {
-    if not booked_ids.has(id) { fail Problem.unbooked(id) }
+    if not known_ids.has(id) { fail Problem.unbooked(id) }
     :printed(printed) = outcome else continue
     if printed.date > campaign.as_of { fail Problem.printed_in_future(id) }
     validate_page(campaign, id, printed.page)

@@ -208,7 +208,7 @@ fn as_printed(listed: [Fault]) -> List<Fault> {
 
 // Reads the parts that every statement has, and returns the rest for the caller to compare.
 fn expect_the_rows(campaign: Campaign, settlement: Settlement) -> Reading {
-  has_given = campaign.given != Given { make_goods: [], credit: Map() }
+  has_given = campaign.given.make_goods.size + campaign.given.credit.size > 0
   reading = read_statement(text(settlement, campaign.given), has_given)
   expect reading.title == "Order RO-1 for Ganga Mela, as of {campaign.as_of}"
 
@@ -237,8 +237,9 @@ fn expect_the_rows(campaign: Campaign, settlement: Settlement) -> Reading {
   reading
 }
 
-test "a statement's rows and totals are the settlement's" (world: World) {
-  campaign = world.campaign()
+test "a statement's rows and totals are the settlement's" (world: World, names_order: Bool) {
+  var campaign = world.campaign()
+  if names_order { campaign.given.order = campaign.order.id }
   settlement = makegood.settle(campaign)
   reading = expect_the_rows(campaign, settlement)
   expect reading.totals.map(row => (row[0], amount_in(row[1]))) == [
