@@ -5,13 +5,14 @@ pub module
 import json { Json }
 import time { Date }
 import ./src/acceptance
-import ./src/accounts { is_pooled, shortfall_in }
+import ./src/accounts
+import ./src/compensation
 import ./src/entitlement
 import ./src/faults
 import ./src/inputs { amount_for }
 import ./src/names
-import ./src/pricing
 import ./src/schedule
+import ./src/shortfalls { shortfall_in }
 import ./src/validation
 
 // What the bureaus supply.
@@ -160,7 +161,7 @@ pub fn settle(campaign: Campaign) -> Settlement fails Problem uses nothing {
       }
   }
 
-  claim if succeeds { is_pooled(campaign, result.assessments) }
+  claim if succeeds { shortfalls.is_pooled(campaign, result.assessments) }
   claim if succeeds {
     every district: Text {
       accounts.lists(
@@ -190,13 +191,13 @@ pub fn settle(campaign: Campaign) -> Settlement fails Problem uses nothing {
   // All that's been given, old and new, is carried forward under the order's id.
   claim if succeeds { result.carry_forward.order == campaign.order.id }
   claim if succeeds {
-    carries(
+    compensation.carries(
       result.carry_forward, campaign.given, result.replacements, result.credit_note.by_district,
     )
   }
 
   // Each booked placement is assessed once, in its own district and at its fair share.
-  claim if succeeds { covers_the_order(campaign, result.assessments) }
+  claim if succeeds { shortfalls.covers_the_order(campaign, result.assessments) }
 
   // Nothing is owed to a district with no name, which could stand for several.
   claim if succeeds {
@@ -204,7 +205,7 @@ pub fn settle(campaign: Campaign) -> Settlement fails Problem uses nothing {
   }
 
   // Each shortfall is what's due for the way that its ad ran.
-  claim if succeeds { follows_what_ran(campaign, result.assessments) }
+  claim if succeeds { shortfalls.follows_what_ran(campaign, result.assessments) }
 
   // An ad that was wasted is made good in full, and nothing is owed for one that's blameless.
   claim if succeeds {
@@ -224,7 +225,9 @@ pub fn settle(campaign: Campaign) -> Settlement fails Problem uses nothing {
   // A booking that loses 0% is owed nothing, and any other gets the minimum, as far as its share.
   claim if succeeds {
     every item in result.assessments {
-      honors_minimum(campaign.order, item.lost_percent, item.share, item.shortfall, item.top_up)
+      shortfalls.honors_minimum(
+        campaign.order, item.lost_percent, item.share, item.shortfall, item.top_up,
+      )
     }
   }
 
@@ -287,7 +290,7 @@ pub fn settle(campaign: Campaign) -> Settlement fails Problem uses nothing {
   }
 
   validation.validate(campaign)
-  assessments = assess_all(campaign)
+  assessments = shortfalls.assess_all(campaign)
   (make_goods, districts) = accounts.reckon(campaign, assessments)
 
   // Each total fits, since none is more than the shortfall plus what's overpaid.
@@ -298,7 +301,7 @@ pub fn settle(campaign: Campaign) -> Settlement fails Problem uses nothing {
   prove districts.values().sum(item => item.overpaid).units <= Int.max_value()
 
   overpaid = accounts.column(districts, balance => balance.overpaid)
-  (replacements, credit) = compensate(campaign, districts)
+  (replacements, credit) = compensation.compensate(campaign, districts)
 
   prove every district: Text {
     amount_for(overpaid, district).units == max(
@@ -308,7 +311,7 @@ pub fn settle(campaign: Campaign) -> Settlement fails Problem uses nothing {
   }
 
   prove every district: Text {
-    owed_to(districts, district).units == max(
+    compensation.owed_to(districts, district).units == max(
       entitlement.shortfall_of(campaign, district) - entitlement.given_to(campaign, district),
       0,
     )
@@ -344,7 +347,9 @@ pub fn settle(campaign: Campaign) -> Settlement fails Problem uses nothing {
     overpaid_total: total(overpaid.values(), excess => excess),
     overpaid,
     replacement_value: total(replacements, item => item.value),
-    carry_forward: carry_forward(campaign.order.id, campaign.given, replacements, credit),
+    carry_forward: compensation.carry_forward(
+      campaign.order.id, campaign.given, replacements, credit,
+    ),
     replacements,
     credit_note: CreditNote {
       total: total(credit.values(), amount => amount),
@@ -356,175 +361,6 @@ pub fn settle(campaign: Campaign) -> Settlement fails Problem uses nothing {
 spec fn newly_given(settlement: Settlement, district: Str) -> Rupees {
   schedule.value_in(settlement.replacements, district)
     + amount_for(settlement.credit_note.by_district, district)
-}
-
-// The advertiser gets what was promised, and the paper never tops up beyond that or the ad's worth.
-spec fn honors_minimum(
-  order: Order,
-  lost_percent: Int,
-  worth: Rupees,
-  loss: Rupees,
-  top_up: Rupees,
-) -> Bool {
-  0 <= top_up <= loss <= worth
-    and (top_up == 0 or loss <= order.minimum_compensation)
-    and if lost_percent == 0 {
-      loss == 0
-    } else {
-      loss >= order.minimum_compensation or loss == worth
-    }
-}
-
-spec fn carries(
-  next: Given,
-  given: Given,
-  replacements: [Replacement],
-  new_credit: Map<Text, Price>,
-) -> Bool {
-  next.make_goods == given.make_goods + replacements.map(item => item.placement)
-    and (every _, amount in next.credit { amount > 0 })
-    and every district: Text {
-      amount_for(next.credit, district)
-        == amount_for(given.credit, district) + amount_for(new_credit, district)
-    }
-}
-
-spec fn covers_the_order(campaign: Campaign, assessments: [Assessment]) -> Bool {
-  assessments.size == campaign.order.placements.size
-    and every at, booked in campaign.order.placements {
-      assessments[at].placement == booked.id
-        and assessments[at].edition == booked.edition
-        and campaign.circulation.get(booked.edition) is some(edition)
-        and edition.district == assessments[at].district
-        and pricing.is_fair_share(campaign, booked, assessments[at].share)
-    }
-}
-
-spec fn follows_what_ran(campaign: Campaign, assessments: [Assessment]) -> Bool {
-  assessments.size == campaign.order.placements.size
-    and every at, booked in campaign.order.placements {
-      entitlement.is_met(campaign, booked, assessments[at])
-    }
-}
-
-fn assess_all(campaign: Campaign) -> List<Assessment> {
-  proved require acceptance.can_be_priced(campaign) and acceptance.reports_are_sound(campaign)
-  proved require acceptance.spells_pages_one_way(campaign)
-
-  claim follows_what_ran(campaign, result)
-  claim covers_the_order(campaign, result)
-  claim is_pooled(campaign, result)
-  claim every at, booked in campaign.order.placements {
-    if entitlement.was_wasted(campaign, booked) { result[at].shortfall == result[at].share }
-  }
-
-  claim every at, booked in campaign.order.placements {
-    if entitlement.is_blameless(campaign, booked) { result[at].shortfall == 0 }
-  }
-
-  claim result.sum(item => item.share) == campaign.order.package_price
-  claim every item in result { item.shortfall <= item.share }
-  claim every item in result {
-    honors_minimum(campaign.order, item.lost_percent, item.share, item.shortfall, item.top_up)
-  }
-
-  shares = pricing.shares(campaign)
-  var assessments = List<Assessment>()
-  for at, booked in campaign.order.placements {
-    assessments.push(faults.assess(campaign, booked, shares[at]))
-  }
-
-  prove is_pooled(campaign, assessments) by { accounts.pools_by_position(campaign, assessments) }
-  prove every at, booked in campaign.order.placements {
-    if entitlement.is_blameless(campaign, booked) { assessments[at].shortfall == 0 }
-  } by {
-    entitlement.blameless_loses_nothing(campaign, booked)
-  }
-
-  assessments
-}
-
-spec fn owed_to(districts: Map<Text, Balance>, district: Str) -> Rupees {
-  districts.get(district)?.still_owed else 0
-}
-
-// Returns the replacements for what's still owed, and each district's credit for the rest.
-fn compensate(
-  campaign: Campaign,
-  districts: Map<Text, Balance>,
-) -> (List<Replacement>, Map<Text, Price>) {
-  proved require acceptance.can_be_priced(campaign) and acceptance.offers_no_booking(campaign)
-  proved require acceptance.only_taken_slots_repeat_ids(campaign)
-
-  claim result.0.sum(item => item.value) + result.1.values().sum()
-    == districts.values().sum(item => item.still_owed)
-  claim every district: Text {
-    schedule.value_in(result.0, district) + amount_for(result.1, district)
-      == owed_to(districts, district)
-  }
-
-  claim every item in result.0 {
-    schedule.is_sound(campaign, item) and owed_to(districts, item.district) > 0
-  }
-
-  claim schedule.is_in_date_order(result.0)
-  claim every _, credit in result.1 { credit > 0 }
-  claim every id: Text {
-    result.0.count(item => item.placement.id == id)
-      <= campaign.open_space.count(slot => slot.id == id)
-  }
-
-  claim every item in result.0 {
-    every booked in campaign.order.placements {
-      not acceptance.look_alike(item.placement.id, booked.id)
-    }
-  }
-
-  claim every item in result.0 {
-    every ad in campaign.given.make_goods { not acceptance.look_alike(item.placement.id, ad.id) }
-  }
-
-  claim every slot in campaign.open_space {
-    schedule.takes(result.0, slot)
-      or acceptance.is_taken(campaign, slot)
-      or not schedule.could_run(campaign, slot, result.1)
-  }
-
-  claim every item in result.0 { schedule.is_as_large_as_it_can_be(campaign, item, result.1) }
-
-  var owed = accounts.column(districts, balance => balance.still_owed)
-  replacements = schedule.plan(campaign, edit owed)
-  owed.retain((_, amount) => amount > 0)
-  (replacements, owed)
-}
-
-fn carry_forward(
-  order: Str,
-  given: Given,
-  replacements: [Replacement],
-  new_credit: Map<Text, Price>,
-) -> Given {
-  proved require every district: Text {
-    amount_for(given.credit, district).units + amount_for(new_credit, district).units
-      <= Int.max_value()
-  }
-
-  claim result.order == order
-  claim carries(result, given, replacements, new_credit)
-
-  var credit = copy given.credit
-  for district, amount in new_credit {
-    invariant every name: Text {
-      amount_for(credit, name)
-        == amount_for(given.credit, name)
-          + if _rest.has(name) { 0 } else { amount_for(new_credit, name) }
-    }
-
-    credit.get_or_insert(district, 0) += amount
-  }
-
-  credit.retain((_, amount) => amount > 0)
-  Given { order, make_goods: given.make_goods + replacements.map(item => item.placement), credit }
 }
 
 // No amount is negative, so if the total fits, so does each step on the way to it.

@@ -5,6 +5,7 @@ import ./entitlement
 import ./faults { Assessment, DaysEarly, Fault, Status }
 import ./inputs { Campaign, Percent, Placement, Price, Rupees, amount_for, largest_amount }
 import ./pricing { RateCard }
+import ./shortfalls
 import ./validation { Problem }
 
 // A replacement that an earlier settlement gave, and what became of it.
@@ -28,10 +29,6 @@ data Account { shortfall: Price = 0, given: Price = 0 }
 
 // An account for each district that has a placement, in the order of the booking.
 type Accounts = Map<Text, Account>
-
-pub spec fn shortfall_in(assessments: [Assessment], district: Str) -> Rupees {
-  assessments.sum(item => if item.district == district { item.shortfall } else { 0 })
-}
 
 spec fn counted_in(make_goods: [MakeGood], district: Str) -> Rupees {
   make_goods.sum(item => if item.district == district { item.counts_for } else { 0 })
@@ -70,23 +67,6 @@ pub spec fn lists(
     and item.overpaid.units == max(given - shortfall, 0)
 }
 
-// Whether each district's shortfall is the one that follows from the campaign's bookings.
-pub spec fn is_pooled(campaign: Campaign, assessments: [Assessment]) -> Bool {
-  every district: Text {
-    shortfall_in(assessments, district).units == entitlement.shortfall_of(campaign, district)
-  }
-}
-
-pub proof fn pools_by_position(campaign: Campaign, assessments: [Assessment]) {
-  require assessments.size == campaign.order.placements.size
-  require every at, item in assessments {
-    item.shortfall.units == entitlement.shortfall_at(campaign, at)
-      and item.district == entitlement.district_of(campaign, campaign.order.placements[at])
-  }
-
-  claim is_pooled(campaign, assessments)
-}
-
 // Returns the earlier make-goods and each district's balance. Fails if a district with no placement
 // has been given anything, or if an amount is too large to hold.
 pub fn reckon(
@@ -96,7 +76,7 @@ pub fn reckon(
   proved require acceptance.can_be_priced(campaign) and acceptance.reports_are_sound(campaign)
   proved require acceptance.names_are_known(campaign, campaign.given.make_goods)
   proved require acceptance.spells_pages_one_way(campaign)
-  proved require is_pooled(campaign, assessments)
+  proved require shortfalls.is_pooled(campaign, assessments)
   proved require assessments.map(item => item.district)
     == campaign.order.placements.map(booked => entitlement.district_of(campaign, booked))
   proved require assessments.sum(item => item.share) == campaign.order.package_price
@@ -236,14 +216,14 @@ fn pool_by_district(assessments: [Assessment]) -> Accounts {
   claim result.values().sum(account => account.shortfall) == assessments.sum(item => item.shortfall)
   claim result.values().sum(account => account.given) == 0
   claim every district: Text {
-    account_of(result, district).shortfall == shortfall_in(assessments, district)
+    account_of(result, district).shortfall == shortfalls.shortfall_in(assessments, district)
       and account_of(result, district).given == 0
   }
 
   var accounts = Map<Text, Account>()
   for at, item in assessments {
     invariant every name: Text {
-      account_of(accounts, name).shortfall == shortfall_in(assessments[..at], name)
+      account_of(accounts, name).shortfall == shortfalls.shortfall_in(assessments[..at], name)
     }
 
     accounts.get_or_insert(item.district, Account {}).shortfall += item.shortfall
