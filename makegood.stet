@@ -10,7 +10,9 @@ import ./src/compensation
 import ./src/entitlement
 import ./src/faults
 import ./src/inputs { amount_for }
+import ./src/make_goods
 import ./src/names
+import ./src/pricing { RateCard }
 import ./src/schedule
 import ./src/shortfalls { shortfall_in }
 import ./src/validation
@@ -42,7 +44,7 @@ pub type Assessment = faults.Assessment
 pub type Status = faults.Status
 pub type DaysEarly = faults.DaysEarly
 pub type Fault = faults.Fault
-pub type MakeGood = accounts.MakeGood
+pub type MakeGood = make_goods.MakeGood
 pub type Balance = accounts.Balance
 pub type Replacement = schedule.Replacement
 pub type Problem = validation.Problem
@@ -157,7 +159,7 @@ pub fn settle(campaign: Campaign) -> Settlement fails Problem uses nothing {
   claim if succeeds {
     result.make_goods.size == campaign.given.make_goods.size
       and every at, ad in campaign.given.make_goods {
-        accounts.describes(campaign, ad, result.make_goods[at])
+        make_goods.describes(campaign, ad, result.make_goods[at])
       }
   }
 
@@ -290,8 +292,12 @@ pub fn settle(campaign: Campaign) -> Settlement fails Problem uses nothing {
   }
 
   validation.validate(campaign)
+  card = RateCard(campaign)
+  validation.validate_given_amounts(card)
+
   assessments = shortfalls.assess_all(campaign)
-  (make_goods, districts) = accounts.reckon(campaign, assessments)
+  earlier = make_goods.assess_all(card)
+  districts = accounts.reckon(campaign, assessments, earlier)
 
   // Each total fits, since none is more than the shortfall plus what's overpaid.
   prove accounts.adds_up(districts)
@@ -301,7 +307,7 @@ pub fn settle(campaign: Campaign) -> Settlement fails Problem uses nothing {
   prove districts.values().sum(item => item.overpaid).units <= Int.max_value()
 
   overpaid = accounts.column(districts, balance => balance.overpaid)
-  (replacements, credit) = compensation.compensate(campaign, districts)
+  (replacements, credit) = compensation.compensate(card, districts)
 
   prove every district: Text {
     amount_for(overpaid, district).units == max(
@@ -341,7 +347,7 @@ pub fn settle(campaign: Campaign) -> Settlement fails Problem uses nothing {
     package_price: campaign.order.package_price,
     shortfall: total(assessments, item => item.shortfall),
     assessments,
-    make_goods,
+    make_goods: earlier,
     already_given: total(districts.values(), balance => balance.given),
     districts,
     overpaid_total: total(overpaid.values(), excess => excess),

@@ -1,26 +1,11 @@
 // Sets what each district has already been given against its shortfall.
-import time { Date }
 import ./acceptance
 import ./entitlement
-import ./faults { Assessment, DaysEarly, Fault, Status }
-import ./inputs { Campaign, Percent, Placement, Price, Rupees, amount_for, largest_amount }
-import ./pricing { RateCard }
+import ./faults { Assessment }
+import ./inputs { Campaign, Price, amount_for, largest_amount }
+import ./make_goods { MakeGood, are_counted, counted_in }
 import ./shortfalls
 import ./validation { Problem }
-
-// A replacement that an earlier settlement gave, and what became of it.
-pub data MakeGood {
-  id: Text,
-  edition: Text,
-  district: Text,
-  date: Date,
-  status: Status,
-  days_early: DaysEarly,
-  faults: List<Fault>,
-  lost_percent: Percent,
-  value: Price,
-  counts_for: Price,  // its value, less what its faults cost
-}
 
 // Where a district stands before this settlement gives it anything.
 pub data Balance { shortfall: Price, given: Price, still_owed: Price, overpaid: Price }
@@ -30,26 +15,8 @@ data Account { shortfall: Price = 0, given: Price = 0 }
 // An account for each district that has a placement, in the order of the booking.
 type Accounts = Map<Text, Account>
 
-spec fn counted_in(make_goods: [MakeGood], district: Str) -> Rupees {
-  make_goods.sum(item => if item.district == district { item.counts_for } else { 0 })
-}
-
 spec fn account_of(accounts: Accounts, district: Str) -> Account {
   accounts.get(district) else Account {}
-}
-
-// Whether the make-good is this ad, valued as a replacement is and judged as a booking is.
-pub spec fn describes(campaign: Campaign, ad: Placement, item: MakeGood) -> Bool {
-  item.id == ad.id
-    and item.edition == ad.edition
-    and item.date == ad.date
-    and item.district == entitlement.district_of(campaign, ad)
-    and item.value.units == pricing.paise_at_package_rate(campaign, ad)
-    and item.status == entitlement.status(campaign, ad)
-    and item.days_early == entitlement.days_early(campaign, ad)
-    and entitlement.lists_the_faults(campaign, ad, item.faults)
-    and item.lost_percent == entitlement.lost_percent(campaign, ad)
-    and item.counts_for.units == entitlement.counts_for(campaign, ad)
 }
 
 // Whether the district is listed with these amounts in paise, or they're both 0 and it's left out.
@@ -67,43 +34,27 @@ pub spec fn lists(
     and item.overpaid.units == max(given - shortfall, 0)
 }
 
-// Returns the earlier make-goods and each district's balance. Fails if a district with no placement
-// has been given anything, or if an amount is too large to hold.
+// Returns each district's balance. Fails if the total is too large to hold.
 pub fn reckon(
   campaign: Campaign,
   assessments: [Assessment],
-) -> (List<MakeGood>, Map<Text, Balance>) {
-  proved require acceptance.can_be_priced(campaign) and acceptance.reports_are_sound(campaign)
-  proved require acceptance.names_are_known(campaign, campaign.given.make_goods)
-  proved require acceptance.spells_pages_one_way(campaign)
-  proved require shortfalls.is_pooled(campaign, assessments)
+  make_goods: [MakeGood],
+) -> Map<Text, Balance> {
+  proved require acceptance.gives_only_where_booked(campaign)
+  proved require shortfalls.is_pooled(campaign, assessments) and are_counted(campaign, make_goods)
   proved require assessments.map(item => item.district)
     == campaign.order.placements.map(booked => entitlement.district_of(campaign, booked))
   proved require assessments.sum(item => item.share) == campaign.order.package_price
   proved require every item in assessments { item.shortfall <= item.share }
-
-  claim succeeds
-    == (acceptance.gives_only_where_booked(campaign) and acceptance.amounts_fit(campaign))
-  claim if not acceptance.gives_only_where_booked(campaign) {
-    fails :given_without_placement(district)
-      and acceptance.is_given_without_placement(campaign, district)
+  proved require every item in make_goods {
+    item.counts_for == 0 or entitlement.has_placement(campaign, item.district)
   }
 
-  claim if succeeds {
-    result.0.size == campaign.given.make_goods.size
-      and every at, ad in campaign.given.make_goods { describes(campaign, ad, result.0[at]) }
-  }
-
-  claim if succeeds {
-    every at, ad in campaign.given.make_goods {
-      if entitlement.is_blameless(campaign, ad) { result.0[at].counts_for == result.0[at].value }
-    }
-  }
-
+  claim succeeds == (entitlement.shortfall_plus_overpaid(campaign) <= Int.max_value())
   claim if succeeds {
     every district: Text {
       lists(
-        result.1,
+        result,
         district,
         entitlement.shortfall_of(campaign, district),
         entitlement.given_to(campaign, district),
@@ -112,30 +63,21 @@ pub fn reckon(
   }
 
   claim if succeeds {
-    result.1.values().sum(item => item.shortfall) == assessments.sum(item => item.shortfall)
-      and result.1.values().sum(item => item.given)
-        == campaign.given.credit.values().sum() + result.0.sum(item => item.counts_for)
-      and result.1.values().sum(item => item.shortfall).units
-          + result.1.values().sum(item => item.overpaid).units
+    result.values().sum(item => item.shortfall) == assessments.sum(item => item.shortfall)
+      and result.values().sum(item => item.given)
+        == campaign.given.credit.values().sum() + make_goods.sum(item => item.counts_for)
+      and result.values().sum(item => item.shortfall).units
+          + result.values().sum(item => item.overpaid).units
         == entitlement.shortfall_plus_overpaid(campaign)
-      and adds_up(result.1)
+      and adds_up(result)
   }
 
   var accounts = pool_by_district(assessments)
-  card = RateCard(campaign)
-  validate_recipients(card, accounts)
-  make_goods = assess_make_goods(card)
-  prove every at, ad in campaign.given.make_goods {
-    if entitlement.is_blameless(campaign, ad) { make_goods[at].counts_for == make_goods[at].value }
-  } by {
-    entitlement.blameless_loses_nothing(campaign, ad)
-  }
-
   proof given_is_within_total(campaign)
   enter_given(edit accounts, campaign.given.credit, make_goods)
   proof totals_by_district(campaign, accounts)
   validate_total(accounts)
-  (make_goods, balances(accounts))
+  balances(accounts)
 }
 
 // This is why the total is too large if what one district has been given is.
@@ -230,84 +172,6 @@ fn pool_by_district(assessments: [Assessment]) -> Accounts {
   }
 
   accounts
-}
-
-// Nothing could have been owed to a district with no placement, so what it's been given is a slip.
-fn validate_recipients(card: RateCard, accounts: Accounts) {
-  proved require acceptance.names_are_known(card.campaign, card.campaign.given.make_goods)
-  proved require every name: Text {
-    accounts.has(name) == entitlement.has_placement(card.campaign, name)
-  }
-
-  claim succeeds == acceptance.gives_only_where_booked(card.campaign)
-  claim if fails {
-    fails :given_without_placement(name)
-      and acceptance.is_given_without_placement(card.campaign, name)
-  }
-
-  for district, amount in card.campaign.given.credit {
-    if not accounts.has(district) and amount > 0 { fail Problem.given_without_placement(district) }
-  }
-
-  for ad in card.campaign.given.make_goods {
-    district = card.campaign.edition(ad.edition).district
-    if not accounts.has(district) and card.paise(ad) > 0 {
-      fail Problem.given_without_placement(district)
-    }
-  }
-}
-
-// Fails if a make-good's value is too large to hold, even if it counts for less.
-fn assess_make_goods(card: RateCard) -> List<MakeGood> {
-  spec campaign = card.campaign
-
-  proved require acceptance.reports_are_sound(campaign)
-  proved require acceptance.names_are_known(campaign, campaign.given.make_goods)
-
-  claim succeeds == acceptance.values_fit(campaign)
-  claim if succeeds {
-    result.size == campaign.given.make_goods.size
-      and every at, ad in campaign.given.make_goods { describes(campaign, ad, result[at]) }
-  }
-
-  claim if succeeds {
-    every district: Text {
-      counted_in(result, district).units
-        == entitlement.counted_in(campaign, campaign.given.make_goods, district)
-    }
-  }
-
-  var make_goods = List<MakeGood>()
-  for ad in card.campaign.given.make_goods {
-    paise = card.paise(ad)
-    if paise > largest_amount.units { fail Problem.make_good_too_large(ad.id) }
-    make_goods.push(assess(card.campaign, ad, Price.units(Int(paise))))
-  }
-
-  make_goods
-}
-
-// A make-good is judged as a booking is, with its value in place of a share. It isn't topped up,
-// since the placement that it makes good already was.
-fn assess(campaign: Campaign, ad: Placement, value: Price) -> MakeGood {
-  proved require acceptance.is_known(campaign, ad) and acceptance.reports_are_sound(campaign)
-  proved require value.units == pricing.paise_at_package_rate(campaign, ad)
-
-  claim describes(campaign, ad, result)
-
-  judged = faults.judge(campaign, ad, value)
-  MakeGood {
-    id: ad.id,
-    edition: ad.edition,
-    district: campaign.edition(ad.edition).district,
-    date: ad.date,
-    status: judged.status,
-    days_early: judged.days_early,
-    faults: judged.faults,
-    lost_percent: judged.lost_percent,
-    value,
-    counts_for: value - judged.cost,
-  }
 }
 
 // Fails if what a district has been given is too large to hold.

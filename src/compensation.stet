@@ -1,7 +1,8 @@
 // Gives each district what it's still owed, as replacements and then credit.
 import ./acceptance
 import ./accounts { Balance }
-import ./inputs { Campaign, Given, Price, Rupees, amount_for }
+import ./inputs { Given, Price, Rupees, amount_for }
+import ./pricing { RateCard }
 import ./schedule { Replacement }
 
 pub spec fn owed_to(districts: Map<Text, Balance>, district: Str) -> Rupees {
@@ -10,9 +11,11 @@ pub spec fn owed_to(districts: Map<Text, Balance>, district: Str) -> Rupees {
 
 // Returns the replacements for what's still owed, and each district's credit for the rest.
 pub fn compensate(
-  campaign: Campaign,
+  card: RateCard,
   districts: Map<Text, Balance>,
 ) -> (List<Replacement>, Map<Text, Price>) {
+  spec campaign = card.campaign
+
   proved require acceptance.can_be_priced(campaign) and acceptance.offers_no_booking(campaign)
   proved require acceptance.only_taken_slots_repeat_ids(campaign)
 
@@ -53,7 +56,7 @@ pub fn compensate(
   claim every item in result.0 { schedule.is_as_large_as_it_can_be(campaign, item, result.1) }
 
   var owed = accounts.column(districts, balance => balance.still_owed)
-  replacements = schedule.plan(campaign, edit owed)
+  replacements = schedule.plan(card, edit owed)
   owed.retain((_, amount) => amount > 0)
   (replacements, owed)
 }

@@ -1,6 +1,6 @@
 // What the advertiser is entitled to for each placement and district, worked out from the campaign
-// alone. Only claims use this. It calls nothing in faults.stet or accounts.stet, so that one slip
-// can't change both.
+// alone. Only claims use this. It calls nothing that works out a settlement's shortfalls,
+// make-goods or accounts, so that one slip can't change both.
 //
 // Here `ad` is the space that was agreed for a booking or a make-good, and `booked` is only ever a
 // booking.

@@ -84,10 +84,10 @@ pub fn shares(campaign: Campaign) -> List<Rupees> {
 }
 
 // Values any space at the package's rate. It keeps the package's weight, which is slow to add up.
-internal type RateCard { pub readonly campaign: read Campaign, whole: i128 }
+pub type RateCard { pub readonly campaign: read Campaign, whole: i128 }
   claim @whole >= 1 and @whole == package_weight(@campaign)
 
-internal fn RateCard.new(campaign: Campaign) -> RateCard {
+pub fn RateCard.new(campaign: Campaign) -> RateCard {
   require not campaign.order.placements.is_empty()
   proved require acceptance.can_be_priced(campaign)
 

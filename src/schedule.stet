@@ -103,7 +103,9 @@ pub spec fn is_in_date_order(replacements: [Replacement]) -> Bool {
 
 // Spends what each district is owed on that district's open space, and leaves the rest in `owed`.
 // Returns the replacements in order of date.
-pub fn plan(campaign: Campaign, edit owed: Map<Text, Price>) -> List<Replacement> {
+pub fn plan(card: RateCard, edit owed: Map<Text, Price>) -> List<Replacement> {
+  spec campaign = card.campaign
+
   proved require acceptance.can_be_priced(campaign)
 
   claim result.sum(item => item.value) + owed.values().sum() == (old owed).values().sum()
@@ -128,11 +130,10 @@ pub fn plan(campaign: Campaign, edit owed: Map<Text, Price>) -> List<Replacement
 
   claim every item in result { is_as_large_as_it_can_be(campaign, item, owed) }
 
-  card = RateCard(campaign)
   (full_width, unused) = fill(card, candidates(card, owed), edit owed)
 
   // Pages are made up in columns, so no width between the two is tried.
-  width_cm = campaign.order.smallest_replacement.width_cm
+  width_cm = card.campaign.order.smallest_replacement.width_cm
   narrow_slots = unused.map(slot => Placement { ..slot, width_cm })
   prove every narrow in narrow_slots {
     any slot in unused { narrow == at_smallest_width(campaign, slot) }

@@ -8,7 +8,7 @@ fn planned(
 ) -> (Text, Price) {
   campaign.open_space = open_space
   var owed = Map.of_pairs([(Text("Patna"), shortfall)])
-  replacements = plan(campaign, edit owed)
+  replacements = plan(RateCard(campaign), edit owed)
   (replacements.map(item => "{item.placement.id} {item.value}").join(", "), owed["Patna"])
 }
 
@@ -55,7 +55,8 @@ test "space that's worth less than a paisa isn't offered" {
 test "a slot that costs too much is cut down, to the millimetre" {
   campaign = Campaign { ..samples.campaign(), open_space: [space("A", "Patna City", 12)] }
   var owed = Map.of_pairs([(Text("Patna"), Price(14_799.99))])
-  expect plan(campaign, edit owed)[0].placement == space("A", "Patna City", 12, height_cm: 7.3)
+  expect plan(RateCard(campaign), edit owed)[0].placement
+    == space("A", "Patna City", 12, height_cm: 7.3)
   expect owed["Patna"] == 199.99
 }
 
@@ -72,7 +73,7 @@ test "a slot is narrowed to the smallest width and no other, and carries one ad"
   }
 
   var owed = Map.of_pairs([(Text("Patna"), Price(9999.99))])
-  expect plan(campaign, edit owed).map(item => item.placement)
+  expect plan(RateCard(campaign), edit owed).map(item => item.placement)
     == [Placement { ..campaign.open_space[0], width_cm: 8 }]
   expect owed["Patna"] == 5999.99
 }

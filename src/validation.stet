@@ -1,9 +1,11 @@
 // Refuses input that can't be valued without a guess.
 import time { Date }
 import ./acceptance
+import ./entitlement
 import ./inputs { Campaign, Placement, largest_amount }
 import ./money { rupees }
 import ./names
+import ./pricing { RateCard }
 
 const most_days_early = 30
 
@@ -103,6 +105,78 @@ pub fn validate(campaign: Campaign) {
   validate_event(campaign)
   validate_make_goods(campaign)
   validate_credit(campaign)
+}
+
+// Refuses what's been given for its value, which only a well-formed campaign's rate card can tell.
+pub fn validate_given_amounts(card: RateCard) {
+  spec campaign = card.campaign
+
+  proved require acceptance.can_be_priced(campaign)
+  proved require acceptance.names_are_known(campaign, campaign.given.make_goods)
+
+  claim succeeds
+    == (acceptance.gives_only_where_booked(campaign) and acceptance.values_fit(campaign))
+  claim if not acceptance.gives_only_where_booked(campaign) {
+    fails :given_without_placement(district)
+      and acceptance.is_given_without_placement(campaign, district)
+  }
+
+  validate_recipients(card)
+
+  // A make-good's value has to be held, even if it counts for less.
+  for ad in card.campaign.given.make_goods {
+    if card.paise(ad) > largest_amount.units { fail Problem.make_good_too_large(ad.id) }
+  }
+}
+
+// Nothing could have been owed to a district with no placement, so what it's been given is a slip.
+fn validate_recipients(card: RateCard) {
+  proved require acceptance.can_be_priced(card.campaign)
+  proved require acceptance.names_are_known(card.campaign, card.campaign.given.make_goods)
+
+  claim succeeds == acceptance.gives_only_where_booked(card.campaign)
+  claim if fails {
+    fails :given_without_placement(name)
+      and acceptance.is_given_without_placement(card.campaign, name)
+  }
+
+  campaign = card.campaign
+
+  // A first settlement needn't go through the placements.
+  if campaign.given.credit.is_empty() and campaign.given.make_goods.is_empty() { return }
+
+  booked = districts_with_placements(campaign)
+  for district, amount in campaign.given.credit {
+    if not booked.has(district) and amount > 0 { fail Problem.given_without_placement(district) }
+  }
+
+  for ad in campaign.given.make_goods {
+    district = campaign.edition(ad.edition).district
+    if not booked.has(district) and card.paise(ad) > 0 {
+      fail Problem.given_without_placement(district)
+    }
+  }
+}
+
+fn districts_with_placements(campaign: Campaign) -> Set<Text> {
+  proved require acceptance.names_are_known(campaign, campaign.order.placements)
+
+  claim every name: Text {
+    result.has(name) == entitlement.has_placement(campaign, name)
+  }
+
+  var districts = Set<Text>()
+  for at, booked in campaign.order.placements {
+    invariant every name: Text {
+      districts.has(name) == any done in campaign.order.placements[..at] {
+        entitlement.district_of(campaign, done) == name
+      }
+    }
+
+    districts.add(campaign.edition(booked.edition).district)
+  }
+
+  districts
 }
 
 fn validate_make_goods(campaign: Campaign) {
