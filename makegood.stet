@@ -297,7 +297,7 @@ pub fn settle(campaign: Campaign) -> Settlement fails Problem uses nothing {
 
   assessments = shortfalls.assess_all(campaign)
   earlier = make_goods.assess_all(card)
-  districts = accounts.reckon(campaign, assessments, earlier)
+  districts = accounts.reckon(campaign, assessments, earlier) else fail Problem.total_too_large
 
   // Each total fits, since none is more than the shortfall plus what's overpaid.
   prove accounts.adds_up(districts)

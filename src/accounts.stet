@@ -5,18 +5,25 @@ import ./faults { Assessment }
 import ./inputs { Campaign, Price, amount_for, largest_amount }
 import ./make_goods { MakeGood, are_counted, counted_in }
 import ./shortfalls
-import ./validation { Problem }
 
 // Where a district stands before this settlement gives it anything.
 pub data Balance { shortfall: Price, given: Price, still_owed: Price, overpaid: Price }
 
-data Account { shortfall: Price = 0, given: Price = 0 }
+// What's been given is added up in wide paise, so it needn't be tested for size until the end.
+type WidePaise = i128 where it >= 0
+
+data Account { shortfall: Price = 0, given: WidePaise = 0 }
 
 // An account for each district that has a placement, in the order of the booking.
 type Accounts = Map<Text, Account>
 
 spec fn account_of(accounts: Accounts, district: Str) -> Account {
   accounts.get(district) else Account {}
+}
+
+// The shortfall plus what's overpaid, in paise.
+spec fn total_of(accounts: Accounts) -> Int {
+  accounts.values().sum(account => max(account.shortfall.units, account.given))
 }
 
 // Whether the district is listed with these amounts in paise, or they're both 0 and it's left out.
@@ -34,12 +41,13 @@ pub spec fn lists(
     and item.overpaid.units == max(given - shortfall, 0)
 }
 
-// Returns each district's balance. Fails if the total is too large to hold.
+// Returns each district's balance. Returns none if the shortfall plus what's overpaid is too large
+// to hold.
 pub fn reckon(
   campaign: Campaign,
   assessments: [Assessment],
   make_goods: [MakeGood],
-) -> Map<Text, Balance> {
+) -> Map<Text, Balance>? {
   proved require acceptance.gives_only_where_booked(campaign)
   proved require shortfalls.is_pooled(campaign, assessments) and are_counted(campaign, make_goods)
   proved require assessments.map(item => item.district)
@@ -50,11 +58,11 @@ pub fn reckon(
     item.counts_for == 0 or entitlement.has_placement(campaign, item.district)
   }
 
-  claim succeeds == (entitlement.shortfall_plus_overpaid(campaign) <= Int.max_value())
-  claim if succeeds {
+  claim (result is not none) == (entitlement.shortfall_plus_overpaid(campaign) <= Int.max_value())
+  claim if result is some(districts) {
     every district: Text {
       lists(
-        result,
+        districts,
         district,
         entitlement.shortfall_of(campaign, district),
         entitlement.given_to(campaign, district),
@@ -62,46 +70,21 @@ pub fn reckon(
     }
   }
 
-  claim if succeeds {
-    result.values().sum(item => item.shortfall) == assessments.sum(item => item.shortfall)
-      and result.values().sum(item => item.given)
+  claim if result is some(districts) {
+    districts.values().sum(item => item.shortfall) == assessments.sum(item => item.shortfall)
+      and districts.values().sum(item => item.given)
         == campaign.given.credit.values().sum() + make_goods.sum(item => item.counts_for)
-      and result.values().sum(item => item.shortfall).units
-          + result.values().sum(item => item.overpaid).units
+      and districts.values().sum(item => item.shortfall).units
+          + districts.values().sum(item => item.overpaid).units
         == entitlement.shortfall_plus_overpaid(campaign)
-      and adds_up(result)
+      and adds_up(districts)
   }
 
   var accounts = pool_by_district(assessments)
-  proof given_is_within_total(campaign)
   enter_given(edit accounts, campaign.given.credit, make_goods)
   proof totals_by_district(campaign, accounts)
-  validate_total(accounts)
+  if not total_fits(accounts) { return none }
   balances(accounts)
-}
-
-// This is why the total is too large if what one district has been given is.
-proof fn given_is_within_total(campaign: Campaign) {
-  require acceptance.gives_only_where_booked(campaign)
-
-  claim every district: Text {
-    entitlement.given_to(campaign, district) <= entitlement.shortfall_plus_overpaid(campaign)
-  }
-
-  prove every district: Text { entitlement.shortfall_of(campaign, district) >= 0 }
-  prove every district: Text {
-    entitlement.has_placement(campaign, district) or entitlement.given_to(campaign, district) == 0
-  }
-
-  prove every district: Text {
-    entitlement.booked_districts(campaign).has(district)
-      == entitlement.has_placement(campaign, district)
-  }
-
-  prove every district in entitlement.booked_districts(campaign) {
-    entitlement.shortfall_of(campaign, district) + entitlement.overpaid_to(campaign, district)
-      <= entitlement.shortfall_plus_overpaid(campaign)
-  }
 }
 
 // Adding up the accounts gives the same total as adding up the campaign's districts.
@@ -112,16 +95,15 @@ proof fn totals_by_district(campaign: Campaign, accounts: Accounts) {
 
   require every name: Text {
     account_of(accounts, name).shortfall.units == entitlement.shortfall_of(campaign, name)
-      and account_of(accounts, name).given.units == entitlement.given_to(campaign, name)
+      and account_of(accounts, name).given == entitlement.given_to(campaign, name)
   }
 
-  claim accounts.values().sum(account => max(account.shortfall, account.given)).units
-    == entitlement.shortfall_plus_overpaid(campaign)
+  claim total_of(accounts) == entitlement.shortfall_plus_overpaid(campaign)
 
   districts = entitlement.booked_districts(campaign)
   prove every name: Text { districts.has(name) == accounts.keys().has(name) }
   differ_only_in_order(accounts.keys(), districts)
-  prove accounts.values().map(account => max(account.shortfall, account.given).units)
+  prove accounts.values().map(account => max(account.shortfall.units, account.given))
     == accounts.keys().map(
       name => entitlement.shortfall_of(campaign, name) + entitlement.overpaid_to(campaign, name)
     )
@@ -174,38 +156,31 @@ fn pool_by_district(assessments: [Assessment]) -> Accounts {
   accounts
 }
 
-// Fails if what a district has been given is too large to hold.
 fn enter_given(edit accounts: Accounts, credit: Map<Text, Price>, make_goods: [MakeGood]) {
   proved require every name: Text { account_of(accounts, name).given == 0 }
   proved require every name, amount in credit { amount == 0 or accounts.has(name) }
   proved require every item in make_goods { item.counts_for == 0 or accounts.has(item.district) }
 
-  claim succeeds == every name: Text {
-    amount_for(credit, name) + counted_in(make_goods, name) <= largest_amount
-  }
-
   claim keeps_shortfalls(old accounts, accounts)
-  claim if succeeds {
-    every name: Text {
-      account_of(accounts, name).given == amount_for(credit, name) + counted_in(make_goods, name)
-    }
+  claim every name: Text {
+    account_of(accounts, name).given
+      == amount_for(credit, name).units + counted_in(make_goods, name).units
   }
 
-  claim if succeeds {
-    accounts.values().sum(account => account.given)
-      == (old accounts).values().sum(account => account.given)
-        + credit.values().sum()
-        + make_goods.sum(item => item.counts_for)
-  }
+  claim accounts.values().sum(account => account.given)
+    == (old accounts).values().sum(account => account.given)
+      + credit.values().sum().units
+      + make_goods.sum(item => item.counts_for).units
 
   for district, amount in credit {
     invariant every name: Text {
-      account_of(accounts, name).given == if _rest.has(name) { 0 } else { amount_for(credit, name) }
+      account_of(accounts, name).given
+        == if _rest.has(name) { 0 } else { amount_for(credit, name).units }
     }
 
     invariant accounts.values().sum(account => account.given)
-        + _rest.entry_list().sum(left => left.value)
-      == (old accounts).values().sum(account => account.given) + credit.values().sum()
+        + _rest.entry_list().sum(left => left.value).units
+      == (old accounts).values().sum(account => account.given) + credit.values().sum().units
 
     enter(edit accounts, district, amount)
   }
@@ -214,13 +189,18 @@ fn enter_given(edit accounts: Accounts, credit: Map<Text, Price>, make_goods: [M
     invariant keeps_shortfalls(old accounts, accounts)
     invariant every name: Text {
       account_of(accounts, name).given
-        == amount_for(credit, name) + counted_in(make_goods[..at], name)
+        == amount_for(credit, name).units + counted_in(make_goods[..at], name).units
     }
 
     invariant accounts.values().sum(account => account.given)
       == (old accounts).values().sum(account => account.given)
-        + credit.values().sum()
-        + make_goods[..at].sum(done => done.counts_for)
+        + credit.values().sum().units
+        + make_goods[..at].sum(done => done.counts_for).units
+
+    // No list is long enough for its amounts to overflow an account.
+    invariant every name: Text {
+      account_of(accounts, name).given <= (at + 1) * Int.max_value()
+    }
 
     enter(edit accounts, item.district, item.counts_for)
   }
@@ -237,54 +217,62 @@ spec fn keeps_shortfalls(before: Accounts, after: Accounts) -> Bool {
 
 fn enter(edit accounts: Accounts, district: Str, amount: Price) {
   proved require amount == 0 or accounts.has(district)
+  proved require account_of(accounts, district).given + amount.units <= i128.max_value()
 
-  claim succeeds == (account_of(old accounts, district).given + amount <= largest_amount)
   claim keeps_shortfalls(old accounts, accounts)
-  claim if succeeds {
-    every name: Text {
-      account_of(accounts, name).given
-        == account_of(old accounts, name).given + if name == district { amount } else { 0 }
-    }
+  claim every name: Text {
+    account_of(accounts, name).given
+      == account_of(old accounts, name).given + if name == district { amount.units } else { 0 }
   }
 
-  claim if succeeds {
-    accounts.values().sum(account => account.given)
-      == (old accounts).values().sum(account => account.given) + amount
-  }
+  claim accounts.values().sum(account => account.given)
+    == (old accounts).values().sum(account => account.given) + amount.units
 
   if amount == 0 { return }
   edit account = accounts[district]
-
-  // All that a district has been given is within its shortfall or overpaid, so it's in the total.
-  if amount > largest_amount - account.given { fail Problem.total_too_large }
-  account.given += amount
+  account.given += amount.units
 }
 
-// No total in a settlement is more than the shortfall plus what's overpaid.
-fn validate_total(accounts: Accounts) {
-  claim succeeds
-    == (accounts.values().sum(account => max(account.shortfall, account.given)) <= largest_amount)
+// No amount in a settlement's accounts is more than the shortfall plus what's overpaid.
+fn total_fits(accounts: Accounts) -> Bool {
+  claim result == (total_of(accounts) <= Int.max_value())
 
-  paise = accounts.values().sum(account => i128(max(account.shortfall, account.given).units))
-  if paise > largest_amount.units { fail Problem.total_too_large }
+  var room = largest_amount.units
+  for _, account in accounts {
+    invariant room >= 0
+    invariant Int.max_value()
+        - room
+        + _rest.entry_list().sum(left => max(left.value.shortfall.units, left.value.given))
+      == total_of(accounts)
+
+    paise = max(i128(account.shortfall.units), account.given)
+    if paise > room { return false }
+    room -= Int(paise)
+  }
+
+  true
 }
 
 // Leaves out a district that has no shortfall and has been given nothing.
 fn balances(accounts: Accounts) -> Map<Text, Balance> {
+  proved require total_of(accounts) <= Int.max_value()
+
   claim every name: Text {
     lists(
       result,
       name,
       account_of(accounts, name).shortfall.units,
-      account_of(accounts, name).given.units,
+      account_of(accounts, name).given,
     )
   }
 
   claim result.values().sum(item => item.shortfall)
     == accounts.values().sum(account => account.shortfall)
-  claim result.values().sum(item => item.given) == accounts.values().sum(account => account.given)
-  claim result.values().sum(item => item.shortfall) + result.values().sum(item => item.overpaid)
-    == accounts.values().sum(account => max(account.shortfall, account.given))
+  claim result.values().sum(item => item.given).units
+    == accounts.values().sum(account => account.given)
+  claim result.values().sum(item => item.shortfall).units
+      + result.values().sum(item => item.overpaid).units
+    == total_of(accounts)
   claim adds_up(result)
 
   var listed = Map<Text, Balance>()
@@ -293,27 +281,29 @@ fn balances(accounts: Accounts) -> Map<Text, Balance> {
     invariant listed.values().sum(item => item.shortfall)
         + _rest.entry_list().sum(left => left.value.shortfall)
       == accounts.values().sum(each => each.shortfall)
-    invariant listed.values().sum(item => item.given)
+    invariant listed.values().sum(item => item.given).units
         + _rest.entry_list().sum(left => left.value.given)
       == accounts.values().sum(each => each.given)
-    invariant listed.values().sum(item => item.shortfall)
-        + listed.values().sum(item => item.overpaid)
-        + _rest.entry_list().sum(left => max(left.value.shortfall, left.value.given))
-      == accounts.values().sum(each => max(each.shortfall, each.given))
+    invariant listed.values().sum(item => item.shortfall).units
+        + listed.values().sum(item => item.overpaid).units
+        + _rest.entry_list().sum(left => max(left.value.shortfall.units, left.value.given))
+      == total_of(accounts)
     invariant adds_up(listed)
 
-    if account.shortfall > 0 or account.given > 0 { listed[district] = balance(account) }
+    if account.shortfall > 0 or account.given > 0 {
+      listed[district] = balance(account.shortfall, Price.units(Int(account.given)))
+    }
   }
 
   listed
 }
 
-fn balance(account: Account) -> Balance {
+fn balance(shortfall: Price, given: Price) -> Balance {
   Balance {
-    shortfall: account.shortfall,
-    given: account.given,
-    still_owed: max(account.shortfall - account.given, 0),
-    overpaid: max(account.given - account.shortfall, 0),
+    shortfall,
+    given,
+    still_owed: max(shortfall - given, 0),
+    overpaid: max(given - shortfall, 0),
   }
 }
 

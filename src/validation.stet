@@ -9,6 +9,8 @@ import ./pricing { RateCard }
 
 const most_days_early = 30
 
+// This file raises all of these but total_too_large. `settle` raises that one, since it can only be
+// told once each district's account has been added up.
 pub type Problem =
   | no_placements
   | repeated_id(id: Text)
