@@ -1,8 +1,11 @@
 // Sets what each district has already been given against its shortfall.
+part lemmas/accounts
+
 import ./acceptance
 import ./entitlement
 import ./faults { Assessment }
 import ./inputs { Campaign, Price, amount_for, largest_amount }
+import ./lemmas/lists { differ_only_in_order }
 import ./make_goods { MakeGood, are_counted, counted_in }
 import ./shortfalls
 
@@ -39,6 +42,14 @@ pub spec fn lists(
     and item.given.units == given
     and item.still_owed.units == max(shortfall - given, 0)
     and item.overpaid.units == max(given - shortfall, 0)
+}
+
+// What's been given plus what's still owed is the shortfall plus what's overpaid.
+pub spec fn adds_up(districts: Map<Text, Balance>) -> Bool {
+  items = districts.values()
+  items.sum(item => item.given) + items.sum(item => item.still_owed)
+      == items.sum(item => item.shortfall) + items.sum(item => item.overpaid)
+    and items.sum(item => item.still_owed) <= items.sum(item => item.shortfall)
 }
 
 // Returns each district's balance. Returns none if the shortfall plus what's overpaid is too large
@@ -83,50 +94,7 @@ pub fn reckon(
   var accounts = pool_by_district(assessments)
   enter_given(edit accounts, campaign.given.credit, make_goods)
   proof totals_by_district(campaign, accounts)
-  if not total_fits(accounts) { return none }
-  balances(accounts)
-}
-
-// Adding up the accounts gives the same total as adding up the campaign's districts.
-proof fn totals_by_district(campaign: Campaign, accounts: Accounts) {
-  require every name: Text {
-    accounts.has(name) == entitlement.has_placement(campaign, name)
-  }
-
-  require every name: Text {
-    account_of(accounts, name).shortfall.units == entitlement.shortfall_of(campaign, name)
-      and account_of(accounts, name).given == entitlement.given_to(campaign, name)
-  }
-
-  claim total_of(accounts) == entitlement.shortfall_plus_overpaid(campaign)
-
-  districts = entitlement.booked_districts(campaign)
-  prove every name: Text { districts.has(name) == accounts.keys().has(name) }
-  differ_only_in_order(accounts.keys(), districts)
-  prove accounts.values().map(account => max(account.shortfall.units, account.given))
-    == accounts.keys().map(
-      name => entitlement.shortfall_of(campaign, name) + entitlement.overpaid_to(campaign, name)
-    )
-  permutation_sum(
-    accounts.keys(),
-    districts,
-    name => entitlement.shortfall_of(campaign, name) + entitlement.overpaid_to(campaign, name),
-  )
-}
-
-proof fn differ_only_in_order<T: Exact>(one: [T], other: [T]) {
-  require one.all_distinct(item => item) and other.all_distinct(item => item)
-  require every item in one { other.has(item) }
-  require every item in other { one.has(item) }
-
-  claim is_permutation(one, other)
-}
-
-pub spec fn adds_up(districts: Map<Text, Balance>) -> Bool {
-  items = districts.values()
-  items.sum(item => item.given) + items.sum(item => item.still_owed)
-      == items.sum(item => item.shortfall) + items.sum(item => item.overpaid)
-    and items.sum(item => item.still_owed) <= items.sum(item => item.shortfall)
+  if total_fits(accounts) { balances(accounts) } else { none }
 }
 
 fn pool_by_district(assessments: [Assessment]) -> Accounts {
