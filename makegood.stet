@@ -75,6 +75,45 @@ pub Settlement is Json
 // Fails with a Problem if the input is incomplete or contradicts itself, or if a make-good's value
 // or the settlement's total is too large to hold.
 pub fn settle(campaign: Campaign) -> Settlement fails Problem uses nothing {
+  // ---- The brief's three rules ----
+
+  // 1. The shares make up the price, and no placement is compensated beyond its share.
+  claim if succeeds {
+    result.assessments.sum(item => item.share) == campaign.order.package_price
+      and every item in result.assessments { item.shortfall <= item.share }
+  }
+
+  // 2. A replacement reaches a district that was missed, in open space, and runs no later than the
+  // event or the campaign's end.
+  claim if succeeds {
+    every item in result.replacements {
+      schedule.is_sound(campaign, item) and shortfall_in(result.assessments, item.district) > 0
+    }
+  }
+
+  // 3. What was already given, plus new replacement value and credit, equals the shortfall plus
+  // what's overpaid, in all and in each district.
+  claim if succeeds {
+    result.shortfall == result.assessments.sum(item => item.shortfall)
+      and result.already_given
+        == campaign.given.credit.values().sum() + result.make_goods.sum(item => item.counts_for)
+      and result.overpaid_total == result.overpaid.values().sum()
+      and result.replacement_value == result.replacements.sum(item => item.value)
+      and result.credit_note.total == result.credit_note.by_district.values().sum()
+      and result.already_given + result.replacement_value + result.credit_note.total
+        == result.shortfall + result.overpaid_total
+  }
+
+  claim if succeeds {
+    every district: Text {
+      entitlement.given_to(campaign, district) + newly_given(result, district).units
+        == shortfall_in(result.assessments, district).units
+          + amount_for(result.overpaid, district).units
+    }
+  }
+
+  // ---- Which campaigns are settled ----
+
   // A campaign is refused only for one of the listed reasons, and always for those.
   claim succeeds == acceptance.is_acceptable(campaign)
 
@@ -104,99 +143,7 @@ pub fn settle(campaign: Campaign) -> Settlement fails Problem uses nothing {
       and result.package_price == campaign.order.package_price
   }
 
-  // The shares make up the price, and no placement is compensated beyond its share.
-  claim if succeeds {
-    result.assessments.sum(item => item.share) == campaign.order.package_price
-      and every item in result.assessments { item.shortfall <= item.share }
-  }
-
-  // The paper never pays back more than it was paid.
-  claim if succeeds { 0 <= result.shortfall <= campaign.order.package_price }
-
-  // What was already given, plus new replacement value and credit, equals the shortfall plus what's
-  // overpaid, in all and in each district.
-  claim if succeeds {
-    result.shortfall == result.assessments.sum(item => item.shortfall)
-      and result.already_given
-        == campaign.given.credit.values().sum() + result.make_goods.sum(item => item.counts_for)
-      and result.overpaid_total == result.overpaid.values().sum()
-      and result.replacement_value == result.replacements.sum(item => item.value)
-      and result.credit_note.total == result.credit_note.by_district.values().sum()
-      and result.already_given + result.replacement_value + result.credit_note.total
-        == result.shortfall + result.overpaid_total
-  }
-
-  claim if succeeds {
-    every district: Text {
-      entitlement.given_to(campaign, district) + newly_given(result, district).units
-        == shortfall_in(result.assessments, district).units
-          + amount_for(result.overpaid, district).units
-    }
-  }
-
-  // An overpaid district gets nothing new, so its excess can't be another's loss.
-  claim if succeeds {
-    every district, excess in result.overpaid { excess > 0 and newly_given(result, district) == 0 }
-  }
-
-  // Nothing new takes a district above its shortfall. Its make-goods count for all their value but
-  // what their faults cost, to the nearest paisa, so one fault can't be paid for over and over.
-  claim if succeeds {
-    every district: Text {
-      newly_given(result, district) == 0
-        or entitlement.given_to(campaign, district) + newly_given(result, district).units
-          <= entitlement.shortfall_of(campaign, district)
-    }
-  }
-
-  claim if succeeds {
-    every item in result.make_goods {
-      -50 <= item.counts_for.units * 100 - item.value.units * (100 - item.lost_percent) < 50
-    }
-  }
-
-  // Each earlier make-good is listed, and so is each district's balance.
-  claim if succeeds {
-    result.make_goods.size == campaign.given.make_goods.size
-      and every at, ad in campaign.given.make_goods {
-        make_goods.describes(campaign, ad, result.make_goods[at])
-      }
-  }
-
-  claim if succeeds { shortfalls.is_pooled(campaign, result.assessments) }
-  claim if succeeds {
-    every district: Text {
-      accounts.lists(
-        result.districts,
-        district,
-        entitlement.shortfall_of(campaign, district),
-        entitlement.given_to(campaign, district),
-      )
-    }
-  }
-
-  // A make-good that was wasted counts for nothing, and one that's blameless counts in full.
-  claim if succeeds {
-    every at, ad in campaign.given.make_goods {
-      if entitlement.was_wasted(campaign, ad) { result.make_goods[at].counts_for == 0 }
-    }
-  }
-
-  claim if succeeds {
-    every at, ad in campaign.given.make_goods {
-      if entitlement.is_blameless(campaign, ad) {
-        result.make_goods[at].counts_for == result.make_goods[at].value
-      }
-    }
-  }
-
-  // All that's been given, old and new, is carried forward under the order's id.
-  claim if succeeds { result.carry_forward.order == campaign.order.id }
-  claim if succeeds {
-    compensation.carries(
-      result.carry_forward, campaign.given, result.replacements, result.credit_note.by_district,
-    )
-  }
+  // ---- Shares and shortfalls ----
 
   // Each booked placement is assessed once, in its own district and at its fair share.
   claim if succeeds { shortfalls.covers_the_order(campaign, result.assessments) }
@@ -238,12 +185,74 @@ pub fn settle(campaign: Campaign) -> Settlement fails Problem uses nothing {
     every item in result.assessments { item.top_up == 0 }
   }
 
-  // A replacement is in time and in open space, and reaches a district that was missed.
+  // The shortfalls never come to more than the paper was paid.
+  claim if succeeds { 0 <= result.shortfall <= campaign.order.package_price }
+
+  // ---- Earlier make-goods ----
+
+  // Each is listed, valued as a replacement is and judged as a booking is.
   claim if succeeds {
-    every item in result.replacements {
-      schedule.is_sound(campaign, item) and shortfall_in(result.assessments, item.district) > 0
+    result.make_goods.size == campaign.given.make_goods.size
+      and every at, ad in campaign.given.make_goods {
+        make_goods.describes(campaign, ad, result.make_goods[at])
+      }
+  }
+
+  // It counts for all its value but what its faults cost, to the nearest paisa, so one fault can't
+  // be paid for over and over.
+  claim if succeeds {
+    every item in result.make_goods {
+      -50 <= item.counts_for.units * 100 - item.value.units * (100 - item.lost_percent) < 50
     }
   }
+
+  // One that was wasted counts for nothing, and one that's blameless counts in full.
+  claim if succeeds {
+    every at, ad in campaign.given.make_goods {
+      if entitlement.was_wasted(campaign, ad) { result.make_goods[at].counts_for == 0 }
+    }
+  }
+
+  claim if succeeds {
+    every at, ad in campaign.given.make_goods {
+      if entitlement.is_blameless(campaign, ad) {
+        result.make_goods[at].counts_for == result.make_goods[at].value
+      }
+    }
+  }
+
+  // ---- Districts ----
+
+  // A district's shortfall is the sum of its placements' shortfalls.
+  claim if succeeds { shortfalls.is_pooled(campaign, result.assessments) }
+
+  // Each district that has a shortfall, or has been given anything, is listed with its balance.
+  claim if succeeds {
+    every district: Text {
+      accounts.lists(
+        result.districts,
+        district,
+        entitlement.shortfall_of(campaign, district),
+        entitlement.given_to(campaign, district),
+      )
+    }
+  }
+
+  // An overpaid district gets nothing new, so its excess can't be another's loss.
+  claim if succeeds {
+    every district, excess in result.overpaid { excess > 0 and newly_given(result, district) == 0 }
+  }
+
+  // Nothing new takes a district above its shortfall.
+  claim if succeeds {
+    every district: Text {
+      newly_given(result, district) == 0
+        or entitlement.given_to(campaign, district) + newly_given(result, district).units
+          <= entitlement.shortfall_of(campaign, district)
+    }
+  }
+
+  // ---- New replacements and credit ----
 
   // The schedule is in order of date, and the credit note has no empty line.
   claim if succeeds { schedule.is_in_date_order(result.replacements) }
@@ -290,6 +299,16 @@ pub fn settle(campaign: Campaign) -> Settlement fails Problem uses nothing {
       schedule.is_as_large_as_it_can_be(campaign, item, result.credit_note.by_district)
     }
   }
+
+  // All that's been given, old and new, is carried forward under the order's id.
+  claim if succeeds { result.carry_forward.order == campaign.order.id }
+  claim if succeeds {
+    compensation.carries(
+      result.carry_forward, campaign.given, result.replacements, result.credit_note.by_district,
+    )
+  }
+
+  // ---- The work ----
 
   validation.validate(campaign)
   card = RateCard(campaign)
