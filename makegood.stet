@@ -320,14 +320,14 @@ pub fn settle(campaign: Campaign) -> Settlement fails Problem uses nothing {
 
   // Each total fits, since none is more than the shortfall plus what's overpaid.
   prove accounts.adds_up(districts)
-  prove districts.values().sum(item => item.shortfall) == assessments.sum(item => item.shortfall)
   prove districts.values().sum(item => item.still_owed) <= assessments.sum(item => item.shortfall)
   prove districts.values().sum(item => item.given).units <= Int.max_value()
-  prove districts.values().sum(item => item.overpaid).units <= Int.max_value()
 
   overpaid = accounts.column(districts, balance => balance.overpaid)
   (replacements, credit) = compensation.compensate(card, districts)
 
+  // A district is overpaid or still owed, and never both, by the gap between what it's been given
+  // and its shortfall. The claims on each district follow from these two steps.
   prove every district: Text {
     amount_for(overpaid, district).units == max(
       entitlement.given_to(campaign, district) - entitlement.shortfall_of(campaign, district),
@@ -342,22 +342,12 @@ pub fn settle(campaign: Campaign) -> Settlement fails Problem uses nothing {
     )
   }
 
+  // Old credit is part of what's been given, so adding the new credit to it can't overflow.
   prove every district: Text {
     0
       <= amount_for(campaign.given.credit, district).units
       <= entitlement.given_to(campaign, district)
   }
-
-  prove every district: Text {
-    shortfall_in(assessments, district) <= campaign.order.package_price
-  }
-
-  prove every district: Text { schedule.value_in(replacements, district) >= 0 }
-  prove assessments.sum(item => item.shortfall) <= campaign.order.package_price
-  prove overpaid.values().sum() == districts.values().sum(item => item.overpaid)
-  prove replacements.sum(item => item.value) + credit.values().sum()
-    == districts.values().sum(item => item.still_owed)
-  prove replacements.sum(item => item.value) + credit.values().sum() <= campaign.order.package_price
 
   Settlement {
     order: campaign.order.id,

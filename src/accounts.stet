@@ -155,6 +155,8 @@ fn enter_given(edit accounts: Accounts, credit: Map<Text, Price>, make_goods: [M
 
   for at, item in make_goods {
     invariant keeps_shortfalls(old accounts, accounts)
+
+    // Each account has all its credit, and its make-goods so far.
     invariant every name: Text {
       account_of(accounts, name).given
         == amount_for(credit, name).units + counted_in(make_goods[..at], name).units
