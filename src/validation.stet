@@ -160,14 +160,14 @@ fn validate_recipients(card: RateCard) {
   }
 }
 
-fn districts_with_placements(campaign: Campaign) -> Set<Text> {
+fn districts_with_placements(campaign: Campaign) -> Set<Str> {
   proved require acceptance.names_are_known(campaign, campaign.order.placements)
 
   claim every name: Text {
     result.has(name) == entitlement.has_placement(campaign, name)
   }
 
-  var districts = Set<Text>()
+  var districts = Set<Str>()
   for at, booked in campaign.order.placements {
     invariant every name: Text {
       districts.has(name) == any done in campaign.order.placements[..at] {
